@@ -1,0 +1,15 @@
+# Notes
+
+## Open questions about the spec
+- **What does hiding a whole floating section do?** The spec says that such a section is reported, but not when. Here hiding it fails with `floating`, since dropping it would silently lose any source in it. Whether it fails doesn't depend on the order, but the report can only name the junctions that weren't hidden earlier. To discard a section on purpose, `hold` one of its terminals and hide the rest.
+- **Is a source a flow or a level?** Both are offered. A level source that's a part has a resistance above zero, because a table of flows can't describe a terminal whose level can't move. An ideal one is `hold`, or a `level` condition of `solve`.
+- **May a conductance be negative?** Here it may not. Walls, pipes and resistors have none, and with one a section could be connected and still have no definite level.
+
+## Rules that must always hold
+1. Hiding junctions in any order, together or one by one, gives exactly the same value.
+2. Hiding a junction never changes what the remaining terminals see, even after they're joined to something else.
+3. Flows balance with the sources: what enters at the terminals and the sources is what leaves through the anchors.
+4. A section is reported as floating exactly when nothing fixes its level. It's never given a made-up level, and never silently dropped.
+5. Two networks are equal exactly when they have the same terminals and behave the same there.
+6. A value turned back into parts has no interior junctions, and those parts build the same value.
+7. No number is ever rounded or overflows.

@@ -1,0 +1,3 @@
+// Linear networks of conductances and sources, reduced to how they behave at their named terminals.
+
+pub module
