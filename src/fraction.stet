@@ -1,0 +1,89 @@
+// Exact fractions of any size.
+
+import big { Integer }
+
+// A fraction is always in lowest terms with a positive denominator, so `==` compares values.
+pub type Fraction { pub readonly numerator: Integer, pub readonly denominator: Integer }
+
+Fraction is Equal
+
+// Fraction(3) is three, and Fraction(13, 100) is 0.13.
+pub fn Fraction.new(numerator: Int, denominator: Int = 1) -> Fraction {
+  require denominator != 0
+
+  Fraction.of(Integer.from_int(numerator), Integer.from_int(denominator))
+    else panic("the denominator isn't zero")
+}
+
+// Returns none if the denominator is zero.
+pub fn Fraction.of(numerator: Integer, denominator: Integer) -> Fraction? {
+  if denominator.is_zero() { return none }
+  signed = if denominator.negative { numerator.neg() } else { numerator }
+  lowest = cancel(signed, denominator.abs())
+  Fraction { numerator: lowest.top, denominator: lowest.bottom }
+}
+
+pub fn Fraction.zero() -> Fraction {
+  Fraction { numerator: Integer.from_int(0), denominator: Integer.from_int(1) }
+}
+
+pub fn Fraction.is_zero(self) -> Bool { @numerator.is_zero() }
+
+// Returns -1, 0 or 1, as the fraction is negative, zero or positive.
+pub fn Fraction.sign(self) -> Int { @numerator.sign() }
+
+// Returns -1, 0 or 1, as this fraction is less than, equal to or greater than the other.
+pub fn Fraction.compare(self, other: Fraction) -> Int {
+  @numerator.mul(other.denominator).compare(other.numerator.mul(@denominator))
+}
+
+pub fn Fraction.neg(self) -> Fraction {
+  Fraction { numerator: @numerator.neg(), denominator: @denominator }
+}
+
+pub fn Fraction.add(self, other: Fraction) -> Fraction {
+  // Only a factor that the denominators share can cancel, which keeps the second gcd small.
+  denominators = cancel(@denominator, other.denominator)
+  sum = @numerator.mul(denominators.bottom).add(other.numerator.mul(denominators.top))
+  lowest = cancel(sum, denominators.factor)
+  Fraction {
+    numerator: lowest.top,
+    denominator: denominators.top.mul(denominators.bottom).mul(lowest.bottom),
+  }
+}
+
+pub fn Fraction.sub(self, other: Fraction) -> Fraction { @add(other.neg()) }
+
+pub fn Fraction.mul(self, other: Fraction) -> Fraction {
+  // Canceling crosswise first leaves the product in lowest terms.
+  left = cancel(@numerator, other.denominator)
+  right = cancel(other.numerator, @denominator)
+  Fraction { numerator: left.top.mul(right.top), denominator: left.bottom.mul(right.bottom) }
+}
+
+// Returns one divided by this fraction, or none if it's zero.
+pub fn Fraction.inverse(self) -> Fraction? {
+  if @is_zero() { return none }
+  Fraction {
+    numerator: if @numerator.negative { @denominator.neg() } else { @denominator },
+    denominator: @numerator.abs(),
+  }
+}
+
+// Returns none if the divisor is zero.
+pub fn Fraction.div(self, divisor: Fraction) -> Fraction? { @mul(try divisor.inverse()) }
+
+type Canceled { top: Integer, bottom: Integer, factor: Integer }
+
+// Divides two numbers by their greatest common factor. The bottom one has to be positive.
+fn cancel(top: Integer, bottom: Integer) -> Canceled {
+  factor = top.magnitude.gcd(bottom.magnitude).to_integer()
+  if factor.to_int() == 1 { return Canceled { top, bottom, factor } }
+  Canceled { top: divide_exactly(top, factor), bottom: divide_exactly(bottom, factor), factor }
+}
+
+fn divide_exactly(number: Integer, factor: Integer) -> Integer {
+  division = number.div_rem_truncated(factor) else panic("a common factor isn't zero")
+  if not division.remainder.is_zero() { panic("a common factor leaves no remainder") }
+  division.quotient
+}
