@@ -1,6 +1,7 @@
 // Exact fractions of any size.
 
 import big { Integer }
+import decimal
 
 // A fraction is always in lowest terms with a positive denominator, so `==` compares values.
 pub type Fraction { pub readonly numerator: Integer, pub readonly denominator: Integer }
@@ -72,6 +73,49 @@ pub fn Fraction.inverse(self) -> Fraction? {
 
 // Returns none if the divisor is zero.
 pub fn Fraction.div(self, divisor: Fraction) -> Fraction? { @mul(try divisor.inverse()) }
+
+// Prints as "3" or "-1/3".
+pub Fraction is Shown {
+  fn text(self) -> Text {
+    if @denominator.to_int() == 1 { "{@numerator}" } else { "{@numerator}/{@denominator}" }
+  }
+}
+
+// Reads "3", "-1/3", "0.13" or "4.7e3" exactly, and returns none for anything else. It also returns
+// none for a number that has more than max_digits digits, or whose exponent would add more than
+// that, since a text as short as "1e99999999999" could otherwise fill the memory.
+pub fn Fraction.parse(text: Str, max_digits: Size = big.max_decimal_digits) -> Fraction? {
+  (top, bottom) = text.cut('/')
+  if bottom is none { return parse_decimal(top, max_digits) }
+  Fraction.of(
+    try Integer.parse_decimal(top, max_digits),
+    try Integer.parse_decimal(try bottom, max_digits),
+  )
+}
+
+fn parse_decimal(text: Str, max_digits: Size) -> Fraction? {
+  written = try decimal.split(text)
+  magnitude = try big.Nat.parse_decimal(written.digits(), max_digits)
+  digits = Integer.from_sign_and_magnitude(written.is_negative, magnitude)
+  scale = written.scale()
+  if scale.abs() > max_digits { return none }
+  Fraction.of(digits.mul(power_of_ten(max(scale, 0))), power_of_ten(max(-scale, 0)))
+}
+
+// Writes the fraction with this many digits after the point. A tie is rounded away from zero.
+pub fn Fraction.to_fixed(self, places: Size) -> Text {
+  units = @numerator.mul(power_of_ten(places)).div_rounded(@denominator, :half_up)
+    else panic("a denominator isn't zero")
+  digits = units.magnitude.decimal().pad_start(places + 1, '0')
+  point = digits.size - places
+  sign = if units.negative { "-" } else { "" }
+  if places == 0 { "{sign}{digits}" } else { "{sign}{digits[..point]}.{digits[point..]}" }
+}
+
+// Returns the nearest float, or none if the fraction is too large for one.
+pub fn Fraction.to_float(self) -> F64? { @numerator.divide_to_float(@denominator) }
+
+fn power_of_ten(exponent: Size) -> Integer { Integer.from_int(10).pow(exponent) }
 
 type Canceled { top: Integer, bottom: Integer, factor: Integer }
 

@@ -41,3 +41,36 @@ test "numbers outgrow a machine word and come back" (a: Int, b: Int, c: Int) {
   expect x.add(y).sub(y) == x
   expect x.mul(y).div(y) == x
 }
+
+test "what's printed is read back" (top: Int, bottom: Denominator) {
+  fraction = Fraction(top, bottom)
+  expect Fraction.parse("{fraction}") == fraction
+}
+
+expect "{Fraction(2, -6)} {Fraction(6, 2)}" == "-1/3 3"
+
+test "decimals are read exactly" {
+  expect Fraction.parse("0.13") == Fraction(13, 100)
+  expect Fraction.parse("-.5") == Fraction(-1, 2)
+  expect Fraction.parse("4.7e3") == Fraction(4700)
+  expect Fraction.parse("25E-3") == Fraction(1, 40)
+  expect Fraction.parse("-0.0") == Fraction.zero()
+}
+
+test "other text is refused" {
+  expect Fraction.parse(each("", ".", "1/0", "1/", "/2", "1/2/3", "0.5/2", " 1", "inf")) is none
+}
+
+test "a number can't be made huge by accident" {
+  expect Fraction.parse(each("1e99999999999", "1e-99999999999999999999", "1e5001")) is none
+  expect Fraction.parse("1e5001", max_digits: 5001) is not none
+}
+
+test "it's rounded only for display" {
+  expect Fraction(2, 3).to_fixed(3) == "0.667"
+  expect Fraction(-1, 8).to_fixed(2) == "-0.13"
+  expect Fraction(-1, 1000).to_fixed(2) == "0.00"
+  expect Fraction(25, 2).to_fixed(0) == "13"
+  expect Fraction(1, 10).to_float() == 0.1
+  expect Fraction.parse("1e400")?.to_float() is none
+}
