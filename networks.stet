@@ -1,7 +1,69 @@
 // Linear networks of conductances and sources, reduced to how they behave at their named terminals.
+//
+// A *level* is a temperature, a pressure or a voltage, and a *flow* is heat, fluid or current. The
+// flow at a terminal is what enters the network there from outside.
 
 pub module
 
+part src/parts
+
 import ./src/fraction
+import ./src/linear { Linear }
 
 pub type Fraction = fraction.Fraction
+
+// For each terminal, a network keeps how the flow there depends on the levels, and nothing else. So
+// two networks are `==` exactly when they have the same terminals and behave the same at them.
+pub type Network { flows: Map<Text, Linear> }
+
+Network is Equal
+
+pub type Problem = negative_conductance(Part) | resistance_not_positive(Part)
+
+pub Problem is Shown {
+  fn text(self) -> Text {
+    match self {
+      :negative_conductance(part) => "a conductance can't be negative, in {part}"
+      :resistance_not_positive(part) => "a resistance has to be above zero, in {part}"
+    }
+  }
+}
+
+// The network with no terminals, which changes nothing that it's joined to.
+pub fn Network.empty() -> Network { Network { flows: Map() } }
+
+// Returns the terminals' names in order.
+pub fn Network.terminals(self) -> List<Text> { @flows.keys().sorted() }
+
+// Connects two networks at the terminals whose names they share. Those remain terminals.
+pub fn Network.join(take self, other: Network) -> Network {
+  for name, flow in other.flows { @add_flow(name, flow) }
+  self
+}
+
+fn Network.add_flow(edit self, name: Str, flow: Linear) {
+  @flows.get_or_insert(name, Linear.zero()).add_multiple(Fraction(1), flow)
+}
+
+// The flow at terminal i is offsets[i], plus coefficients[i][j] times the level at each terminal j.
+pub data Table {
+  terminals: List<Text>,
+  coefficients: List<List<Fraction>>,
+  offsets: List<Fraction>,
+}
+
+pub fn Network.table(self) -> Table {
+  terminals = @terminals()
+  Table {
+    coefficients: terminals.map(row => terminals.map(column => @flows[row].coefficient(column))),
+    offsets: terminals.map(row => @flows[row].constant),
+    terminals,
+  }
+}
+
+// Prints a line for each terminal, such as "flow at a = 2 [a] - 2 [b] + 3", where [a] is a's level.
+pub Network is Shown {
+  fn text(self) -> Text {
+    @terminals().map(name => "flow at {name} = {@flows[name]}").join("\n")
+  }
+}

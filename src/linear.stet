@@ -1,0 +1,68 @@
+// Quantities that depend linearly on the levels at named terminals.
+
+import ./fraction { Fraction }
+
+// The sum of a constant and of each terminal's level times its coefficient. A coefficient of zero
+// is never stored, so `==` compares values.
+pub type Linear {
+  pub readonly terms: Map<Text, Fraction> = Map(),
+  pub readonly constant: Fraction = Fraction.zero(),
+}
+
+// A quantity that depends on no level.
+pub fn Linear.fixed(take constant: Fraction) -> Linear { Linear { constant } }
+
+pub fn Linear.zero() -> Linear { Linear {} }
+
+// The level at one terminal.
+pub fn Linear.level(name: Str) -> Linear { Linear { terms: Map.of_pairs([(name, Fraction(1))]) } }
+
+pub fn Linear.coefficient(self, name: Str) -> Fraction { @terms.get(name) else Fraction.zero() }
+
+// Adds `factor` times another quantity to this one.
+pub fn Linear.add_multiple(edit self, factor: Fraction, other: Linear) {
+  for name, coefficient in other.terms {
+    sum = @coefficient(name).add(factor.mul(coefficient))
+    if sum.is_zero() { @terms.swap_remove(name) } else { @terms[name] = sum }
+  }
+
+  @constant = @constant.add(factor.mul(other.constant))
+}
+
+pub fn Linear.plus(take self, other: Linear) -> Linear {
+  @add_multiple(Fraction(1), other)
+  self
+}
+
+pub fn Linear.minus(take self, other: Linear) -> Linear {
+  @add_multiple(Fraction(-1), other)
+  self
+}
+
+pub fn Linear.times(self, factor: Fraction) -> Linear {
+  var product = Linear.zero()
+  product.add_multiple(factor, self)
+  product
+}
+
+// Prints as "1/2 [a] - 1/2 [b] + 3", where [a] is the level at a.
+pub Linear is Shown {
+  fn text(self) -> Text {
+    var text = ""
+    for name in @terms.keys().sorted() { add_term(edit text, @terms[name], " [{name}]") }
+    if text.is_empty() or not @constant.is_zero() { add_term(edit text, @constant, "") }
+    text
+  }
+}
+
+fn add_term(edit text: Text, amount: Fraction, suffix: Str) {
+  text.add(
+    if text.is_empty() {
+      "{amount}{suffix}"
+    } else if amount.sign() < 0 {
+      " - {amount.neg()}{suffix}"
+    } else {
+      " + {amount}{suffix}"
+    }
+  )
+}

@@ -1,0 +1,64 @@
+// Building a network from parts.
+
+part of networks
+
+// Each name in a part becomes a terminal.
+pub type Part =
+  // A terminal that needn't be connected to anything.
+  | terminal(name: Text)
+  // Carries `conductance` times the difference in level, from the higher end to the lower.
+  | conductor(a: Text, b: Text, conductance: Fraction)
+  // A conductor whose conductance is one divided by `resistance`.
+  | resistor(a: Text, b: Text, resistance: Fraction)
+  // A conductor to a level that never changes, such as the ground or the outdoor air.
+  | anchor(at: Text, conductance: Fraction, level: Fraction)
+  // Feeds in a steady flow, as a heater does. A negative one is a drain.
+  | source(at: Text, flow: Fraction)
+  // Moves a steady flow from one terminal to another, whatever their levels are.
+  | pump(from: Text, to: Text, flow: Fraction)
+  // Keeps `plus` above `minus` by `rise`, less what its own resistance takes from the flow.
+  | battery(minus: Text, plus: Text, rise: Fraction, resistance: Fraction)
+
+// Builds a network from parts, which are connected wherever they use the same name.
+pub fn Network.of(parts: [Part]) -> Network fails Problem {
+  var network = Network.empty()
+  for part in parts { network.add_part(part) }
+  network
+}
+
+fn Network.add_part(edit self, part: Part) fails Problem {
+  match part {
+    :terminal(name) => @add_flow(name, Linear.zero())
+    :conductor(a, b, conductance) => {
+      if conductance.sign() < 0 { fail :negative_conductance(part) }
+      @add_branch(a, b, level_difference(a, b).times(conductance))
+    }
+    :resistor(a, b, resistance) => {
+      conductance = conductance_of(resistance) else fail :resistance_not_positive(part)
+      @add_branch(a, b, level_difference(a, b).times(conductance))
+    }
+    :anchor(at, conductance, level) => {
+      if conductance.sign() < 0 { fail :negative_conductance(part) }
+      @add_flow(at, Linear.level(at).minus(Linear.fixed(level)).times(conductance))
+    }
+    :source(at, flow) => @add_flow(at, Linear.fixed(flow.neg()))
+    :pump(from, to, flow) => @add_branch(from, to, Linear.fixed(flow))
+    :battery(minus, plus, rise, resistance) => {
+      conductance = conductance_of(resistance) else fail :resistance_not_positive(part)
+      drive = level_difference(minus, plus).plus(Linear.fixed(rise))
+      @add_branch(minus, plus, drive.times(conductance))
+    }
+  }
+}
+
+// Adds a path on which a flow enters at one terminal and leaves at another.
+fn Network.add_branch(edit self, from: Str, to: Str, flow: Linear) {
+  @add_flow(from, flow)
+  @add_flow(to, flow.times(Fraction(-1)))
+}
+
+fn level_difference(a: Str, b: Str) -> Linear { Linear.level(a).minus(Linear.level(b)) }
+
+fn conductance_of(resistance: Fraction) -> Fraction? {
+  if resistance.sign() > 0 { resistance.inverse() } else { none }
+}

@@ -1,0 +1,58 @@
+import networks { Fraction, Network, Part, Table }
+
+test "each part has its own table" {
+  expect "{Network.of([:terminal("a")])}" == "flow at a = 0"
+  expect "{Network.of([:source("a", Fraction(3))])}" == "flow at a = -3"
+  expect "{Network.of([:anchor("a", Fraction(2), Fraction(5))])}" == "flow at a = 2 [a] - 10"
+  expect "{Network.of([:pump("a", "b", Fraction(3))])}" == "flow at a = 3\nflow at b = -3"
+  expect "{Network.of([:resistor("b", "a", Fraction(2))])}"
+    == "flow at a = 1/2 [a] - 1/2 [b]\nflow at b = -1/2 [a] + 1/2 [b]"
+  expect "{Network.of([:battery("a", "b", rise: Fraction(9), resistance: Fraction(1, 2))])}"
+    == "flow at a = 2 [a] - 2 [b] + 18\nflow at b = -2 [a] + 2 [b] - 18"
+}
+
+test "the table lists the terminals in order" {
+  network = Network.of([:source("c", Fraction(1)), :conductor("b", "a", Fraction(2))])
+  expect network.table() == Table {
+    terminals: ["a", "b", "c"],
+    coefficients: [
+      [Fraction(2), Fraction(-2), Fraction(0)],
+      [Fraction(-2), Fraction(2), Fraction(0)],
+      [Fraction(0), Fraction(0), Fraction(0)],
+    ],
+    offsets: [Fraction(0), Fraction(0), Fraction(-1)],
+  }
+}
+
+test "conductances that are joined side by side add up" {
+  two = Network.of([:conductor("a", "b", Fraction(2))])
+  three = Network.of([:resistor("b", "a", Fraction(1, 3))])
+  expect two.join(three) == Network.of([:conductor("a", "b", Fraction(5))])
+  expect two.join(Network.empty()) == two
+  expect two != three
+}
+
+test "a part that has no effect leaves only its terminals" {
+  part: Part = each(
+    :conductor("a", "b", Fraction(0)),
+    :resistor("a", "a", Fraction(4)),
+    :battery("b", "b", Fraction(9), Fraction(1)),
+    :pump("a", "a", Fraction(1)),
+    :anchor("a", Fraction(0), Fraction(7)),
+  )
+
+  bare = Network.of([:terminal("a"), :terminal("b")])
+  expect bare.join(Network.of([part])) == bare
+  expect bare != Network.of([:terminal("a")])
+}
+
+test "a negative conductance is refused" {
+  part: Part = each(:conductor("a", "b", Fraction(-1)), :anchor("a", Fraction(-1), Fraction(0)))
+  expect Network.of([part]) fails :negative_conductance(refused) and refused == part
+}
+
+test "a resistance has to be above zero" {
+  resistance = Fraction(each(0, -1))
+  part: Part = each(:resistor("a", "b", resistance), :battery("a", "b", Fraction(9), resistance))
+  expect Network.of([part]) fails :resistance_not_positive(refused) and refused == part
+}
