@@ -19,6 +19,13 @@ pub fn Linear.level(name: Str) -> Linear { Linear { terms: Map.of_pairs([(name, 
 
 pub fn Linear.coefficient(self, name: Str) -> Fraction { @terms.get(name) else Fraction.zero() }
 
+// How much the quantity changes when every level rises by one.
+pub fn Linear.sum_of_coefficients(self) -> Fraction {
+  var sum = Fraction.zero()
+  for _, coefficient in @terms { sum = sum.add(coefficient) }
+  sum
+}
+
 // Adds `factor` times another quantity to this one.
 pub fn Linear.add_multiple(edit self, factor: Fraction, other: Linear) {
   for name, coefficient in other.terms {

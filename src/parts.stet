@@ -1,4 +1,4 @@
-// Building a network from parts.
+// Building a network from parts, and turning it back into them.
 
 part of networks
 
@@ -61,4 +61,30 @@ fn level_difference(a: Str, b: Str) -> Linear { Linear.level(a).minus(Linear.lev
 
 fn conductance_of(resistance: Fraction) -> Fraction? {
   if resistance.sign() > 0 { resistance.inverse() } else { none }
+}
+
+// Returns parts that build this network and name nothing but its terminals. There's at most one
+// conductor between two terminals, and at most one anchor or source at each. Equal networks give
+// the same list.
+pub fn Network.parts(self) -> List<Part> {
+  var parts = List<Part>()
+  for name in @terminals() {
+    flow = @flows[name]
+    if own_part(name, flow) is some(part) { parts.push(part) }
+    for other in flow.terms.keys().sorted() {
+      if name < other { parts.push(:conductor(name, other, flow.terms[other].neg())) }
+    }
+  }
+
+  parts
+}
+
+// Returns the part that accounts for whatever a terminal's conductors don't, if it needs one.
+fn own_part(name: Str, flow: Linear) -> Part? {
+  // Raising every level together changes nothing in a conductor, so it only shows the anchor.
+  conductance = flow.sum_of_coefficients()
+  supply = flow.constant.neg()
+  if supply.div(conductance) is some(level) { return :anchor(name, conductance, level) }
+  if not supply.is_zero() { return :source(name, supply) }
+  if flow.terms.is_empty() { :terminal(name) } else { none }
 }

@@ -1,4 +1,5 @@
 import networks { Fraction, Network, Part, Table }
+import ./samples { Sketch, network_of }
 
 test "each part has its own table" {
   expect "{Network.of([:terminal("a")])}" == "flow at a = 0"
@@ -55,4 +56,37 @@ test "a resistance has to be above zero" {
   resistance = Fraction(each(0, -1))
   part: Part = each(:resistor("a", "b", resistance), :battery("a", "b", Fraction(9), resistance))
   expect Network.of([part]) fails :resistance_not_positive(refused) and refused == part
+}
+
+test "joining is the same as building from all the parts" (
+  left: List<Sketch>,
+  right: List<Sketch>,
+) {
+  whole = network_of(left + right)
+  expect network_of(left).join(network_of(right)) == whole
+  expect network_of(right).join(network_of(left)) == whole
+}
+
+test "a network's parts build it again" (sketches: List<Sketch>) {
+  network = network_of(sketches)
+  expect Network.of(network.parts()) == network
+  expect network_of(sketches.reversed()).parts() == network.parts()
+}
+
+test "parts that act together come back as one" {
+  network = Network.of([
+    :terminal("d"),
+    :battery("b", "a", rise: Fraction(6), resistance: Fraction(2)),
+    :resistor("a", "b", Fraction(2)),
+    :anchor("c", Fraction(1), Fraction(10)),
+    :anchor("c", Fraction(3), Fraction(2)),
+  ])
+
+  expect network.parts() == [
+    :source("a", Fraction(3)),
+    :conductor("a", "b", Fraction(1)),
+    :source("b", Fraction(-3)),
+    :anchor("c", Fraction(4), Fraction(4)),
+    :terminal("d"),
+  ]
 }
