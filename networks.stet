@@ -5,7 +5,7 @@
 
 pub module
 
-part src/parts
+part src/parts, src/floating
 
 import ./src/fraction
 import ./src/linear { Linear }

@@ -1,0 +1,45 @@
+// Finding the sections whose level nothing fixes.
+
+part of networks
+
+// The names of terminals that are connected to each other, in order.
+pub type Section = List<Text>
+
+// Returns each section that has no path to an anchor, so that all of its levels could rise together
+// with no change in any flow. A pump isn't a path, since its flow doesn't depend on any level.
+pub fn Network.floating(self) -> List<Section> { @floating_among(Set.of(@flows.keys())) }
+
+// Returns the sections of `free` that float when every other terminal's level is fixed.
+fn Network.floating_among(self, free: Set<Text>) -> List<Section> {
+  var sections = List<Section>(), seen = Set<Text>()
+  for start in free.keys().sorted() {
+    if seen.has(start) { continue }
+    section = @section_of(start, free)
+    seen.extend(section)
+    if not section.any(name => @is_tied(name, free)) { sections.push(section) }
+  }
+
+  sections
+}
+
+// Returns the terminals that `start` reaches by conductors without leaving `free`.
+fn Network.section_of(self, start: Str, free: Set<Text>) -> Section {
+  var reached = Set<Text>(), waiting: List<Text> = [start]
+  while waiting.pop() is some(name) {
+    if reached.has(name) { continue }
+    for neighbor, _ in @flows[name].terms {
+      if free.has(neighbor) and not reached.has(neighbor) { waiting.push(neighbor) }
+    }
+
+    reached.add(name)
+  }
+
+  reached.keys().sorted()
+}
+
+// Whether a terminal has an anchor, or a conductor to a terminal that isn't free.
+fn Network.is_tied(self, name: Str, free: Set<Text>) -> Bool {
+  flow = @flows[name]
+  flow.terms.any((neighbor, _) => not free.has(neighbor))
+    or not flow.sum_of_coefficients().is_zero()
+}

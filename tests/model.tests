@@ -1,0 +1,56 @@
+// A slow, plain model of a list of parts, written from the physics. Of the package, it uses only
+// the Part type and the fractions, which have tests of their own.
+
+import networks { Fraction, Part }
+
+// Returns every name that the parts use, in order.
+pub fn names_in(parts: [Part]) -> List<Text> {
+  var names = Set<Text>()
+  for part in parts {
+    match part {
+      :terminal(at) | :anchor(at, _, _) | :source(at, _) => names.add(at)
+      :conductor(a, b, _) | :resistor(a, b, _) | :pump(a, b, _) | :battery(a, b, _, _) => {
+        names.add(a)
+        names.add(b)
+      }
+    }
+  }
+
+  names.keys().sorted()
+}
+
+// Returns the two ends of a part whose flow depends on the difference between their levels.
+fn path_in(part: Part) -> (Text, Text)? {
+  match part {
+    :conductor(a, b, conductance) if not conductance.is_zero() => (a, b)
+    :resistor(a, b, _) | :battery(a, b, _, _) => (a, b)
+    else => none
+  }
+}
+
+// Returns the names that have a path to one of `starts`, in order.
+pub fn reached_from(parts: [Part], starts: [Text]) -> List<Text> {
+  var reached = Set.of(starts)
+  for _ in names_in(parts) {
+    for (a, b) in parts.filter_map(path_in) {
+      if reached.has(a) or reached.has(b) { reached.extend([a, b]) }
+    }
+  }
+
+  reached.keys().sorted()
+}
+
+pub fn anchored_names(parts: [Part]) -> List<Text> {
+  parts.filter_map(part => if part is :anchor(at, g, _) and not g.is_zero() { at } else { none })
+}
+
+// Returns the sections that have no path to an anchor, or to a name whose level is held.
+pub fn floating_sections(parts: [Part], held: [Text]) -> List<List<Text>> {
+  fixed = reached_from(parts, anchored_names(parts) + held)
+  var sections = List<List<Text>>()
+  for name in names_in(parts) {
+    if not fixed.has(name) { sections.push_unique(reached_from(parts, [name])) }
+  }
+
+  sections
+}
