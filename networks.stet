@@ -5,7 +5,7 @@
 
 pub module
 
-part src/parts, src/floating
+part src/parts, src/floating, src/hiding
 
 import ./src/fraction
 import ./src/linear { Linear }
@@ -18,13 +18,22 @@ pub type Network { flows: Map<Text, Linear> }
 
 Network is Equal
 
-pub type Problem = negative_conductance(Part) | resistance_not_positive(Part)
+pub type Problem =
+  | negative_conductance(Part)
+  | resistance_not_positive(Part)
+  | unknown_terminal(Text)
+  | floating(List<Section>)
 
 pub Problem is Shown {
   fn text(self) -> Text {
     match self {
       :negative_conductance(part) => "a conductance can't be negative, in {part}"
       :resistance_not_positive(part) => "a resistance has to be above zero, in {part}"
+      :unknown_terminal(name) => "there's no terminal named {name}"
+      :floating(sections) => {
+        names = sections.map(section => section.join(", ")).join("; ")
+        "floating, with nothing to fix the level: {names}"
+      }
     }
   }
 }
@@ -34,6 +43,10 @@ pub fn Network.empty() -> Network { Network { flows: Map() } }
 
 // Returns the terminals' names in order.
 pub fn Network.terminals(self) -> List<Text> { @flows.keys().sorted() }
+
+fn Network.check_terminal(self, name: Str) fails Problem {
+  if not @flows.has(name) { fail :unknown_terminal(name) }
+}
 
 // Connects two networks at the terminals whose names they share. Those remain terminals.
 pub fn Network.join(take self, other: Network) -> Network {

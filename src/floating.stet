@@ -9,6 +9,11 @@ pub type Section = List<Text>
 // with no change in any flow. A pump isn't a path, since its flow doesn't depend on any level.
 pub fn Network.floating(self) -> List<Section> { @floating_among(Set.of(@flows.keys())) }
 
+fn Network.check_not_floating(self, free: Set<Text>) fails Problem {
+  sections = @floating_among(free)
+  if not sections.is_empty() { fail :floating(sections) }
+}
+
 // Returns the sections of `free` that float when every other terminal's level is fixed.
 fn Network.floating_among(self, free: Set<Text>) -> List<Section> {
   var sections = List<Section>(), seen = Set<Text>()

@@ -52,6 +52,18 @@ pub fn Linear.times(self, factor: Fraction) -> Linear {
   product
 }
 
+// Returns the level at `name` that makes this quantity zero, in terms of the other levels. Returns
+// none if the quantity doesn't depend on that level.
+pub fn Linear.solved_for(take self, name: Str) -> Linear? {
+  coefficient = try @terms.swap_remove(name)
+  @times(try coefficient.neg().inverse())
+}
+
+// Writes `level` in place of the level at `name`.
+pub fn Linear.substitute(edit self, name: Str, level: Linear) {
+  if @terms.swap_remove(name) is some(coefficient) { @add_multiple(coefficient, level) }
+}
+
 // Prints as "1/2 [a] - 1/2 [b] + 3", where [a] is the level at a.
 pub Linear is Shown {
   fn text(self) -> Text {

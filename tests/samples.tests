@@ -31,3 +31,13 @@ fn part_of(sketch: Sketch) -> Part {
 }
 
 pub fn network_of(sketches: [Sketch]) -> Network { Network.of(parts_of(sketches)) }
+
+// Returns those of the names that are terminals, once each, in the order given.
+pub fn terminals_among(network: Network, names: [Name]) -> List<Text> {
+  var chosen = List<Text>()
+  for name in names {
+    if network.terminals().has(name.name) { chosen.push_unique(name.name) }
+  }
+
+  chosen
+}

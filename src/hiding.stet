@@ -1,0 +1,63 @@
+// Hiding junctions. Nothing enters a hidden junction from outside, so its level is the one that
+// makes its flow zero, and that can be written in its place in every other flow.
+
+part of networks
+
+// Turns these terminals into interior junctions, of which the result keeps no trace. It fails with
+// `floating` if they include the whole of a floating section, whose sources would be lost.
+pub fn Network.hide(take self, names: [Text]) -> Network fails Problem {
+  for name in names { @check_terminal(name) }
+  junctions = Set.of(names)
+  @check_not_floating(junctions)
+  @eliminate_all(junctions)
+  self
+}
+
+// Hides every terminal but these.
+pub fn Network.keep(take self, names: [Text]) -> Network fails Problem {
+  for name in names { @check_terminal(name) }
+  others = Set.of(@flows.keys()).difference(Set.of(names))
+  @hide(others.keys())
+}
+
+// Eliminating a junction connects all of its neighbors to each other. The order doesn't change the
+// result, so the one with the fewest neighbors goes first, which keeps the table sparse.
+fn Network.eliminate_all(edit self, junctions: Set<Text>) {
+  var queue = Heap<Candidate>()
+  for name in junctions { queue.push(@candidate(name), goes_before) }
+  while queue.pop(goes_before) is some(next) {
+    // A junction is queued again whenever its neighbors change, so this entry may be out of date.
+    if not @flows.has(next.name) or next != @candidate(next.name) { continue }
+    level = @eliminate(next.name)
+    for neighbor, _ in level.terms {
+      if junctions.has(neighbor) { queue.push(@candidate(neighbor), goes_before) }
+    }
+  }
+}
+
+type Candidate { name: Text, term_count: Size }
+
+fn Network.candidate(self, name: Str) -> Candidate {
+  Candidate { name, term_count: @flows[name].terms.size }
+}
+
+fn goes_before(a: Candidate, b: Candidate) -> Bool { a.term_count < b.term_count }
+
+// Removes one junction, and returns its level in terms of the terminals that remain.
+fn Network.eliminate(edit self, name: Str) -> Linear {
+  level = @flows[name].solved_for(name) else panic("a junction that doesn't float conducts")
+  _ = @remove(name, level)
+  level
+}
+
+// Removes a terminal whose level is known in terms of the others, and returns the flow it had.
+fn Network.remove(edit self, name: Str, level: Linear) -> Linear {
+  flow = @flows.swap_remove(name) else panic("only a terminal is removed")
+
+  // Conductors work both ways, so the flows that depend on this level are those of its neighbors.
+  for neighbor, _ in flow.terms {
+    if edit @flows.get(neighbor) is some(other) { other.substitute(name, level) }
+  }
+
+  flow
+}
