@@ -5,7 +5,7 @@
 
 pub module
 
-part src/parts, src/floating, src/hiding
+part src/parts, src/floating, src/hiding, src/solving
 
 import ./src/fraction
 import ./src/linear { Linear }
@@ -22,6 +22,7 @@ pub type Problem =
   | negative_conductance(Part)
   | resistance_not_positive(Part)
   | unknown_terminal(Text)
+  | repeated(Text)
   | floating(List<Section>)
 
 pub Problem is Shown {
@@ -30,6 +31,7 @@ pub Problem is Shown {
       :negative_conductance(part) => "a conductance can't be negative, in {part}"
       :resistance_not_positive(part) => "a resistance has to be above zero, in {part}"
       :unknown_terminal(name) => "there's no terminal named {name}"
+      :repeated(name) => "the terminal {name} is given twice"
       :floating(sections) => {
         names = sections.map(section => section.join(", ")).join("; ")
         "floating, with nothing to fix the level: {names}"
@@ -46,6 +48,16 @@ pub fn Network.terminals(self) -> List<Text> { @flows.keys().sorted() }
 
 fn Network.check_terminal(self, name: Str) fails Problem {
   if not @flows.has(name) { fail :unknown_terminal(name) }
+}
+
+// Checks that each name is a terminal's, and that none is given twice.
+fn Network.check_distinct_terminals(self, names: [Text]) fails Problem {
+  var seen = Set<Text>()
+  for name in names {
+    @check_terminal(name)
+    if seen.has(name) { fail :repeated(name) }
+    seen.add(name)
+  }
 }
 
 // Connects two networks at the terminals whose names they share. Those remain terminals.

@@ -9,7 +9,7 @@ pub fn Network.hide(take self, names: [Text]) -> Network fails Problem {
   for name in names { @check_terminal(name) }
   junctions = Set.of(names)
   @check_not_floating(junctions)
-  @eliminate_all(junctions)
+  @eliminate_all(junctions, (_, _) => {})
   self
 }
 
@@ -20,15 +20,18 @@ pub fn Network.keep(take self, names: [Text]) -> Network fails Problem {
   @hide(others.keys())
 }
 
+// Eliminates junctions that don't float, and reports each one's level in terms of what remains.
+//
 // Eliminating a junction connects all of its neighbors to each other. The order doesn't change the
 // result, so the one with the fewest neighbors goes first, which keeps the table sparse.
-fn Network.eliminate_all(edit self, junctions: Set<Text>) {
+fn Network.eliminate_all(edit self, junctions: Set<Text>, report: fn(Str, Linear)) {
   var queue = Heap<Candidate>()
   for name in junctions { queue.push(@candidate(name), goes_before) }
   while queue.pop(goes_before) is some(next) {
     // A junction is queued again whenever its neighbors change, so this entry may be out of date.
     if not @flows.has(next.name) or next != @candidate(next.name) { continue }
     level = @eliminate(next.name)
+    report(next.name, level)
     for neighbor, _ in level.terms {
       if junctions.has(neighbor) { queue.push(@candidate(neighbor), goes_before) }
     }

@@ -19,6 +19,13 @@ pub fn Linear.level(name: Str) -> Linear { Linear { terms: Map.of_pairs([(name, 
 
 pub fn Linear.coefficient(self, name: Str) -> Fraction { @terms.get(name) else Fraction.zero() }
 
+// Works the quantity out. `levels` has to have every level that it depends on.
+pub fn Linear.value(self, levels: Map<Text, Fraction>) -> Fraction {
+  var sum = @constant
+  for name, coefficient in @terms { sum = sum.add(coefficient.mul(levels[name])) }
+  sum
+}
+
 // How much the quantity changes when every level rises by one.
 pub fn Linear.sum_of_coefficients(self) -> Fraction {
   var sum = Fraction.zero()

@@ -54,3 +54,39 @@ pub fn floating_sections(parts: [Part], held: [Text]) -> List<List<Text>> {
 
   sections
 }
+
+fn drop(levels: Map<Text, Fraction>, from: Str, to: Str) -> Fraction {
+  levels[from].sub(levels[to])
+}
+
+fn through(resistance: Fraction, drive: Fraction) -> Fraction {
+  drive.div(resistance) else panic("a resistance is above zero")
+}
+
+// Returns what a part carries away from each of its ends.
+fn carried_by(part: Part, levels: Map<Text, Fraction>) -> List<(Text, Fraction)> {
+  match part {
+    :terminal(_) => []
+    :anchor(at, conductance, level) => [(at, conductance.mul(levels[at].sub(level)))]
+    :source(at, flow) => [(at, flow.neg())]
+    :conductor(a, b, conductance) => between(a, b, conductance.mul(drop(levels, a, b)))
+    :resistor(a, b, resistance) => between(a, b, through(resistance, drop(levels, a, b)))
+    :pump(from, to, flow) => between(from, to, flow)
+    :battery(minus, plus, rise, resistance) =>
+      between(plus, minus, through(resistance, drop(levels, plus, minus).sub(rise)))
+  }
+}
+
+fn between(from: Text, to: Text, flow: Fraction) -> List<(Text, Fraction)> {
+  [(from, flow), (to, flow.neg())]
+}
+
+// Returns what has to enter at each name to keep it at these levels.
+pub fn flows_at(parts: [Part], levels: Map<Text, Fraction>) -> Map<Text, Fraction> {
+  var flows = Map.of(names_in(parts), name => (name, Fraction(0)))
+  for part in parts {
+    for (name, flow) in carried_by(part, levels) { flows[name] = flows[name].add(flow) }
+  }
+
+  flows
+}

@@ -1,6 +1,6 @@
 // Generated networks. They have few names and small numbers, so that parts often meet and cancel.
 
-import networks { Fraction, Network, Part }
+import networks { Condition, Fraction, Network, Part }
 
 pub type Name = a | b | c | d | e | f
 pub type Amount = Int where -6 <= it <= 6
@@ -40,4 +40,18 @@ pub fn terminals_among(network: Network, names: [Name]) -> List<Text> {
   }
 
   chosen
+}
+
+pub data Setting { at: Name, is_held: Bool, amount: Amount }
+
+// Returns a condition for each of the terminals that has a setting.
+pub fn conditions_for(terminals: [Text], settings: [Setting]) -> List<Condition> {
+  var conditions = List<Condition>()
+  for name in terminals {
+    setting = settings.first_where(setting => setting.at.name == name) else continue
+    amount = Fraction(setting.amount)
+    conditions.push(if setting.is_held { :level(name, amount) } else { :flow(name, amount) })
+  }
+
+  conditions
 }
