@@ -5,7 +5,7 @@
 
 pub module
 
-part src/parts, src/floating, src/hiding, src/solving
+part src/parts, src/floating, src/hiding, src/wiring, src/solving
 
 import ./src/fraction
 import ./src/linear { Linear }
@@ -23,6 +23,7 @@ pub type Problem =
   | resistance_not_positive(Part)
   | unknown_terminal(Text)
   | repeated(Text)
+  | name_taken(Text)
   | floating(List<Section>)
 
 pub Problem is Shown {
@@ -32,6 +33,7 @@ pub Problem is Shown {
       :resistance_not_positive(part) => "a resistance has to be above zero, in {part}"
       :unknown_terminal(name) => "there's no terminal named {name}"
       :repeated(name) => "the terminal {name} is given twice"
+      :name_taken(name) => "two terminals would be named {name}"
       :floating(sections) => {
         names = sections.map(section => section.join(", ")).join("; ")
         "floating, with nothing to fix the level: {names}"

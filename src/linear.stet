@@ -71,6 +71,12 @@ pub fn Linear.substitute(edit self, name: Str, level: Linear) {
   if @terms.swap_remove(name) is some(coefficient) { @add_multiple(coefficient, level) }
 }
 
+// `new_names` has to have a different name for each level that the quantity depends on.
+pub fn Linear.renamed(self, new_names: Map<Text, Text>) -> Linear {
+  terms = Map.of_pairs(@terms.map((name, coefficient) => (new_names[name], coefficient)))
+  Linear { terms, constant: @constant }
+}
+
 // Prints as "1/2 [a] - 1/2 [b] + 3", where [a] is the level at a.
 pub Linear is Shown {
   fn text(self) -> Text {

@@ -90,3 +90,17 @@ pub fn flows_at(parts: [Part], levels: Map<Text, Fraction>) -> Map<Text, Fractio
 
   flows
 }
+
+// Returns the same part, attached to other names.
+pub fn renamed(part: Part, new_name: fn(Text) -> Text) -> Part {
+  match part {
+    :terminal(at) => :terminal(new_name(at))
+    :anchor(at, conductance, level) => :anchor(new_name(at), conductance, level)
+    :source(at, flow) => :source(new_name(at), flow)
+    :conductor(a, b, conductance) => :conductor(new_name(a), new_name(b), conductance)
+    :resistor(a, b, resistance) => :resistor(new_name(a), new_name(b), resistance)
+    :pump(from, to, flow) => :pump(new_name(from), new_name(to), flow)
+    :battery(minus, plus, rise, resistance) =>
+      :battery(new_name(minus), new_name(plus), rise, resistance)
+  }
+}
