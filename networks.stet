@@ -5,7 +5,7 @@
 
 pub module
 
-part src/parts, src/floating, src/hiding, src/wiring, src/solving
+part src/parts, src/floating, src/hiding, src/wiring, src/solving, src/resistance
 
 import ./src/fraction
 import ./src/linear { Linear }

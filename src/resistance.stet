@@ -1,0 +1,40 @@
+// Resistance: how far a level moves for each unit of extra flow. Sources don't affect it, and
+// nothing enters at the terminals that aren't asked about.
+
+part of networks
+
+// Returns the resistance that a flow meets if it enters at one terminal and leaves at the other. It
+// may pass out through one anchor and back in through another. Returns none if it has no path.
+pub fn Network.resistance(self, a: Str, b: Str) -> Fraction? fails Problem {
+  seen = @seen_from([a, b])
+  if a == b { return Fraction.zero() }
+
+  direct = seen.flows[a].coefficient(b).neg()
+  by_anchors = in_series(seen.flows[a].sum_of_coefficients(), seen.flows[b].sum_of_coefficients())
+  direct.add(by_anchors).inverse()
+}
+
+// Returns the resistance between a terminal and all of the anchors, or none if it's floating.
+pub fn Network.resistance_to_anchors(self, name: Str) -> Fraction? fails Problem {
+  @seen_from([name]).flows[name].coefficient(name).inverse()
+}
+
+// Reduces the network to these terminals. Sections that they can't reach are left out, so it
+// doesn't matter whether those float.
+fn Network.seen_from(self, names: [Text]) -> Network fails Problem {
+  terminals = Set.of(@flows.keys())
+  var reached = Network.empty()
+  for name in names {
+    @check_terminal(name)
+    if reached.flows.has(name) { continue }
+    for member in @section_of(name, terminals) { reached.flows[member] = @flows[member] }
+  }
+
+  reached.keep(names)
+}
+
+// Returns the conductance of two conductors, one after the other.
+fn in_series(first: Fraction, second: Fraction) -> Fraction {
+  // The sum is only zero if neither conducts.
+  first.mul(second).div(first.add(second)) else Fraction.zero()
+}
