@@ -122,7 +122,10 @@ type Canceled { top: Integer, bottom: Integer, factor: Integer }
 // Divides two numbers by their greatest common factor. The bottom one has to be positive.
 fn cancel(top: Integer, bottom: Integer) -> Canceled {
   factor = top.magnitude.gcd(bottom.magnitude).to_integer()
-  if factor.to_int() == 1 { return Canceled { top, bottom, factor } }
+  if factor.to_int() == 1 {
+    return Canceled { top: copy top, bottom: copy bottom, factor }
+  }
+
   Canceled { top: divide_exactly(top, factor), bottom: divide_exactly(bottom, factor), factor }
 }
 

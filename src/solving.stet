@@ -17,7 +17,7 @@ pub data Solution { levels: Map<Text, Fraction>, flows: Map<Text, Fraction> }
 pub fn Network.solve(self, conditions: [Condition]) -> Solution fails Problem {
   @check_distinct_terminals(conditions.map(condition => condition.terminal()))
 
-  var rest = self, levels = Map<Text, Fraction>()
+  var rest = copy self, levels = Map<Text, Fraction>()
   for condition in conditions {
     match condition {
       :level(at, level) => {
