@@ -13,3 +13,13 @@
 5. Two networks are equal exactly when they have the same terminals and behave the same there.
 6. A value turned back into parts has no interior junctions, and those parts build the same value.
 7. No number is ever rounded or overflows.
+
+## Other rules
+- A terminal stays a terminal until it's hidden, merged or held, even if nothing is connected to it or all of its parts cancel.
+- Names are compared exactly, and lists of them are in the order of their bytes.
+- A pump, a source and a conductance of zero aren't paths: they don't stop a section from floating.
+- `solve` fails if any section floats, even one that has no condition or whose flows balance. `resistance` doesn't need a fixed level, and ignores the sections that it can't reach.
+- All anchors lead to one outside, so the resistance between two anchored terminals includes the way round through it. Sources don't affect a resistance, and a terminal's resistance to itself is zero.
+- `hide` and `keep` accept a name twice. `solve` and `rename` fail with `repeated`, since the two could disagree.
+- `rename` changes all of its names at once, and never connects two terminals.
+- `parts` returns only conductors, anchors, sources and bare terminals. A battery or a pump comes back as a source at each end.
