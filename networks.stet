@@ -9,8 +9,10 @@ part src/parts, src/floating, src/hiding, src/wiring, src/solving, src/resistanc
 
 import ./src/fraction
 import ./src/linear { Linear }
+import ./src/ratio
 
 pub type Fraction = fraction.Fraction
+pub type Ratio = ratio.Ratio  // What a fraction is worth, in claims.
 
 // For each terminal, a network keeps how the flow there depends on the levels, and nothing else. So
 // two networks are `==` exactly when they have the same terminals and behave the same at them.

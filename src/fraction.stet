@@ -2,15 +2,20 @@
 
 import big { Integer }
 import decimal
+import ./ratio { Ratio, ratio }
 
 // A fraction is always in lowest terms with a positive denominator, so `==` compares values.
 pub type Fraction { pub readonly numerator: Integer, pub readonly denominator: Integer }
+  claim @denominator.value() > 0
 
 Fraction is Equal
+
+pub spec fn Fraction.value(self) -> Ratio { ratio(@numerator.value(), @denominator.value()) }
 
 // Fraction(3) is three, and Fraction(13, 100) is 0.13.
 pub fn Fraction.new(numerator: Int, denominator: Int = 1) -> Fraction {
   require denominator != 0
+  claim result.value().equals(ratio(numerator, denominator))
 
   Fraction.of(Integer.from_int(numerator), Integer.from_int(denominator))
     else panic("the denominator isn't zero")
@@ -18,6 +23,11 @@ pub fn Fraction.new(numerator: Int, denominator: Int = 1) -> Fraction {
 
 // Returns none if the denominator is zero.
 pub fn Fraction.of(numerator: Integer, denominator: Integer) -> Fraction? {
+  claim (result is none) == (denominator.value() == 0)
+  claim if result is some(made) {
+    made.value().equals(ratio(numerator.value(), denominator.value()))
+  }
+
   if denominator.is_zero() { return none }
   signed = if denominator.negative { numerator.neg() } else { numerator }
   lowest = cancel(signed, denominator.abs())
@@ -25,24 +35,42 @@ pub fn Fraction.of(numerator: Integer, denominator: Integer) -> Fraction? {
 }
 
 pub fn Fraction.zero() -> Fraction {
+  claim result.value() == ratio(0, 1)
+
   Fraction { numerator: Integer.from_int(0), denominator: Integer.from_int(1) }
 }
 
-pub fn Fraction.is_zero(self) -> Bool { @numerator.is_zero() }
+pub fn Fraction.is_zero(self) -> Bool {
+  claim result == (@value().top == 0)
+
+  @numerator.is_zero()
+}
 
 // Returns -1, 0 or 1, as the fraction is negative, zero or positive.
-pub fn Fraction.sign(self) -> Int { @numerator.sign() }
+pub fn Fraction.sign(self) -> Int {
+  claim result == if @value().top < 0 { -1 } else if @value().top == 0 { 0 } else { 1 }
+
+  @numerator.sign()
+}
 
 // Returns -1, 0 or 1, as this fraction is less than, equal to or greater than the other.
 pub fn Fraction.compare(self, other: Fraction) -> Int {
+  spec difference = @value().plus(other.value().negated())
+
+  claim result == if difference.top < 0 { -1 } else if difference.top == 0 { 0 } else { 1 }
+
   @numerator.mul(other.denominator).compare(other.numerator.mul(@denominator))
 }
 
 pub fn Fraction.neg(self) -> Fraction {
+  claim result.value() == @value().negated()
+
   Fraction { numerator: @numerator.neg(), denominator: @denominator }
 }
 
 pub fn Fraction.add(self, other: Fraction) -> Fraction {
+  claim result.value().equals(@value().plus(other.value()))
+
   // Only a factor that the denominators share can cancel, which keeps the second gcd small.
   denominators = cancel(@denominator, other.denominator)
   sum = @numerator.mul(denominators.bottom).add(other.numerator.mul(denominators.top))
@@ -53,9 +81,15 @@ pub fn Fraction.add(self, other: Fraction) -> Fraction {
   }
 }
 
-pub fn Fraction.sub(self, other: Fraction) -> Fraction { @add(other.neg()) }
+pub fn Fraction.sub(self, other: Fraction) -> Fraction {
+  claim result.value().equals(@value().plus(other.value().negated()))
+
+  @add(other.neg())
+}
 
 pub fn Fraction.mul(self, other: Fraction) -> Fraction {
+  claim result.value().equals(@value().times(other.value()))
+
   // Canceling crosswise first leaves the product in lowest terms.
   left = cancel(@numerator, other.denominator)
   right = cancel(other.numerator, @denominator)
@@ -64,6 +98,9 @@ pub fn Fraction.mul(self, other: Fraction) -> Fraction {
 
 // Returns one divided by this fraction, or none if it's zero.
 pub fn Fraction.inverse(self) -> Fraction? {
+  claim (result is none) == @is_zero()
+  claim if result is some(inverse) { inverse.value().equals(@value().inverted()) }
+
   if @is_zero() { return none }
   Fraction {
     numerator: if @numerator.negative { @denominator.neg() } else { @denominator },
@@ -72,7 +109,14 @@ pub fn Fraction.inverse(self) -> Fraction? {
 }
 
 // Returns none if the divisor is zero.
-pub fn Fraction.div(self, divisor: Fraction) -> Fraction? { @mul(try divisor.inverse()) }
+pub fn Fraction.div(self, divisor: Fraction) -> Fraction? {
+  claim (result is none) == divisor.is_zero()
+  claim if result is some(quotient) {
+    quotient.value().equals(@value().times(divisor.value().inverted()))
+  }
+
+  @mul(try divisor.inverse())
+}
 
 // Prints as "3" or "-1/3".
 pub Fraction is Shown {
@@ -119,8 +163,13 @@ fn power_of_ten(exponent: Size) -> Integer { Integer.from_int(10).pow(exponent) 
 
 type Canceled { top: Integer, bottom: Integer, factor: Integer }
 
-// Divides two numbers by their greatest common factor. The bottom one has to be positive.
+// Divides two numbers by their greatest common factor.
 fn cancel(top: Integer, bottom: Integer) -> Canceled {
+  proved require bottom.value() > 0
+  claim result.factor.value() > 0 and result.bottom.value() > 0
+  claim top.value() == result.top.value() * result.factor.value()
+  claim bottom.value() == result.bottom.value() * result.factor.value()
+
   factor = top.magnitude.gcd(bottom.magnitude).to_integer()
   if factor.to_int() == 1 {
     return Canceled { top: copy top, bottom: copy bottom, factor }
@@ -130,6 +179,8 @@ fn cancel(top: Integer, bottom: Integer) -> Canceled {
 }
 
 fn divide_exactly(number: Integer, factor: Integer) -> Integer {
+  claim factor.value() != 0 and number.value() == result.value() * factor.value()
+
   division = number.div_rem_truncated(factor) else panic("a common factor isn't zero")
   if not division.remainder.is_zero() { panic("a common factor leaves no remainder") }
   division.quotient
