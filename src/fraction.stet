@@ -96,6 +96,13 @@ pub fn Fraction.mul(self, other: Fraction) -> Fraction {
   Fraction { numerator: left.top.mul(right.top), denominator: left.bottom.mul(right.bottom) }
 }
 
+// Returns this fraction plus the product of two others.
+pub fn Fraction.add_product(self, a: Fraction, b: Fraction) -> Fraction {
+  claim result.value().equals(@value().plus(a.value().times(b.value())))
+
+  @add(a.mul(b))
+}
+
 // Returns one divided by this fraction, or none if it's zero.
 pub fn Fraction.inverse(self) -> Fraction? {
   claim (result is none) == @is_zero()
