@@ -6,13 +6,14 @@
 pub module
 
 part src/parts, src/floating, src/hiding, src/wiring, src/solving, src/resistance
+part src/meaning, proofs/elimination
 
 import ./src/fraction
 import ./src/linear { Linear }
-import ./src/ratio
+import ./src/ratio as ratios { equal_products, equal_sums, equals_through, ratio }
 
 pub type Fraction = fraction.Fraction
-pub type Ratio = ratio.Ratio  // What a fraction is worth, in claims.
+pub type Ratio = ratios.Ratio  // What a fraction is worth, in claims.
 
 // For each terminal, a network keeps how the flow there depends on the levels, and nothing else. So
 // two networks are `==` exactly when they have the same terminals and behave the same at them.
@@ -66,11 +67,45 @@ fn Network.check_distinct_terminals(self, names: [Text]) fails Problem {
 
 // Connects two networks at the terminals whose names they share. Those remain terminals.
 pub fn Network.join(take self, other: Network) -> Network {
-  for name, flow in other.flows { @add_flow(name, flow) }
+  spec was = old self
+
+  claim every name: Text {
+    result.flows.has(name) == (was.flows.has(name) or other.flows.has(name))
+  }
+
+  claim every row: Text, column: Text? {
+    result.entry(row, column).equals(was.entry(row, column).plus(other.entry(row, column)))
+  }
+
+  for name, flow in other.flows {
+    invariant every row: Text {
+      @flows.has(row) == (was.flows.has(row) or (other.flows.has(row) and not _rest.has(row)))
+    }
+
+    invariant every row: Text, column: Text? {
+      if _rest.has(row) or not other.flows.has(row) {
+        @entry(row, column) == was.entry(row, column)
+      } else {
+        @entry(row, column).equals(was.entry(row, column).plus(other.entry(row, column)))
+      }
+    }
+
+    @add_flow(name, flow)
+  }
+
   self
 }
 
 fn Network.add_flow(edit self, name: Str, flow: Linear) {
+  claim every row: Text { @flows.has(row) == (row == name or (old @flows).has(row)) }
+  claim every row: Text, column: Text? {
+    if row == name {
+      @entry(row, column).equals((old self).entry(row, column).plus(flow.entry(column)))
+    } else {
+      @entry(row, column) == (old self).entry(row, column)
+    }
+  }
+
   @flows.get_or_insert(name, Linear.zero()).add_multiple(Fraction(1), flow)
 }
 

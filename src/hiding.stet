@@ -6,6 +6,12 @@ part of networks
 // Turns these terminals into interior junctions, of which the result keeps no trace. It fails with
 // `floating` if they include the whole of a floating section, whose sources would be lost.
 pub fn Network.hide(take self, names: [Text]) -> Network fails Problem {
+  spec was = old self
+
+  claim if succeeds and was.is_reciprocal() and names is [junction] {
+    result.is_without(junction, was)
+  }
+
   for name in names { @check_terminal(name) }
   junctions = Set.of(names)
   @check_not_floating(junctions)
@@ -25,9 +31,31 @@ pub fn Network.keep(take self, names: [Text]) -> Network fails Problem {
 // Eliminating a junction connects all of its neighbors to each other. The order doesn't change the
 // result, so the one with the fewest neighbors goes first, which keeps the table sparse.
 fn Network.eliminate_all(edit self, junctions: Set<Text>, report: fn(Str, Linear)) {
+  spec was = old self
+
+  claim if was.is_reciprocal() and junctions.keys() is [junction] { @is_without(junction, was) }
+
   var queue = Heap<Candidate>()
-  for name in junctions { queue.push(@candidate(name), goes_before) }
+  for name in junctions {
+    invariant every entry in queue.items() {
+      junctions.has(entry.name) and entry.term_count == @flows[entry.name].terms.size
+    }
+
+    invariant queue.size + _rest.size() == junctions.size
+
+    queue.push(@candidate(name), goes_before)
+  }
+
   while queue.pop(goes_before) is some(next) {
+    invariant every entry in queue.items() { junctions.has(entry.name) }
+    invariant if was.is_reciprocal() and junctions.keys() is [junction] {
+      @is_without(junction, was)
+        or (identical(self, was)
+          and was.flows.has(junction)
+          and queue.size > 0
+          and every entry in queue.items() { entry.term_count == was.flows[junction].terms.size })
+    }
+
     // A junction is queued again whenever its neighbors change, so this entry may be out of date.
     if not @flows.has(next.name) or next != @candidate(next.name) { continue }
     level = @eliminate(next.name)
@@ -48,18 +76,57 @@ fn goes_before(a: Candidate, b: Candidate) -> Bool { a.term_count < b.term_count
 
 // Removes one junction, and returns its level in terms of the terminals that remain.
 fn Network.eliminate(edit self, name: Str) -> Linear {
+  spec was = old self
+
+  claim if was.is_reciprocal() { @is_without(name, was) }
+
   level = @flows[name].solved_for(name) else panic("a junction that doesn't float conducts")
   _ = @remove(name, level)
+  prove every row: Text, column: Text? {
+    if was.is_reciprocal() {
+      @entry(row, column).equals(was.entry_without(name, row, column))
+    }
+  } by {
+    if was.is_reciprocal() { substituting_reduces(self, was, name, level, row, column) }
+  }
+
   level
 }
 
 // Removes a terminal whose level is known in terms of the others, and returns the flow it had.
 fn Network.remove(edit self, name: Str, level: Linear) -> Linear {
+  spec was = old self
+
+  claim every row: Text { @flows.has(row) == (row != name and was.flows.has(row)) }
+  claim if was.is_reciprocal() {
+    every row: Text, column: Text? {
+      row == name or @is_substituted(was, name, level, row, column)
+    }
+  }
+
   flow = @flows.swap_remove(name) else panic("only a terminal is removed")
 
   // Conductors work both ways, so the flows that depend on this level are those of its neighbors.
   for neighbor, _ in flow.terms {
+    invariant every row: Text { @flows.has(row) == (row != name and was.flows.has(row)) }
+    invariant every row: Text, column: Text? {
+      row == name
+        or if _rest.has(row) or not flow.terms.has(row) {
+          @entry(row, column) == was.entry(row, column)
+        } else {
+          @is_substituted(was, name, level, row, column)
+        }
+    }
+
     if edit @flows.get(neighbor) is some(other) { other.substitute(name, level) }
+  }
+
+  prove every row: Text, column: Text? {
+    if was.is_reciprocal() {
+      row == name or @is_substituted(was, name, level, row, column)
+    }
+  } by {
+    if was.is_reciprocal() { only_neighbors_change(self, was, name, level, row, column) }
   }
 
   flow

@@ -88,16 +88,15 @@ pub fn Linear.times(self, factor: Fraction) -> Linear {
 // Returns the level at `name` that makes this quantity zero, in terms of the other levels. Returns
 // none if the quantity doesn't depend on that level.
 pub fn Linear.solved_for(take self, name: Str) -> Linear? {
-  spec before = old self
+  spec was = old self
 
-  claim (result is none) == (before.entry(name).top == 0)
+  claim (result is none) == (was.entry(name).top == 0)
   claim if result is some(level) {
     every column: Text? {
       if column == name {
         level.entry(column).top == 0
       } else {
-        level.entry(column)
-          .equals(before.entry(name).negated().inverted().times(before.entry(column)))
+        level.entry(column).equals(was.entry(name).negated().inverted().times(was.entry(column)))
       }
     }
   }
@@ -108,11 +107,11 @@ pub fn Linear.solved_for(take self, name: Str) -> Linear? {
 
 // Writes `level` in place of the level at `name`.
 pub fn Linear.substitute(edit self, name: Str, level: Linear) {
-  spec before = old self
+  spec was = old self
 
   claim every column: Text? {
-    rest = if column == name { ratio(0, 1) } else { before.entry(column) }
-    @entry(column).equals(rest.plus(before.entry(name).times(level.entry(column))))
+    rest = if column == name { ratio(0, 1) } else { was.entry(column) }
+    @entry(column).equals(rest.plus(was.entry(name).times(level.entry(column))))
   }
 
   if @terms.swap_remove(name) is some(coefficient) { @add_multiple(coefficient, level) }
