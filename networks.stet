@@ -10,7 +10,7 @@ part src/meaning, proofs/elimination
 
 import ./src/fraction
 import ./src/linear { Linear }
-import ./src/ratio as ratios { equal_products, equal_sums, equals_through, ratio }
+import ./src/ratio as ratios { Step, ratio }
 
 pub type Fraction = fraction.Fraction
 pub type Ratio = ratios.Ratio  // What a fraction is worth, in claims.

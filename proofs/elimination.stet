@@ -53,12 +53,39 @@ proof fn substituting_reduces(
     inward = was.entry(row, name)
     found = level.entry(column)
     wanted = inverse.times(was.entry(name, column))
-    equal_products(inward, found, inward, wanted)
-    equal_sums(direct, inward.times(found), direct, inward.times(wanted))
-    equals_through(
+    ratios.equal_products(inward, found, inward, wanted)
+    ratios.equal_sums(direct, inward.times(found), direct, inward.times(wanted))
+    ratios.equals_through(
       now.entry(row, column),
       direct.plus(inward.times(found)),
       direct.plus(inward.times(wanted)),
     )
   }
+}
+
+proof fn stays_reciprocal(now: Network, was: Network, junction: Text) {
+  require was.is_reciprocal(), now.is_without(junction, was)
+  claim now.is_reciprocal()
+
+  prove every a: Text, b: Text { now.entry(a, b).equals(now.entry(b, a)) } by {
+    pair_stays_reciprocal(now, was, junction, a, b)
+  }
+}
+
+proof fn pair_stays_reciprocal(now: Network, was: Network, junction: Text, a: Text, b: Text) {
+  require was.is_reciprocal(), now.is_without(junction, was)
+  claim now.entry(a, b).equals(now.entry(b, a))
+
+  there = was.entry_without(junction, a, b)
+  back = was.entry_without(junction, b, a)
+  prove now.entry(a, b).equals(there) and now.entry(b, a).equals(back)
+  if a != junction and b != junction {
+    step = was.step(junction, b, a)
+    turned = Step { ..step, inward: step.outward, outward: step.inward }
+    ratios.equal_outcomes(was.step(junction, a, b), turned)
+    prove turned.outcome() == back
+  }
+
+  ratios.equals_through(now.entry(a, b), there, back)
+  ratios.equals_through(now.entry(a, b), back, now.entry(b, a))
 }

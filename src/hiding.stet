@@ -8,6 +8,7 @@ part of networks
 pub fn Network.hide(take self, names: [Text]) -> Network fails Problem {
   spec was = old self
 
+  claim if succeeds and was.is_reciprocal() { result.is_reciprocal() }
   claim if succeeds and was.is_reciprocal() and names is [junction] {
     result.is_without(junction, was)
   }
@@ -33,6 +34,7 @@ pub fn Network.keep(take self, names: [Text]) -> Network fails Problem {
 fn Network.eliminate_all(edit self, junctions: Set<Text>, report: fn(Str, Linear)) {
   spec was = old self
 
+  claim if was.is_reciprocal() { @is_reciprocal() }
   claim if was.is_reciprocal() and junctions.keys() is [junction] { @is_without(junction, was) }
 
   var queue = Heap<Candidate>()
@@ -48,6 +50,7 @@ fn Network.eliminate_all(edit self, junctions: Set<Text>, report: fn(Str, Linear
 
   while queue.pop(goes_before) is some(next) {
     invariant every entry in queue.items() { junctions.has(entry.name) }
+    invariant if was.is_reciprocal() { @is_reciprocal() }
     invariant if was.is_reciprocal() and junctions.keys() is [junction] {
       @is_without(junction, was)
         or (identical(self, was)
@@ -78,7 +81,7 @@ fn goes_before(a: Candidate, b: Candidate) -> Bool { a.term_count < b.term_count
 fn Network.eliminate(edit self, name: Str) -> Linear {
   spec was = old self
 
-  claim if was.is_reciprocal() { @is_without(name, was) }
+  claim if was.is_reciprocal() { @is_without(name, was) and @is_reciprocal() }
 
   level = @flows[name].solved_for(name) else panic("a junction that doesn't float conducts")
   _ = @remove(name, level)
@@ -90,6 +93,7 @@ fn Network.eliminate(edit self, name: Str) -> Linear {
     if was.is_reciprocal() { substituting_reduces(self, was, name, level, row, column) }
   }
 
+  prove if was.is_reciprocal() { @is_reciprocal() } by { stays_reciprocal(self, was, name) }
   level
 }
 

@@ -26,17 +26,16 @@ pub spec fn Network.is_without(self, junction: Text, whole: Network) -> Bool {
 
 spec fn Network.entry_without(self, junction: Text, row: Text, column: Text?) -> Ratio {
   if row == junction or column == junction { return ratio(0, 1) }
-  reduced(
-    @entry(row, column),
-    @entry(row, junction),
-    @entry(junction, junction),
-    @entry(junction, column),
-  )
+  @step(junction, row, column).outcome()
 }
 
-// A step of Gaussian elimination: direct - inward * outward / pivot.
-spec fn reduced(direct: Ratio, inward: Ratio, pivot: Ratio, outward: Ratio) -> Ratio {
-  direct.plus(inward.times(pivot.negated().inverted().times(outward)))
+internal spec fn Network.step(self, junction: Text, row: Text, column: Text?) -> Step {
+  Step {
+    direct: @entry(row, column),
+    inward: @entry(row, junction),
+    pivot: @entry(junction, junction),
+    outward: @entry(junction, column),
+  }
 }
 
 // Whether an entry is what it was before, with `level` written in place of the level at `name`.
@@ -50,4 +49,10 @@ spec fn Network.is_substituted(
 ) -> Bool {
   rest = if column == name { ratio(0, 1) } else { was.entry(row, column) }
   @entry(row, column).equals(rest.plus(was.entry(row, name).times(level.entry(column))))
+}
+
+// Whether two networks have the same terminals, and the same number in each place of their tables.
+pub spec fn Network.has_same_table(self, other: Network) -> Bool {
+  every name: Text { @flows.has(name) == other.flows.has(name) }
+    and every row: Text, column: Text? { @entry(row, column).equals(other.entry(row, column)) }
 }
