@@ -90,3 +90,22 @@ test "networks are equal exactly when they behave the same" (
   expect (network_of(one) == network_of(other))
     == (behavior(parts_of(one)) == behavior(parts_of(other)))
 }
+
+// The proofs about hiding assume this of the network that they start from.
+test "every call leaves the table symmetric" (sketches: List<Sketch>, names: List<Name>) {
+  ends = Network.of([:terminal("a"), :terminal("b")])
+  network = network_of(sketches).join(ends)
+  reduced = network.hide(terminals_among(network, names)) catch :floating(_) { network }
+  results = [
+    network,
+    reduced,
+    network.rename([("a", "b"), ("b", "z")]),
+    network.merge("a", into: "b"),
+    network.hold("a", Fraction(3)),
+  ]
+
+  for made in results {
+    table = made.table().coefficients
+    for i, row in table { expect row == table.map(other => other[i]) }
+  }
+}
