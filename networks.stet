@@ -78,10 +78,6 @@ pub fn Network.join(take self, other: Network) -> Network {
   }
 
   for name, flow in other.flows {
-    invariant every row: Text {
-      @flows.has(row) == (was.flows.has(row) or (other.flows.has(row) and not _rest.has(row)))
-    }
-
     invariant every row: Text, column: Text? {
       if _rest.has(row) or not other.flows.has(row) {
         @entry(row, column) == was.entry(row, column)

@@ -19,7 +19,6 @@ proof fn only_neighbors_change(
 
   if was.entry(name, row).top == 0 {
     prove was.entry(row, name).top == 0
-    prove was.entry(row, name) == ratio(0, 1)
     prove level.entry(column).bottom > 0 and was.entry(row, column).bottom > 0
   }
 }
@@ -87,5 +86,4 @@ proof fn pair_stays_reciprocal(now: Network, was: Network, junction: Text, a: Te
   }
 
   ratios.equals_through(now.entry(a, b), there, back)
-  ratios.equals_through(now.entry(a, b), back, now.entry(b, a))
 }

@@ -22,16 +22,15 @@ pub proof fn both_orders_agree(
   require after_y.is_without(y, network), y_then_x.is_without(x, after_y)
   claim x_then_y.entry(row, column).equals(y_then_x.entry(row, column))
 
-  prove x != y
-
   if row != x and row != y and column != x and column != y {
     one = Columns { x, y, last: column }
     other = Columns { x: y, y: x, last: column }
     one_order(network, after_x, x_then_y, one, row)
     one_order(network, after_y, y_then_x, other, row)
     answer = by_determinants(network, one, row)
+
+    // Swapping x and y swaps two rows and two columns, which leaves both determinants as they were.
     prove answer == by_determinants(network, other, row)
-    equals_through(x_then_y.entry(row, column), answer, y_then_x.entry(row, column))
   } else {
     stays_gone(network, after_x, x_then_y, x, y, row, column)
     stays_gone(network, after_y, y_then_x, y, x, row, column)
@@ -55,7 +54,6 @@ proof fn stays_gone(
   if row != y and column != y {
     step = after_x.step(y, row, column)
     prove step.direct.top == 0 and (step.inward.top == 0 or step.outward.top == 0)
-    prove after_both.entry(row, column).equals(step.outcome())
     prove step.outcome().top == 0
   }
 }
@@ -110,6 +108,7 @@ proof fn one_order(
   require at.x != at.y, row != at.x, row != at.y, at.last != at.x, at.last != at.y
   claim after_both.entry(row, at.last).equals(by_determinants(network, at, row))
 
+  // Each of the three rows is put over one bottom.
   common_bottom(network, at.x, at)
   common_bottom(network, at.y, at)
   common_bottom(network, row, at)
@@ -160,6 +159,8 @@ proof fn second_step(entry: Ratio, step: Step, p: Row, q: Row, r: Row) {
   claim entry.equals(determinants(p, q, r))
 
   whole_step(entry, step, rest.last, rest.y, rest.bottom, pivot.y, pivot.last, pivot.bottom)
+
+  // This is the ratio of the determinants, with p.x as an extra factor of its top and its bottom.
   found = ratio(rest.last * pivot.y - rest.y * pivot.last, rest.bottom * pivot.y)
   equals_through(entry, found, determinants(p, q, r))
 }
@@ -173,6 +174,5 @@ proof fn whole_step(entry: Ratio, step: Step, a: Int, b: Int, r: Int, c: Int, d:
 
   same = Step { direct: ratio(a, r), inward: ratio(b, r), pivot: ratio(c, p), outward: ratio(d, p) }
   equal_outcomes(step, same)
-  equals_through(entry, step.outcome(), same.outcome())
   equals_through(entry, same.outcome(), ratio(a * c - b * d, r * c))
 }

@@ -54,6 +54,5 @@ pub proof fn equal_outcomes(step: Step, same: Step) {
   equal_products(inverse, step.outward, same_inverse, same.outward)
   level = inverse.times(step.outward)
   same_level = same_inverse.times(same.outward)
-  equal_products(step.inward, level, same.inward, same_level)
   equal_sums(step.direct, step.inward.times(level), same.direct, same.inward.times(same_level))
 }
