@@ -42,5 +42,22 @@ A call that can't be answered fails with a `Problem`, such as `unknown_terminal`
 
 Exact numbers grow with the network, and they set the cost. A chain of a million resistors takes about 8 seconds, a ladder of 20,000 rungs 22, a grid of 40 by 40 junctions 4, and one of 60 by 60 about 80.
 
-## What's tested
-Generated networks are compared with a plain model of their parts, for each rule in NOTES.md.
+## What's proved
+These cover every call that returns an answer.
+- Adding, subtracting, multiplying, dividing and comparing fractions is exact, and only a division by zero has no answer. That canceling leaves no remainder is checked on every call.
+- A join has the terminals of both networks, and its table is the sum of theirs.
+- Hiding one junction removes just that terminal, and gives exactly the table that a step of Gaussian elimination should.
+- Hiding one junction and then another gives the same terminals, and the same number in each place of the table, as the other order does (proved.stet).
+
+The last two assume that the table is symmetric, as conductors make it. Hiding is proved to keep it so, and for the other calls that's only tested.
+
+## What's only tested
+Generated networks are checked against a plain model of their parts (tests/model.tests), against each other, and beside well-known circuits. That covers:
+- hiding three or more junctions in any order, or several in one call
+- that hiding changes no level, flow or resistance at the terminals, before or after a join
+- that flows balance with the sources
+- which sections float, and when each call fails
+- `Network.of`, `parts`, `table`, `solve`, the resistances, `keep`, `rename`, `merge` and `hold`
+- that `==` means "behaves the same", which needs fractions to be in lowest terms
+
+Reading and printing fractions is only tested too, and test/large.stet reduces networks of up to 100,000 junctions.
