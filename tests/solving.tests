@@ -13,6 +13,19 @@ test "held levels give the other levels, and the flows" {
   expect solution.flows.values() == [Fraction(-5, 3), Fraction(0), Fraction(5, 3)]
 }
 
+test "a solution is in order of name, however the network was built" {
+  network = Network.of([
+    :anchor("m", Fraction(1), Fraction(0)),
+    :resistor("z", "m", Fraction(1)),
+    :resistor("a", "m", Fraction(1)),
+    :resistor("B", "m", Fraction(1)),
+  ])
+
+  solution = network.solve([:level("z", Fraction(2)), :flow("a", Fraction(1))])
+  expect solution.levels.keys() == ["B", "a", "m", "z"]
+  expect solution.flows.keys() == ["B", "a", "m", "z"]
+}
+
 test "a flow that's fed in leaves where a level is held" {
   solution = divider().solve([:flow("top", Fraction(2)), :level("ground", Fraction(10))])
   expect solution.levels["top"] == Fraction(16)
@@ -54,6 +67,8 @@ test "a solution obeys every part, unless a section floats" (
   }
 
   solution = network.solve(conditions)
+  expect solution.levels.keys() == model.names_in(parts)
+  expect solution.flows.keys() == model.names_in(parts)
   expect solution.flows == model.flows_at(parts, solution.levels)
   var open = Set.of(model.names_in(parts))
   for condition in conditions {

@@ -1,0 +1,17 @@
+import networks { Fraction, Problem }
+
+fn message(problem: Problem) -> Text { "{problem}" }
+
+test message {
+  :unknown_terminal("tap")       => "there's no terminal named tap"
+  :repeated("tap")               => "the terminal tap is given twice"
+  :name_taken("tap")             => "two terminals would be named tap"
+  :floating([["a", "b"], ["c"]]) => "floating, with nothing to fix the level: a, b; c"
+}
+
+test "a message about a part shows the part" {
+  expect message(:negative_conductance(:conductor("a", "b", Fraction(-1, 2))))
+    == `a conductance can't be negative, in conductor("a", "b", -1/2)`
+  expect message(:resistance_not_positive(:resistor("a", "b", Fraction(0))))
+    == `a resistance has to be above zero, in resistor("a", "b", 0)`
+}
