@@ -1,5 +1,6 @@
 import networks { Fraction, Network, Part, Table }
-import ./samples { Sketch, network_of }
+import ./model
+import ./samples { Sketch, network_of, parts_of }
 
 test "each part has its own table" {
   expect "{Network.of([:terminal("a")])}" == "flow at a = 0"
@@ -89,4 +90,18 @@ test "parts that act together come back as one" {
     :anchor("c", Fraction(4), Fraction(4)),
     :terminal("d"),
   ]
+}
+
+test "any text can be a name" (sketches: List<Sketch>, prefix: Text, suffix: Text) {
+  parts = parts_of(sketches).map(part => { model.renamed(part, name => "{prefix}{name}{suffix}") })
+
+  network = Network.of(parts)
+  expect network.terminals() == model.names_in(parts)
+  expect network.floating() == model.floating_sections(parts, held: [])
+  expect Network.of(network.parts()) == network
+}
+
+test "a conductor comes back whatever its ends are called" {
+  (a, b): (Text, Text) = each(("n1", "n2"), ("n1", "n10"), ("N", "n"), ("", " "), ("z", "é"))
+  expect Network.of([:conductor(b, a, Fraction(2))]).parts() == [:conductor(a, b, Fraction(2))]
 }

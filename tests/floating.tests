@@ -16,6 +16,21 @@ test "a section floats until it's joined to an anchor" {
   expect Network.empty().floating().is_empty()
 }
 
+test "the faintest path to an anchor still fixes a level" {
+  faint = Fraction.parse(each("1e-16", "1e-400")) else panic("it's a number")
+  strong = Fraction.parse(each("1", "1e400")) else panic("it's a number")
+  network = Network.of([
+    :anchor("a", faint, Fraction(7)),
+    :conductor("a", "b", strong),
+    :conductor("b", "c", faint),
+  ])
+
+  expect network.floating().is_empty()
+  expect network.solve([]).levels.values() == [Fraction(7), Fraction(7), Fraction(7)]
+  expect network.hide(["a", "b"]).floating().is_empty()
+  expect network.keep([]) == Network.empty()
+}
+
 test "sources, pumps and conductances of zero fix no level" {
   network = Network.of([
     :anchor("a", Fraction(1), Fraction(0)),

@@ -93,15 +93,16 @@ test "networks are equal exactly when they behave the same" (
 
 // The proofs about hiding assume this of the network that they start from.
 test "every call leaves the table symmetric" (sketches: List<Sketch>, names: List<Name>) {
-  ends = Network.of([:terminal("a"), :terminal("b")])
+  (a, b) = (Name.plain.text, Name.next.text)
+  ends = Network.of([:terminal(a), :terminal(b)])
   network = network_of(sketches).join(ends)
   reduced = network.hide(terminals_among(network, names)) catch :floating(_) { network }
   results = [
     network,
     reduced,
-    network.rename([("a", "b"), ("b", "z")]),
-    network.merge("a", into: "b"),
-    network.hold("a", Fraction(3)),
+    network.rename([(a, b), (b, "z")]),
+    network.merge(a, into: b),
+    network.hold(a, Fraction(3)),
   ]
 
   for made in results {

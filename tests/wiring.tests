@@ -1,6 +1,6 @@
 import networks { Fraction, Network }
 import ./model
-import ./samples { Amount, Name, Sketch, network_of, parts_of, terminals_among }
+import ./samples { Amount, Name, Sketch, bare, network_of, parts_of, terminals_among }
 
 fn cell() -> Network {
   Network.of([:battery("a", "b", rise: Fraction(2), resistance: Fraction(1))])
@@ -43,12 +43,12 @@ test "merging is the same as using one name for both" (
   from: Name,
   to: Name,
 ) {
-  all = sketches + [Sketch.terminal(from), Sketch.terminal(to)]
+  all = sketches + [bare(from), bare(to)]
   parts = parts_of(all).map(part => {
-    model.renamed(part, name => if name == from.name { to.name } else { name })
+    model.renamed(part, name => if name == from.text { to.text } else { name })
   })
 
-  expect network_of(all).merge(from.name, into: to.name) == Network.of(parts)
+  expect network_of(all).merge(from.text, into: to.text) == Network.of(parts)
 }
 
 test "holding a terminal anchors its neighbors" {
@@ -62,10 +62,10 @@ test "a held terminal acts as it did at that level" (
   held: Name,
   amounts: [Amount; 6],
 ) {
-  all = sketches + [Sketch.terminal(held)]
-  levels = Map.of(Name.all, name => (Text(name.name), Fraction(amounts[Int(name)])))
-  rest = network_of(all).hold(held.name, levels[held.name])
+  all = sketches + [bare(held)]
+  levels = Map.of(Name.all, name => (Text(name.text), Fraction(amounts[Int(name)])))
+  rest = network_of(all).hold(held.text, levels[held.text])
   var expected = model.flows_at(parts_of(all), levels)
-  expected.swap_remove(held.name)
+  expected.swap_remove(held.text)
   expect model.flows_at(rest.parts(), levels) == expected
 }
