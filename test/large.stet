@@ -26,6 +26,17 @@ fn check_wheel(spokes: Size) {
   check("a wheel of {spokes}", network.resistance("axle", "rim") == Fraction(spokes + 2, spokes))
 }
 
+// Every junction is connected to every other, so each has as many neighbors as it can.
+fn check_clique(size: Size) {
+  var parts = List<Part>()
+  for i in 0..size {
+    for j in 0..i { parts.push(resistor("{i}", "{j}")) }
+  }
+
+  reduced = Network.of(parts).keep(["0", "1"])
+  check("a clique of {size}", reduced == Network.of([:resistor("0", "1", Fraction(2, size))]))
+}
+
 // A ladder's resistance is the ratio of two Fibonacci numbers.
 fn check_ladder(rungs: Size) {
   var parts = List<Part>(), previous = Integer.from_int(0), current = Integer.from_int(1)
@@ -58,6 +69,7 @@ fn check_grid(side: Size) {
 fn main() {
   check_chain(100_000)
   check_wheel(20_000)
+  for size in [30, 60, 120] { check_clique(size) }
   check_ladder(2000)
   check_grid(20)
 }
