@@ -10,10 +10,14 @@ part src/meaning, proofs/elimination
 
 import ./src/fraction
 import ./src/linear { Linear }
+import ./src/number as numbers
 import ./src/ratio as ratios { Step, ratio }
 
 pub type Fraction = fraction.Fraction
-pub type Ratio = ratios.Ratio  // What a fraction is worth, in claims.
+
+// What a fraction is worth, in claims.
+pub type Ratio = ratios.Ratio
+pub type Number = numbers.Number
 
 // For each terminal, a network keeps how the flow there depends on the levels, and nothing else. So
 // two networks are `==` exactly when they have the same terminals and behave the same at them.

@@ -2,6 +2,7 @@
 
 import big { Integer }
 import decimal
+import ./number as numbers { Number }
 import ./ratio { Ratio, ratio }
 
 // A fraction is always in lowest terms with a positive denominator, so `==` compares values.
@@ -12,10 +13,19 @@ Fraction is Equal
 
 pub spec fn Fraction.value(self) -> Ratio { ratio(@numerator.value(), @denominator.value()) }
 
+// The same value, in the form that claims about networks use.
+pub spec fn Fraction.number(self) -> Number {
+  opaque
+  numbers.number(@value())
+}
+
 // Fraction(3) is three, and Fraction(13, 100) is 0.13.
 pub fn Fraction.new(numerator: Int, denominator: Int = 1) -> Fraction {
   require denominator != 0
   claim result.value().equals(ratio(numerator, denominator))
+  claim result.number() == numbers.number(ratio(numerator, denominator)) by {
+    numbers.same_number(result.value(), ratio(numerator, denominator))
+  }
 
   Fraction.of(Integer.from_int(numerator), Integer.from_int(denominator))
     else panic("the denominator isn't zero")
@@ -36,12 +46,14 @@ pub fn Fraction.of(numerator: Integer, denominator: Integer) -> Fraction? {
 
 pub fn Fraction.zero() -> Fraction {
   claim result.value() == ratio(0, 1)
+  claim result.number() == numbers.zero()
 
   Fraction { numerator: Integer.from_int(0), denominator: Integer.from_int(1) }
 }
 
 pub fn Fraction.is_zero(self) -> Bool {
   claim result == (@value().top == 0)
+  claim result == (@number() == numbers.zero()) by { numbers.sign_of(@value()) }
 
   @numerator.is_zero()
 }
@@ -49,6 +61,7 @@ pub fn Fraction.is_zero(self) -> Bool {
 // Returns -1, 0 or 1, as the fraction is negative, zero or positive.
 pub fn Fraction.sign(self) -> Int {
   claim result == if @value().top < 0 { -1 } else if @value().top == 0 { 0 } else { 1 }
+  claim result == @number().sign() by { numbers.sign_of(@value()) }
 
   @numerator.sign()
 }
@@ -64,12 +77,17 @@ pub fn Fraction.compare(self, other: Fraction) -> Int {
 
 pub fn Fraction.neg(self) -> Fraction {
   claim result.value() == @value().negated()
+  claim result.number() == @number().negated() by { numbers.negation_of(@value()) }
 
   Fraction { numerator: @numerator.neg(), denominator: @denominator }
 }
 
 pub fn Fraction.add(self, other: Fraction) -> Fraction {
   claim result.value().equals(@value().plus(other.value()))
+  claim result.number() == @number().plus(other.number()) by {
+    numbers.sum_of(@value(), other.value())
+    numbers.same_number(result.value(), @value().plus(other.value()))
+  }
 
   // Only a factor that the denominators share can cancel, which keeps the second gcd small.
   denominators = cancel(@denominator, other.denominator)
@@ -89,6 +107,10 @@ pub fn Fraction.sub(self, other: Fraction) -> Fraction {
 
 pub fn Fraction.mul(self, other: Fraction) -> Fraction {
   claim result.value().equals(@value().times(other.value()))
+  claim result.number() == @number().times(other.number()) by {
+    numbers.product_of(@value(), other.value())
+    numbers.same_number(result.value(), @value().times(other.value()))
+  }
 
   // Canceling crosswise first leaves the product in lowest terms.
   left = cancel(@numerator, other.denominator)
@@ -99,6 +121,7 @@ pub fn Fraction.mul(self, other: Fraction) -> Fraction {
 // Returns this fraction plus the product of two others.
 pub fn Fraction.add_product(self, a: Fraction, b: Fraction) -> Fraction {
   claim result.value().equals(@value().plus(a.value().times(b.value())))
+  claim result.number() == @number().plus(a.number().times(b.number()))
 
   @add(a.mul(b))
 }
@@ -107,6 +130,10 @@ pub fn Fraction.add_product(self, a: Fraction, b: Fraction) -> Fraction {
 pub fn Fraction.inverse(self) -> Fraction? {
   claim (result is none) == @is_zero()
   claim if result is some(inverse) { inverse.value().equals(@value().inverted()) }
+  claim if result is some(inverse) { inverse.number() == @number().inverted() } by {
+    numbers.inverse_of(@value())
+    if result is some(inverse) { numbers.same_number(inverse.value(), @value().inverted()) }
+  }
 
   if @is_zero() { return none }
   Fraction {
@@ -120,6 +147,10 @@ pub fn Fraction.div(self, divisor: Fraction) -> Fraction? {
   claim (result is none) == divisor.is_zero()
   claim if result is some(quotient) {
     quotient.value().equals(@value().times(divisor.value().inverted()))
+  }
+
+  claim if result is some(quotient) {
+    quotient.number() == @number().times(divisor.number().inverted())
   }
 
   @mul(try divisor.inverse())

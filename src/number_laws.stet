@@ -1,0 +1,269 @@
+// Why each number has one form, and the laws of arithmetic. A law with an `about` is used by any
+// proof that mentions its terms. The others could be applied without end, so they have to be cited.
+
+part of number
+
+spec fn is_lowest(r: Ratio) -> Bool {
+  opaque
+  r.bottom > 0 and every bottom in 1..r.bottom { not fits(r, bottom) }
+}
+
+// Whether a ratio can be written over this bottom.
+spec fn fits(r: Ratio, bottom: Int) -> Bool {
+  opaque
+  r.bottom != 0 and r.top * bottom % r.bottom == 0
+}
+
+spec fn least_bottom(r: Ratio, from: Int) -> Int {
+  require r.bottom != 0, 1 <= from <= r.bottom.abs()
+  decreases r.bottom.abs() - from
+  claim from <= result and fits(r, result)
+  claim every bottom in from..result { not fits(r, bottom) }
+
+  if fits(r, from) { from } else { least_bottom(r, from + 1) }
+}
+
+spec fn lowest(r: Ratio) -> Number {
+  opaque
+
+  require r.bottom != 0
+  claim result.ratio.equals(r)
+
+  bottom = least_bottom(r, 1)
+  least = ratio(r.top * bottom / r.bottom, bottom)
+  prove least.equals(r)
+  prove every other in 1..bottom { not fits(least, other) } by { fit_alike(least, r, other) }
+  Number { ratio: least }
+}
+
+proof fn fit_alike(a: Ratio, b: Ratio, bottom: Int) {
+  require a.equals(b)
+  claim if fits(a, bottom) { fits(b, bottom) }
+
+  if fits(a, bottom) {
+    top = a.top * bottom / a.bottom
+    prove a.top * bottom == top * a.bottom
+    prove b.top * bottom == top * b.bottom
+  }
+}
+
+proof fn one_form(a: Number, b: Number) {
+  claim (a == b) == a.ratio.equals(b.ratio)
+
+  if a.ratio.equals(b.ratio) {
+    fit_alike(a.ratio, b.ratio, a.ratio.bottom)
+    fit_alike(b.ratio, a.ratio, b.ratio.bottom)
+    prove fits(a.ratio, a.ratio.bottom) and fits(b.ratio, b.ratio.bottom)
+    prove a.ratio.bottom == b.ratio.bottom
+  }
+}
+
+proof fn keeps_value(r: Ratio) {
+  require r.bottom != 0
+  claim number(r).ratio.equals(r) and number(r).ratio.bottom > 0
+}
+
+pub proof fn same_number(a: Ratio, b: Ratio) {
+  require a.bottom != 0, b.bottom != 0
+  claim (number(a) == number(b)) == a.equals(b)
+
+  keeps_value(a)
+  keeps_value(b)
+  one_form(number(a), number(b))
+}
+
+proof fn own_number(a: Number) {
+  claim a.ratio.bottom > 0 and number(a.ratio) == a
+
+  keeps_value(a.ratio)
+  one_form(number(a.ratio), a)
+}
+
+pub proof fn sum_of(a: Ratio, b: Ratio) {
+  require a.bottom != 0, b.bottom != 0
+  claim number(a).plus(number(b)) == number(a.plus(b))
+
+  keeps_value(a)
+  keeps_value(b)
+  ratios.equal_sums(number(a).ratio, number(b).ratio, a, b)
+  same_number(number(a).ratio.plus(number(b).ratio), a.plus(b))
+}
+
+pub proof fn product_of(a: Ratio, b: Ratio) {
+  require a.bottom != 0, b.bottom != 0
+  claim number(a).times(number(b)) == number(a.times(b))
+
+  keeps_value(a)
+  keeps_value(b)
+  ratios.equal_products(number(a).ratio, number(b).ratio, a, b)
+  same_number(number(a).ratio.times(number(b).ratio), a.times(b))
+}
+
+pub proof fn negation_of(a: Ratio) {
+  require a.bottom != 0
+  claim number(a).negated() == number(a.negated())
+
+  keeps_value(a)
+  same_number(number(a).ratio.negated(), a.negated())
+}
+
+pub proof fn inverse_of(a: Ratio) {
+  require a.bottom != 0, a.top != 0
+  claim number(a).inverted() == number(a.inverted())
+
+  keeps_value(a)
+  same_number(number(a).ratio.inverted(), a.inverted())
+}
+
+pub proof fn sign_of(a: Ratio) {
+  require a.bottom > 0
+  claim number(a).sign() == if a.top < 0 { -1 } else if a.top == 0 { 0 } else { 1 }
+  claim (number(a) == zero()) == (a.top == 0)
+
+  keeps_value(a)
+  same_number(a, ratio(0, 1))
+}
+
+pub proof fn sign_laws(a: Number) {
+  about a.sign()
+  claim -1 <= a.sign() <= 1 and (a.sign() == 0) == (a == zero())
+  claim one().sign() == 1
+
+  own_number(a)
+  sign_of(a.ratio)
+  sign_of(ratio(1, 1))
+}
+
+pub proof fn sum_laws(a: Number, b: Number) {
+  about a.plus(b)
+  claim a.plus(b) == b.plus(a)
+  claim if b == zero() { a.plus(b) == a }
+  claim if a == zero() { a.plus(b) == b }
+
+  own_number(a)
+  own_number(b)
+  sum_of(a.ratio, ratio(0, 1))
+  sum_of(ratio(0, 1), b.ratio)
+}
+
+pub proof fn product_laws(a: Number, b: Number) {
+  about a.times(b)
+  claim a.times(b) == b.times(a)
+  claim if b == one() { a.times(b) == a }
+  claim if a == one() { a.times(b) == b }
+  claim (a.times(b) == zero()) == (a == zero() or b == zero())
+
+  own_number(a)
+  own_number(b)
+  product_of(a.ratio, ratio(1, 1))
+  product_of(ratio(1, 1), b.ratio)
+  sign_of(a.ratio)
+  sign_of(b.ratio)
+  sign_of(a.ratio.times(b.ratio))
+}
+
+pub proof fn negation_laws(a: Number) {
+  about a.negated()
+  claim a.plus(a.negated()) == zero()
+  claim a.negated().negated() == a
+  claim a.negated().sign() == -a.sign()
+
+  own_number(a)
+  negation_of(a.ratio.negated())
+  sum_of(a.ratio, a.ratio.negated())
+  sign_of(a.ratio.negated())
+  sign_of(a.ratio.plus(a.ratio.negated()))
+}
+
+pub proof fn inverse_laws(a: Number) {
+  about a.inverted()
+  claim if a != zero() {
+    a.times(a.inverted()) == one() and a.inverted().sign() == a.sign()
+  }
+
+  own_number(a)
+  sign_of(a.ratio)
+  if a != zero() {
+    product_of(a.ratio, a.ratio.inverted())
+    same_number(a.ratio.times(a.ratio.inverted()), ratio(1, 1))
+    keeps_value(a.ratio.inverted())
+  }
+}
+
+pub proof fn sign_of_sum(a: Number, b: Number) {
+  about a.plus(b).sign()
+  claim if a.sign() >= 0 and b.sign() >= 0 { a.plus(b).sign() == max(a.sign(), b.sign()) }
+  claim if a.sign() <= 0 and b.sign() <= 0 { a.plus(b).sign() == min(a.sign(), b.sign()) }
+
+  own_number(a)
+  own_number(b)
+  sign_of(a.ratio.plus(b.ratio))
+}
+
+pub proof fn sign_of_product(a: Number, b: Number) {
+  about a.times(b).sign()
+  claim a.times(b).sign()
+    == if a.sign() < 0 { -b.sign() } else if a.sign() == 0 { 0 } else { b.sign() }
+
+  own_number(a)
+  own_number(b)
+  sign_of(a.ratio.times(b.ratio))
+}
+
+pub proof fn plus_associates(a: Number, b: Number, c: Number) {
+  claim a.plus(b).plus(c) == a.plus(b.plus(c))
+
+  own_number(a)
+  own_number(b)
+  own_number(c)
+  sum_of(a.ratio.plus(b.ratio), c.ratio)
+  sum_of(a.ratio, b.ratio.plus(c.ratio))
+}
+
+pub proof fn times_associates(a: Number, b: Number, c: Number) {
+  claim a.times(b).times(c) == a.times(b.times(c))
+
+  own_number(a)
+  own_number(b)
+  own_number(c)
+  product_of(a.ratio.times(b.ratio), c.ratio)
+  product_of(a.ratio, b.ratio.times(c.ratio))
+  prove a.ratio.times(b.ratio).times(c.ratio) == a.ratio.times(b.ratio.times(c.ratio))
+}
+
+pub proof fn distributes(a: Number, b: Number, c: Number) {
+  claim a.times(b.plus(c)) == a.times(b).plus(a.times(c))
+
+  own_number(a)
+  own_number(b)
+  own_number(c)
+  (x, y, z) = (a.ratio, b.ratio, c.ratio)
+  product_of(x, y.plus(z))
+  sum_of(x.times(y), x.times(z))
+  same_number(x.times(y.plus(z)), x.times(y).plus(x.times(z)))
+}
+
+pub proof fn times_negated(a: Number, b: Number) {
+  claim a.times(b.negated()) == a.times(b).negated()
+
+  own_number(a)
+  own_number(b)
+  product_of(a.ratio, b.ratio.negated())
+  negation_of(a.ratio.times(b.ratio))
+}
+
+pub proof fn sums_regroup(a: Number, b: Number, c: Number, d: Number) {
+  claim a.plus(b).plus(c.plus(d)) == a.plus(c).plus(b.plus(d))
+
+  plus_associates(a, b, c.plus(d))
+  plus_associates(b, c, d)
+  plus_associates(c, b, d)
+  plus_associates(a, c, b.plus(d))
+}
+
+pub proof fn minus_undoes_plus(a: Number, b: Number) {
+  claim a.plus(b).minus(b) == a and a.minus(b).plus(b) == a
+
+  plus_associates(a, b, b.negated())
+  plus_associates(a, b.negated(), b)
+}
