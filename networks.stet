@@ -8,16 +8,21 @@ pub module
 part src/parts, src/floating, src/hiding, src/wiring, src/solving, src/resistance
 part src/meaning, proofs/elimination
 
+import ./src/amounts
 import ./src/fraction
 import ./src/linear { Linear }
-import ./src/number as numbers
-import ./src/ratio as ratios { Step, ratio }
+import ./src/number as numbers { one, zero }
+import ./src/ratio as ratios
 
 pub type Fraction = fraction.Fraction
 
 // What a fraction is worth, in claims.
 pub type Ratio = ratios.Ratio
 pub type Number = numbers.Number
+
+// A number for each name, in claims.
+pub type Amounts = amounts.Amounts
+pub type Label = amounts.Label
 
 // For each terminal, a network keeps how the flow there depends on the levels, and nothing else. So
 // two networks are `==` exactly when they have the same terminals and behave the same at them.
@@ -78,7 +83,7 @@ pub fn Network.join(take self, other: Network) -> Network {
   }
 
   claim every row: Text, column: Text? {
-    result.entry(row, column).equals(was.entry(row, column).plus(other.entry(row, column)))
+    result.entry(row, column) == was.entry(row, column).plus(other.entry(row, column))
   }
 
   for name, flow in other.flows {
@@ -86,7 +91,7 @@ pub fn Network.join(take self, other: Network) -> Network {
       if _rest.has(row) or not other.flows.has(row) {
         @entry(row, column) == was.entry(row, column)
       } else {
-        @entry(row, column).equals(was.entry(row, column).plus(other.entry(row, column)))
+        @entry(row, column) == was.entry(row, column).plus(other.entry(row, column))
       }
     }
 
@@ -100,7 +105,7 @@ fn Network.add_flow(edit self, name: Str, flow: Linear) {
   claim every row: Text { @flows.has(row) == (row == name or (old @flows).has(row)) }
   claim every row: Text, column: Text? {
     if row == name {
-      @entry(row, column).equals((old self).entry(row, column).plus(flow.entry(column)))
+      @entry(row, column) == (old self).entry(row, column).plus(flow.entry(column))
     } else {
       @entry(row, column) == (old self).entry(row, column)
     }

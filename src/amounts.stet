@@ -6,10 +6,10 @@ import ./fraction { Fraction }
 import ./number as numbers { Number, one, zero }
 
 // A name that's listed twice gets the sum of its amounts, and one that isn't listed gets zero.
-pub spec type Amounts = nothing | more(name: Name, amount: Number, rest: Amounts)
+pub spec type Amounts = nothing | more(name: Label, amount: Number, rest: Amounts)
 
 // A spec type's own Text could be any bytes. This one is a text that a program could hold.
-pub data Name { text: Text }
+pub data Label { text: Text }
 
 pub spec fn Amounts.at(self, wanted: Text) -> Number {
   :more(name, amount, rest) = self else return zero()
@@ -22,7 +22,7 @@ pub spec fn Amounts.total(self) -> Number {
 }
 
 pub spec fn Amounts.adding(self, name: Text, amount: Number) -> Amounts {
-  :more(Name { text: name }, amount, self)
+  :more(Label { text: name }, amount, self)
 }
 
 // Each amount times the other's at the same name.

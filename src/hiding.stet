@@ -85,14 +85,6 @@ fn Network.eliminate(edit self, name: Str) -> Linear {
 
   level = @flows[name].solved_for(name) else panic("a junction that doesn't float conducts")
   _ = @remove(name, level)
-  prove every row: Text, column: Text? {
-    if was.is_reciprocal() {
-      @entry(row, column).equals(was.entry_without(name, row, column))
-    }
-  } by {
-    if was.is_reciprocal() { substituting_reduces(self, was, name, level, row, column) }
-  }
-
   prove if was.is_reciprocal() { @is_reciprocal() } by { stays_reciprocal(self, was, name) }
   level
 }
@@ -123,14 +115,6 @@ fn Network.remove(edit self, name: Str, level: Linear) -> Linear {
     }
 
     if edit @flows.get(neighbor) is some(other) { other.substitute(name, level) }
-  }
-
-  prove every row: Text, column: Text? {
-    if was.is_reciprocal() {
-      row == name or @is_substituted(was, name, level, row, column)
-    }
-  } by {
-    if was.is_reciprocal() { only_neighbors_change(self, was, name, level, row, column) }
   }
 
   flow

@@ -1,7 +1,10 @@
 // Quantities that depend linearly on the levels at named terminals.
 
+part linear_laws
+
+import ./amounts { Amounts, amounts_in }
 import ./fraction { Fraction }
-import ./ratio { Ratio, ratio }
+import ./number as numbers { Number, one, zero }
 
 // The sum of a constant and of each terminal's level times its coefficient. A coefficient of zero
 // is never stored, so `==` compares values.
@@ -9,52 +12,147 @@ pub type Linear {
   pub readonly terms: Map<Text, Fraction> = Map(),
   pub readonly constant: Fraction = Fraction.zero(),
 }
-  claim every _, coefficient in @terms { coefficient.value().top != 0 }
+  claim every _, coefficient in @terms { coefficient.number() != zero() }
 
 // The coefficient of the level that a column names, or the constant if it names none.
-pub spec fn Linear.entry(self, column: Text?) -> Ratio {
-  name = column else return @constant.value()
-  if @terms.get(name) is some(coefficient) { coefficient.value() } else { ratio(0, 1) }
+pub spec fn Linear.entry(self, column: Text?) -> Number {
+  name = column else return @constant.number()
+  if @terms.get(name) is some(coefficient) { coefficient.number() } else { zero() }
 }
 
-// A quantity that depends on no level.
-pub fn Linear.fixed(take constant: Fraction) -> Linear { Linear { constant } }
+pub spec fn Linear.coefficients(self) -> Amounts {
+  opaque
+  amounts_in(@terms)
+}
 
-pub fn Linear.zero() -> Linear { Linear {} }
-
-// The level at one terminal.
-pub fn Linear.level(name: Str) -> Linear { Linear { terms: Map.of_pairs([(name, Fraction(1))]) } }
-
-pub fn Linear.coefficient(self, name: Str) -> Fraction { @terms.get(name) else Fraction.zero() }
-
-// Works the quantity out. `levels` has to have every level that it depends on.
-pub fn Linear.value(self, levels: Map<Text, Fraction>) -> Fraction {
-  var sum = @constant
-  for name, coefficient in @terms { sum = sum.add_product(coefficient, levels[name]) }
-  sum
+// What the quantity comes to at these levels.
+pub spec fn Linear.at(self, levels: Amounts) -> Number {
+  opaque
+  @constant.number().plus(@coefficients().dot(levels))
 }
 
 // How much the quantity changes when every level rises by one.
+pub spec fn Linear.slope(self) -> Number { @coefficients().total() }
+
+// Whether this is the level at `name` that makes another quantity zero.
+pub spec fn Linear.is_solved(self, was: Linear, name: Text) -> Bool {
+  factor = was.entry(name).negated().inverted()
+  was.entry(name) != zero() and every column: Text? {
+    @entry(column) == if column == name { zero() } else { factor.times(was.entry(column)) }
+  }
+}
+
+// Whether this is another quantity, with `level` written in place of the level at `name`.
+pub spec fn Linear.is_substituted(self, was: Linear, name: Text, level: Linear) -> Bool {
+  every column: Text? {
+    rest = if column == name { zero() } else { was.entry(column) }
+    @entry(column) == rest.plus(was.entry(name).times(level.entry(column)))
+  }
+}
+
+// A quantity that depends on no level.
+pub fn Linear.fixed(take constant: Fraction) -> Linear {
+  claim every column: Text? {
+    result.entry(column) == if column is none { constant.number() } else { zero() }
+  }
+
+  claim result.slope() == zero()
+    and every levels: Amounts { result.at(levels) == constant.number() }
+
+  Linear { constant }
+}
+
+pub fn Linear.zero() -> Linear {
+  claim every column: Text? { result.entry(column) == zero() }
+  claim result.slope() == zero() and every levels: Amounts { result.at(levels) == zero() }
+
+  Linear {}
+}
+
+// The level at one terminal.
+pub fn Linear.level(name: Str) -> Linear {
+  claim every column: Text? {
+    result.entry(column) == if column == name { one() } else { zero() }
+  }
+
+  claim result.slope() == one()
+      and every levels: Amounts { result.at(levels) == levels.at(name) } by {
+    is_one_level(result, name)
+  }
+
+  Linear { terms: Map.of_pairs([(name, Fraction(1))]) }
+}
+
+pub fn Linear.coefficient(self, name: Str) -> Fraction {
+  claim result.number() == @entry(name)
+
+  @terms.get(name) else Fraction.zero()
+}
+
+// Works the quantity out. `levels` has to have every level that it depends on.
+pub fn Linear.value(self, levels: Map<Text, Fraction>) -> Fraction {
+  claim result.number() == @at(amounts_in(levels))
+
+  var sum = @constant
+  spec var done: Amounts = :nothing
+  for name, coefficient in @terms {
+    invariant every other: Text {
+      done.at(other) == if _rest.has(other) { zero() } else { @entry(other) }
+    }
+
+    invariant sum.number() == @constant.number().plus(done.dot(amounts_in(levels)))
+
+    spec term = coefficient.number().times(amounts_in(levels).at(name))
+    proof numbers.plus_associates(@constant.number(), done.dot(amounts_in(levels)), term)
+    spec done = done.adding(name, coefficient.number())
+    sum = sum.add_product(coefficient, levels[name])
+  }
+
+  proof amounts.same_dot(done, amounts_in(levels), @coefficients(), amounts_in(levels))
+  sum
+}
+
 pub fn Linear.sum_of_coefficients(self) -> Fraction {
+  claim result.number() == @slope()
+
   var sum = Fraction.zero()
-  for _, coefficient in @terms { sum = sum.add(coefficient) }
+  spec var done: Amounts = :nothing
+  for name, coefficient in @terms {
+    invariant every other: Text {
+      done.at(other) == if _rest.has(other) { zero() } else { @entry(other) }
+    }
+
+    invariant sum.number() == done.total()
+
+    spec done = done.adding(name, coefficient.number())
+    sum = sum.add(coefficient)
+  }
+
+  proof amounts.same_total(done, @coefficients())
   sum
 }
 
 // Adds `factor` times another quantity to this one.
 pub fn Linear.add_multiple(edit self, factor: Fraction, other: Linear) {
+  spec was = old self
+  spec times = factor.number()
+
   claim every column: Text? {
-    @entry(column).equals((old self).entry(column).plus(factor.value().times(other.entry(column))))
+    @entry(column) == was.entry(column).plus(times.times(other.entry(column)))
+  }
+
+  claim @slope() == was.slope().plus(times.times(other.slope()))
+  claim every levels: Amounts {
+    @at(levels) == was.at(levels).plus(times.times(other.at(levels)))
   }
 
   for name, coefficient in other.terms {
-    invariant @constant == old @constant
+    invariant @constant == was.constant
     invariant every column: Text {
       if _rest.has(column) or not other.terms.has(column) {
-        @entry(column) == (old self).entry(column)
+        @entry(column) == was.entry(column)
       } else {
-        @entry(column)
-          .equals((old self).entry(column).plus(factor.value().times(other.entry(column))))
+        @entry(column) == was.entry(column).plus(times.times(other.entry(column)))
       }
     }
 
@@ -63,22 +161,44 @@ pub fn Linear.add_multiple(edit self, factor: Fraction, other: Linear) {
   }
 
   @constant = @constant.add_product(factor, other.constant)
+  proof combines(self, was.constant.number(), was.coefficients(), times, other)
 }
 
 pub fn Linear.plus(take self, other: Linear) -> Linear {
+  spec was = old self
+
+  claim every column: Text? {
+    result.entry(column) == was.entry(column).plus(other.entry(column))
+  }
+
+  claim result.slope() == was.slope().plus(other.slope())
+  claim every levels: Amounts { result.at(levels) == was.at(levels).plus(other.at(levels)) }
+
   @add_multiple(Fraction(1), other)
   self
 }
 
 pub fn Linear.minus(take self, other: Linear) -> Linear {
+  spec was = old self
+
+  claim every column: Text? {
+    result.entry(column) == was.entry(column).minus(other.entry(column))
+  }
+
+  claim result.slope() == was.slope().minus(other.slope())
+  claim every levels: Amounts { result.at(levels) == was.at(levels).minus(other.at(levels)) }
+
   @add_multiple(Fraction(-1), other)
   self
 }
 
 pub fn Linear.times(self, factor: Fraction) -> Linear {
   claim every column: Text? {
-    result.entry(column).equals(factor.value().times(@entry(column)))
+    result.entry(column) == factor.number().times(@entry(column))
   }
+
+  claim result.slope() == factor.number().times(@slope())
+  claim every levels: Amounts { result.at(levels) == factor.number().times(@at(levels)) }
 
   var product = Linear.zero()
   product.add_multiple(factor, self)
@@ -90,16 +210,8 @@ pub fn Linear.times(self, factor: Fraction) -> Linear {
 pub fn Linear.solved_for(take self, name: Str) -> Linear? {
   spec was = old self
 
-  claim (result is none) == (was.entry(name).top == 0)
-  claim if result is some(level) {
-    every column: Text? {
-      if column == name {
-        level.entry(column).top == 0
-      } else {
-        level.entry(column).equals(was.entry(name).negated().inverted().times(was.entry(column)))
-      }
-    }
-  }
+  claim (result is none) == (was.entry(name) == zero())
+  claim if result is some(level) { level.is_solved(was, name) }
 
   coefficient = try @terms.swap_remove(name)
   @times(try coefficient.neg().inverse())
@@ -107,12 +219,7 @@ pub fn Linear.solved_for(take self, name: Str) -> Linear? {
 
 // Writes `level` in place of the level at `name`.
 pub fn Linear.substitute(edit self, name: Str, level: Linear) {
-  spec was = old self
-
-  claim every column: Text? {
-    rest = if column == name { ratio(0, 1) } else { was.entry(column) }
-    @entry(column).equals(rest.plus(was.entry(name).times(level.entry(column))))
-  }
+  claim @is_substituted(old self, name, level)
 
   if @terms.swap_remove(name) is some(coefficient) { @add_multiple(coefficient, level) }
 }

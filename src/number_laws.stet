@@ -252,6 +252,13 @@ pub proof fn times_negated(a: Number, b: Number) {
   negation_of(a.ratio.times(b.ratio))
 }
 
+pub proof fn times_minus_one(a: Number, b: Number) {
+  about a.times(b)
+  claim if a == one().negated() { a.times(b) == b.negated() }
+
+  times_negated(b, one())
+}
+
 pub proof fn sums_regroup(a: Number, b: Number, c: Number, d: Number) {
   claim a.plus(b).plus(c.plus(d)) == a.plus(c).plus(b.plus(d))
 
@@ -266,4 +273,12 @@ pub proof fn minus_undoes_plus(a: Number, b: Number) {
 
   plus_associates(a, b, b.negated())
   plus_associates(a, b.negated(), b)
+}
+
+pub proof fn units(r: Ratio) {
+  about number(r)
+  claim if r == ratio(1, 1) { number(r) == one() and one().sign() == 1 }
+  claim if r == ratio(-1, 1) { number(r) == one().negated() }
+
+  negation_of(ratio(1, 1))
 }

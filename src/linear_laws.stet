@@ -1,0 +1,108 @@
+// From what an operation does to each coefficient, to what it does to the quantity as a whole.
+
+part of linear
+
+pub proof fn coefficient_at(linear: Linear, name: Text) {
+  about linear.coefficients().at(name)
+  claim linear.coefficients().at(name) == linear.entry(name)
+}
+
+proof fn is_one_level(level: Linear, name: Text) {
+  require name.size <= Size.max_items()
+  require every column: Text? {
+    level.entry(column) == if column == name { one() } else { zero() }
+  }
+
+  claim level.slope() == one() and every levels: Amounts { level.at(levels) == levels.at(name) }
+
+  alone = Amounts.nothing.adding(name, one())
+  amounts.same_total(level.coefficients(), alone)
+  prove every levels: Amounts { level.at(levels) == levels.at(name) } by {
+    amounts.same_dot(level.coefficients(), levels, alone, levels)
+    prove alone.dot(levels) == levels.at(name) and level.entry(none) == zero()
+  }
+}
+
+// `sum` is a multiple of `other`, added to a quantity that has this constant and these
+// coefficients.
+proof fn combines(sum: Linear, constant: Number, base: Amounts, factor: Number, other: Linear) {
+  require sum.entry(none) == constant.plus(factor.times(other.entry(none)))
+  require every name: Text {
+    sum.entry(name) == base.at(name).plus(factor.times(other.entry(name)))
+  }
+
+  claim sum.slope() == base.total().plus(factor.times(other.slope()))
+  claim every levels: Amounts {
+    sum.at(levels) == constant.plus(base.dot(levels)).plus(factor.times(other.at(levels)))
+  } by {
+    varying = other.coefficients().dot(levels)
+    amounts.dots_combine(sum.coefficients(), base, factor, other.coefficients(), levels)
+    numbers.distributes(factor, other.entry(none), varying)
+    numbers.sums_regroup(
+      constant,
+      factor.times(other.entry(none)),
+      base.dot(levels),
+      factor.times(varying),
+    )
+  }
+
+  amounts.totals_combine(sum.coefficients(), base, factor, other.coefficients())
+}
+
+// Writing in a level that's right changes nothing.
+pub proof fn substitution_laws(now: Linear, was: Linear, name: Text, level: Linear) {
+  spec factor = was.entry(name)
+
+  require now.is_substituted(was, name, level)
+
+  claim now.slope() == was.slope().plus(factor.times(level.slope().minus(one())))
+  claim every levels: Amounts {
+    if level.at(levels) == levels.at(name) { now.at(levels) == was.at(levels) }
+  }
+
+  base = was.coefficients().adding(name, factor.negated())
+  combines(now, was.entry(none), base, factor, level)
+  numbers.distributes(factor, level.slope(), one().negated())
+  numbers.plus_associates(was.slope(), factor.negated(), factor.times(level.slope()))
+  prove every levels: Amounts {
+    if level.at(levels) == levels.at(name) { now.at(levels) == was.at(levels) }
+  } by {
+    term = factor.times(levels.at(name))
+    numbers.times_negated(levels.at(name), factor)
+    prove base.dot(levels) == was.coefficients().dot(levels).minus(term)
+    numbers.plus_associates(was.entry(none), was.coefficients().dot(levels), term.negated())
+    numbers.minus_undoes_plus(was.at(levels), term)
+  }
+}
+
+// A quantity is zero exactly when the level that it was solved for is right.
+pub proof fn solution_laws(level: Linear, was: Linear, name: Text) {
+  spec factor = was.entry(name).negated().inverted()
+
+  require level.is_solved(was, name)
+
+  claim level.slope().minus(one()) == factor.times(was.slope())
+  claim every levels: Amounts {
+    (level.at(levels) == levels.at(name)) == (was.at(levels) == zero())
+  }
+
+  numbers.times_negated(factor, was.entry(name).negated())
+  prove factor.times(was.entry(name)) == one().negated()
+  base = Amounts.nothing.adding(name, one())
+  combines(level, zero(), base, factor, was)
+  numbers.minus_undoes_plus(factor.times(was.slope()), one())
+  prove every levels: Amounts {
+    (level.at(levels) == levels.at(name)) == (was.at(levels) == zero())
+  } by {
+    prove base.dot(levels) == levels.at(name)
+    numbers.minus_undoes_plus(factor.times(was.at(levels)), levels.at(name))
+  }
+}
+
+// A level that has no coefficient doesn't matter.
+pub proof fn ignores_other_levels(linear: Linear, a: Amounts, b: Amounts) {
+  require every name: Text { linear.entry(name) == zero() or a.at(name) == b.at(name) }
+  claim linear.at(a) == linear.at(b)
+
+  amounts.same_dot(linear.coefficients(), a, linear.coefficients(), b)
+}
