@@ -5,8 +5,8 @@
 
 pub module
 
-part src/parts, src/floating, src/hiding, src/wiring, src/solving, src/resistance
-part src/meaning, proofs/elimination
+part src/flows, src/parts, src/floating, src/hiding, src/wiring, src/solving, src/resistance
+part src/meaning, proofs/passive
 
 import ./src/amounts
 import ./src/fraction
@@ -26,7 +26,9 @@ pub type Label = amounts.Label
 
 // For each terminal, a network keeps how the flow there depends on the levels, and nothing else. So
 // two networks are `==` exactly when they have the same terminals and behave the same at them.
-pub type Network { flows: Map<Text, Linear> }
+pub type Network { flows: Flows }
+  // Whatever calls made it, conductors, anchors and sources could have built it.
+  claim is_passive(@flows)
 
 Network is Equal
 
@@ -66,8 +68,18 @@ fn Network.check_terminal(self, name: Str) fails Problem {
 
 // Checks that each name is a terminal's, and that none is given twice.
 fn Network.check_distinct_terminals(self, names: [Text]) fails Problem {
+  claim succeeds
+    == (every name in names { @has(name) } and every j in 0..names.size {
+      every i in 0..j { names[i] != names[j] }
+    })
+
   var seen = Set<Text>()
-  for name in names {
+  for at, name in names {
+    invariant every other: Text { seen.has(other) == names[..at].has(other) }
+    invariant every j in 0..at {
+      @has(names[j]) and every i in 0..j { names[i] != names[j] }
+    }
+
     @check_terminal(name)
     if seen.has(name) { fail :repeated(name) }
     seen.add(name)
@@ -78,40 +90,28 @@ fn Network.check_distinct_terminals(self, names: [Text]) fails Problem {
 pub fn Network.join(take self, other: Network) -> Network {
   spec was = old self
 
-  claim every name: Text {
-    result.flows.has(name) == (was.flows.has(name) or other.flows.has(name))
-  }
-
+  claim every name: Text { result.has(name) == (was.has(name) or other.has(name)) }
   claim every row: Text, column: Text? {
     result.entry(row, column) == was.entry(row, column).plus(other.entry(row, column))
   }
 
+  claim every name: Text, levels: Amounts {
+    result.flow_at(name, levels) == was.flow_at(name, levels).plus(other.flow_at(name, levels))
+  }
+
   for name, flow in other.flows {
-    invariant every row: Text, column: Text? {
-      if _rest.has(row) or not other.flows.has(row) {
-        @entry(row, column) == was.entry(row, column)
+    invariant every row: Text {
+      if _rest.has(row) or not other.has(row) {
+        identical(@flows.get(row), was.flows.get(row))
       } else {
-        @entry(row, column) == was.entry(row, column).plus(other.entry(row, column))
+        @flows.has(row) and is_added(@flows, was.flows, row, other.flows[row])
       }
     }
 
-    @add_flow(name, flow)
+    add_flow(edit @flows, name, flow)
   }
 
   self
-}
-
-fn Network.add_flow(edit self, name: Str, flow: Linear) {
-  claim every row: Text { @flows.has(row) == (row == name or (old @flows).has(row)) }
-  claim every row: Text, column: Text? {
-    if row == name {
-      @entry(row, column) == (old self).entry(row, column).plus(flow.entry(column))
-    } else {
-      @entry(row, column) == (old self).entry(row, column)
-    }
-  }
-
-  @flows.get_or_insert(name, Linear.zero()).add_multiple(Fraction(1), flow)
 }
 
 // The flow at terminal i is offsets[i], plus coefficients[i][j] times the level at each terminal j.

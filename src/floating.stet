@@ -29,10 +29,34 @@ fn Network.floating_among(self, free: Set<Text>) -> List<Section> {
 
 // Returns the terminals that `start` reaches by conductors without leaving `free`.
 fn Network.section_of(self, start: Str, free: Set<Text>) -> Section {
+  claim result.has(start)
+  claim every a: Text, b: Text {
+    if result.has(a) and free.has(b) and @entry(a, b) != zero() { result.has(b) }
+  }
+
   var reached = Set<Text>(), waiting: List<Text> = [start]
   while waiting.pop() is some(name) {
+    invariant reached.has(start) or waiting.has(start)
+    invariant every a: Text, b: Text {
+      if reached.has(a) and free.has(b) and @entry(a, b) != zero() {
+        reached.has(b) or waiting.has(b)
+      }
+    }
+
     if reached.has(name) { continue }
-    for neighbor, _ in @flows[name].terms {
+    spec before = waiting
+    flow = @flows[name]
+    for neighbor, _ in flow.terms {
+      invariant every b: Text {
+        if before.has(b) { waiting.has(b) }
+      }
+
+      invariant every b: Text {
+        if not _rest.has(b) and free.has(b) and @entry(name, b) != zero() {
+          reached.has(b) or waiting.has(b)
+        }
+      }
+
       if free.has(neighbor) and not reached.has(neighbor) { waiting.push(neighbor) }
     }
 

@@ -8,10 +8,7 @@ part of networks
 pub fn Network.hide(take self, names: [Text]) -> Network fails Problem {
   spec was = old self
 
-  claim if succeeds and was.is_reciprocal() { result.is_reciprocal() }
-  claim if succeeds and was.is_reciprocal() and names is [junction] {
-    result.is_without(junction, was)
-  }
+  claim if succeeds and names is [junction] { result.is_without(junction, was) }
 
   for name in names { @check_terminal(name) }
   junctions = Set.of(names)
@@ -34,8 +31,7 @@ pub fn Network.keep(take self, names: [Text]) -> Network fails Problem {
 fn Network.eliminate_all(edit self, junctions: Set<Text>, report: fn(Str, Linear)) {
   spec was = old self
 
-  claim if was.is_reciprocal() { @is_reciprocal() }
-  claim if was.is_reciprocal() and junctions.keys() is [junction] { @is_without(junction, was) }
+  claim if junctions.keys() is [junction] { @is_without(junction, was) }
 
   var queue = Heap<Candidate>()
   for name in junctions {
@@ -50,8 +46,7 @@ fn Network.eliminate_all(edit self, junctions: Set<Text>, report: fn(Str, Linear
 
   while queue.pop(goes_before) is some(next) {
     invariant every entry in queue.items() { junctions.has(entry.name) }
-    invariant if was.is_reciprocal() { @is_reciprocal() }
-    invariant if was.is_reciprocal() and junctions.keys() is [junction] {
+    invariant if junctions.keys() is [junction] {
       @is_without(junction, was)
         or (identical(self, was)
           and was.flows.has(junction)
@@ -81,41 +76,11 @@ fn goes_before(a: Candidate, b: Candidate) -> Bool { a.term_count < b.term_count
 fn Network.eliminate(edit self, name: Str) -> Linear {
   spec was = old self
 
-  claim if was.is_reciprocal() { @is_without(name, was) and @is_reciprocal() }
+  claim @is_without(name, was)
 
   level = @flows[name].solved_for(name) else panic("a junction that doesn't float conducts")
-  _ = @remove(name, level)
-  prove if was.is_reciprocal() { @is_reciprocal() } by { stays_reciprocal(self, was, name) }
+  _ = remove_terminal(edit @flows, name, level)
+  proof eliminating_keeps_passive(@flows, was.flows, name, level)
+  proof removal_laws(@flows, was.flows, name, level)
   level
-}
-
-// Removes a terminal whose level is known in terms of the others, and returns the flow it had.
-fn Network.remove(edit self, name: Str, level: Linear) -> Linear {
-  spec was = old self
-
-  claim every row: Text { @flows.has(row) == (row != name and was.flows.has(row)) }
-  claim if was.is_reciprocal() {
-    every row: Text, column: Text? {
-      row == name or @is_substituted(was, name, level, row, column)
-    }
-  }
-
-  flow = @flows.swap_remove(name) else panic("only a terminal is removed")
-
-  // Conductors work both ways, so the flows that depend on this level are those of its neighbors.
-  for neighbor, _ in flow.terms {
-    invariant every row: Text { @flows.has(row) == (row != name and was.flows.has(row)) }
-    invariant every row: Text, column: Text? {
-      row == name
-        or if _rest.has(row) or not flow.terms.has(row) {
-          @entry(row, column) == was.entry(row, column)
-        } else {
-          @is_substituted(was, name, level, row, column)
-        }
-    }
-
-    if edit @flows.get(neighbor) is some(other) { other.substitute(name, level) }
-  }
-
-  flow
 }

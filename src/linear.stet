@@ -42,6 +42,13 @@ pub spec fn Linear.is_solved(self, was: Linear, name: Text) -> Bool {
   }
 }
 
+// Whether this is another quantity, in which each level had the name that `old_names` gives.
+pub spec fn Linear.is_renamed(self, was: Linear, old_names: Map<Text, Text>) -> Bool {
+  @entry(none) == was.entry(none) and @slope() == was.slope() and every name: Text {
+    @entry(name) == if old_names.get(name) is some(before) { was.entry(before) } else { zero() }
+  }
+}
+
 // Whether this is another quantity, with `level` written in place of the level at `name`.
 pub spec fn Linear.is_substituted(self, was: Linear, name: Text, level: Linear) -> Bool {
   every column: Text? {
@@ -225,8 +232,52 @@ pub fn Linear.substitute(edit self, name: Str, level: Linear) {
 }
 
 // `new_names` has to have a different name for each level that the quantity depends on.
-pub fn Linear.renamed(self, new_names: Map<Text, Text>) -> Linear {
-  terms = Map.of_pairs(@terms.map((name, coefficient) => (new_names[name], coefficient)))
+pub fn Linear.renamed(
+  self,
+  new_names: Map<Text, Text>,
+  old_names: ProofOnly<Map<Text, Text>>,
+) -> Linear {
+  proved require every name: Text {
+    if @terms.has(name) {
+      new_names.has(name) and old_names.get(new_names[name]) == name
+    }
+  }
+
+  proved require every name: Text {
+    if old_names.has(name) { new_names.get(old_names[name]) == name }
+  }
+
+  claim result.is_renamed(self, old_names)
+
+  var terms = Map<Text, Fraction>()
+  spec var done: Amounts = :nothing
+  spec var made: Amounts = :nothing
+  for name, coefficient in @terms {
+    invariant every other: Text {
+      done.at(other) == if _rest.has(other) { zero() } else { @entry(other) }
+    }
+
+    invariant every other: Text {
+      identical(
+        terms.get(other),
+        if old_names.get(other) is some(before) and not _rest.has(before) {
+          @terms.get(before)
+        } else {
+          none
+        },
+      )
+    }
+
+    invariant every other: Text { made.at(other) == amounts_in(terms).at(other) }
+    invariant made.total() == done.total()
+
+    terms[new_names[name]] = coefficient
+    spec done = done.adding(name, coefficient.number())
+    spec made = made.adding(new_names[name], coefficient.number())
+  }
+
+  proof amounts.same_total(done, @coefficients())
+  proof amounts.same_total(made, amounts_in(terms))
   Linear { terms, constant: @constant }
 }
 

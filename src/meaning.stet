@@ -2,15 +2,42 @@
 
 part of networks
 
+pub spec fn Network.has(self, name: Text) -> Bool { @flows.has(name) }
+
+// What has to enter at a terminal to keep the network at these levels. It's zero for any other
+// name.
+pub spec fn Network.flow_at(self, name: Text, levels: Amounts) -> Number {
+  flow_at(@flows, name, levels)
+}
+
 // How the flow at `row` depends on the level at `column`, or its offset if the column is none. It's
 // zero for a name that isn't a terminal.
-pub spec fn Network.entry(self, row: Text, column: Text?) -> Number {
-  if @flows.get(row) is some(flow) { flow.entry(column) } else { zero() }
+pub spec fn Network.entry(self, row: Text, column: Text?) -> Number { entry(@flows, row, column) }
+
+spec fn flow_at(flows: Flows, name: Text, levels: Amounts) -> Number {
+  if flows.get(name) is some(flow) { flow.at(levels) } else { zero() }
+}
+
+spec fn entry(flows: Flows, row: Text, column: Text?) -> Number {
+  if flows.get(row) is some(flow) { flow.entry(column) } else { zero() }
+}
+
+// The conductance from a terminal to the anchors. Raising every level together changes nothing in a
+// conductor, so it only shows that.
+spec fn anchor_at(flows: Flows, name: Text) -> Number {
+  if flows.get(name) is some(flow) { flow.slope() } else { zero() }
 }
 
 // Conductors work both ways: a's level does to b's flow just what b's level does to a's.
-pub spec fn Network.is_reciprocal(self) -> Bool {
-  every a: Text, b: Text { @entry(a, b) == @entry(b, a) }
+spec fn is_reciprocal(flows: Flows) -> Bool {
+  every a: Text, b: Text { entry(flows, a, b) == entry(flows, b, a) }
+}
+
+// Whether conductors work both ways, and none of them, and no anchor, is negative.
+spec fn is_passive(flows: Flows) -> Bool {
+  is_reciprocal(flows)
+    and every a: Text, b: Text { a == b or entry(flows, a, b).sign() <= 0 }
+    and every name: Text { anchor_at(flows, name).sign() >= 0 }
 }
 
 // Whether this is what another network should be once a junction in it is hidden.
@@ -31,21 +58,26 @@ spec fn Network.entry_without(self, junction: Text, row: Text, column: Text?) ->
   @entry(row, column).plus(@entry(row, junction).times(level))
 }
 
-// Whether an entry is what it was before, with `level` written in place of the level at `name`.
-spec fn Network.is_substituted(
-  self,
-  was: Network,
-  name: Text,
-  level: Linear,
-  row: Text,
-  column: Text?,
-) -> Bool {
-  rest = if column == name { zero() } else { was.entry(row, column) }
-  @entry(row, column) == rest.plus(was.entry(row, name).times(level.entry(column)))
-}
-
 // Whether two networks have the same terminals, and the same number in each place of their tables.
 pub spec fn Network.has_same_table(self, other: Network) -> Bool {
   every name: Text { @flows.has(name) == other.flows.has(name) }
     and every row: Text, column: Text? { @entry(row, column) == other.entry(row, column) }
+}
+
+// Whether a row is what it was before, plus `flow`.
+spec fn is_added(now: Flows, was: Flows, row: Text, flow: Linear) -> Bool {
+  every column: Text? {
+    entry(now, row, column) == entry(was, row, column).plus(flow.entry(column))
+  }
+    and anchor_at(now, row) == anchor_at(was, row).plus(flow.slope())
+    and every levels: Amounts {
+      flow_at(now, row, levels) == flow_at(was, row, levels).plus(flow.at(levels))
+    }
+}
+
+// Whether a terminal is gone, and `level` is written in place of its level in every other flow.
+spec fn is_removed(now: Flows, was: Flows, name: Text, level: Linear) -> Bool {
+  every row: Text { now.has(row) == (row != name and was.has(row)) } and every row: Text {
+    if now.has(row) { now[row].is_substituted(was[row], name, level) }
+  }
 }

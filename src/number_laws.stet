@@ -191,7 +191,7 @@ pub proof fn inverse_laws(a: Number) {
 }
 
 pub proof fn sign_of_sum(a: Number, b: Number) {
-  about a.plus(b).sign()
+  about a.plus(b)
   claim if a.sign() >= 0 and b.sign() >= 0 { a.plus(b).sign() == max(a.sign(), b.sign()) }
   claim if a.sign() <= 0 and b.sign() <= 0 { a.plus(b).sign() == min(a.sign(), b.sign()) }
 
@@ -201,7 +201,7 @@ pub proof fn sign_of_sum(a: Number, b: Number) {
 }
 
 pub proof fn sign_of_product(a: Number, b: Number) {
-  about a.times(b).sign()
+  about a.times(b)
   claim a.times(b).sign()
     == if a.sign() < 0 { -b.sign() } else if a.sign() == 0 { 0 } else { b.sign() }
 

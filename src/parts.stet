@@ -28,7 +28,7 @@ pub fn Network.of(parts: [Part]) -> Network fails Problem {
 
 fn Network.add_part(edit self, part: Part) fails Problem {
   match part {
-    :terminal(name) => @add_flow(name, Linear.zero())
+    :terminal(name) => @add_own(name, Linear.zero())
     :conductor(a, b, conductance) => {
       if conductance.sign() < 0 { fail :negative_conductance(part) }
       @add_branch(a, b, level_difference(a, b).times(conductance))
@@ -39,9 +39,9 @@ fn Network.add_part(edit self, part: Part) fails Problem {
     }
     :anchor(at, conductance, level) => {
       if conductance.sign() < 0 { fail :negative_conductance(part) }
-      @add_flow(at, Linear.level(at).minus(Linear.fixed(level)).times(conductance))
+      @add_own(at, Linear.level(at).minus(Linear.fixed(level)).times(conductance))
     }
-    :source(at, flow) => @add_flow(at, Linear.fixed(flow.neg()))
+    :source(at, flow) => @add_own(at, Linear.fixed(flow.neg()))
     :pump(from, to, flow) => @add_branch(from, to, Linear.fixed(flow))
     :battery(minus, plus, rise, resistance) => {
       conductance = conductance_of(resistance) else fail :resistance_not_positive(part)
@@ -51,10 +51,38 @@ fn Network.add_part(edit self, part: Part) fails Problem {
   }
 }
 
+// Adds a flow that involves no other terminal.
+fn Network.add_own(edit self, at: Str, flow: Linear) {
+  proved require flow.slope().sign() >= 0
+    and every name: Text { name == at or flow.entry(name) == zero() }
+
+  add_flow(edit @flows, at, flow)
+  prove every a: Text, b: Text {
+    a == b or entry(@flows, a, b) == entry((old self).flows, a, b)
+  }
+}
+
 // Adds a path on which a flow enters at one terminal and leaves at another.
 fn Network.add_branch(edit self, from: Str, to: Str, flow: Linear) {
-  @add_flow(from, flow)
-  @add_flow(to, flow.times(Fraction(-1)))
+  proved require flow.slope() == zero() and flow.entry(to) == flow.entry(from).negated()
+  proved require flow.entry(from).sign() >= 0
+  proved require every name: Text { name == from or name == to or flow.entry(name) == zero() }
+
+  add_flow(edit @flows, from, flow)
+  add_flow(edit @flows, to, flow.times(Fraction(-1)))
+  prove every a: Text, b: Text {
+    added = if a == from and a != to {
+      flow.entry(b)
+    } else if a == to and a != from {
+      flow.entry(b).negated()
+    } else {
+      zero()
+    }
+
+    entry(@flows, a, b) == entry((old self).flows, a, b).plus(added)
+  } by {
+    numbers.minus_undoes_plus(entry((old self).flows, a, b), flow.entry(b))
+  }
 }
 
 fn level_difference(a: Str, b: Str) -> Linear { Linear.level(a).minus(Linear.level(b)) }

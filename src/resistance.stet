@@ -23,14 +23,35 @@ pub fn Network.resistance_to_anchors(self, name: Str) -> Fraction? fails Problem
 // doesn't matter whether those float.
 fn Network.seen_from(self, names: [Text]) -> Network fails Problem {
   terminals = Set.of(@flows.keys())
-  var reached = Network.empty()
+  var reached = Flows()
   for name in names {
+    invariant every row: Text {
+      if reached.has(row) { identical(reached.get(row), @flows.get(row)) }
+    }
+
+    invariant every a: Text, b: Text {
+      if reached.has(a) and @entry(a, b) != zero() { reached.has(b) }
+    }
+
     @check_terminal(name)
-    if reached.flows.has(name) { continue }
-    for member in @section_of(name, terminals) { reached.flows[member] = @flows[member] }
+    if reached.has(name) { continue }
+    section = @section_of(name, terminals)
+    spec before = reached
+    for at, member in section {
+      invariant every row: Text {
+        reached.has(row) == (before.has(row) or section[..at].has(row))
+      }
+
+      invariant every row: Text {
+        if reached.has(row) { identical(reached.get(row), @flows.get(row)) }
+      }
+
+      reached[member] = @flows[member]
+    }
   }
 
-  reached.keep(names)
+  proof sections_are_passive(reached, @flows)
+  Network { flows: reached }.keep(names)
 }
 
 // Returns the conductance of two conductors, one after the other.

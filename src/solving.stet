@@ -21,10 +21,10 @@ pub fn Network.solve(self, conditions: [Condition]) -> Solution fails Problem {
   for condition in conditions {
     match condition {
       :level(at, level) => {
-        _ = rest.remove(at, Linear.fixed(level))
+        rest = rest.hold(at, level)
         levels[at] = level
       }
-      :flow(at, flow) => rest.add_flow(at, Linear.fixed(flow.neg()))
+      :flow(at, flow) => rest.add_part(:source(at, flow))
     }
   }
 

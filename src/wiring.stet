@@ -7,12 +7,48 @@ part of networks
 pub fn Network.rename(self, changes: [(Text, Text)]) -> Network fails Problem {
   @check_distinct_terminals(changes.map(change => change.0))
   var new_names = Map.of(@flows.keys(), name => (name, name))
-  for (name, new_name) in changes { new_names[name] = new_name }
+  for (name, new_name) in changes {
+    invariant every a: Text { new_names.has(a) == @has(a) }
 
-  var flows = Map<Text, Linear>()
+    new_names[name] = new_name
+  }
+
+  var old_names = Map<Text, Text>()
   for name, new_name in new_names {
-    if flows.has(new_name) { fail :name_taken(new_name) }
-    flows[new_name] = @flows[name].renamed(new_names)
+    invariant every a: Text {
+      if new_names.has(a) and not _rest.has(a) { old_names.get(new_names[a]) == a }
+    }
+
+    invariant every b: Text {
+      if old_names.has(b) { new_names.get(old_names[b]) == b }
+    }
+
+    if old_names.has(new_name) { fail :name_taken(new_name) }
+    old_names[new_name] = name
+  }
+
+  var flows = Flows()
+  for new_name, name in old_names {
+    invariant every b: Text { flows.has(b) == (old_names.has(b) and not _rest.has(b)) }
+    invariant every b: Text {
+      if flows.has(b) {
+        old_names.get(b) is some(a)
+          and @flows.get(a) is some(flow)
+          and flows[b].is_renamed(flow, old_names)
+      }
+    }
+
+    prove every a: Text { @flows[name].entry(a) == @entry(a, name) }
+    flows[new_name] = @flows[name].renamed(new_names, proof_only(old_names))
+  }
+
+  prove every a: Text, b: Text {
+    entry(flows, a, b)
+      == if old_names.has(a) and old_names.has(b) {
+        @entry(old_names[a], old_names[b])
+      } else {
+        zero()
+      }
   }
 
   Network { flows }
@@ -25,9 +61,11 @@ pub fn Network.merge(take self, name: Str, into: Str) -> Network fails Problem {
   if name == into { return self }
 
   level = Linear.level(into)
-  var flow = @remove(name, level)
+  var flow = remove_terminal(edit @flows, name, level)
   flow.substitute(name, level)
-  @add_flow(into, flow)
+  spec removed = @flows
+  add_flow(edit @flows, into, flow)
+  proof merging_laws(@flows, removed, (old self).flows, name, into, level, flow)
   self
 }
 
@@ -35,6 +73,8 @@ pub fn Network.merge(take self, name: Str, into: Str) -> Network fails Problem {
 // anchored.
 pub fn Network.hold(take self, name: Str, level: Fraction) -> Network fails Problem {
   @check_terminal(name)
-  _ = @remove(name, Linear.fixed(level))
+  fixed = Linear.fixed(level)
+  _ = remove_terminal(edit @flows, name, fixed)
+  proof removal_laws(@flows, (old self).flows, name, fixed)
   self
 }

@@ -91,7 +91,6 @@ test "networks are equal exactly when they behave the same" (
     == (behavior(parts_of(one)) == behavior(parts_of(other)))
 }
 
-// The proofs about hiding assume this of the network that they start from.
 test "every call leaves the table symmetric" (sketches: List<Sketch>, names: List<Name>) {
   (a, b) = (Name.plain.text, Name.next.text)
   ends = Network.of([:terminal(a), :terminal(b)])

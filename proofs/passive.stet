@@ -1,0 +1,139 @@
+// Why each change to a network leaves its table symmetric, and no conductance negative.
+
+part of networks
+
+proof fn removal_laws(now: Flows, was: Flows, name: Text, level: Linear) {
+  require is_removed(now, was, name, level)
+  claim every row: Text, column: Text? {
+    rest = if column == name { zero() } else { entry(was, row, column) }
+    entry(now, row, column)
+      == if row == name {
+        zero()
+      } else {
+        rest.plus(entry(was, row, name).times(level.entry(column)))
+      }
+  }
+
+  claim every row: Text {
+    lost = entry(was, row, name).times(level.slope().minus(one()))
+    anchor_at(now, row) == if row == name { zero() } else { anchor_at(was, row).plus(lost) }
+  } by {
+    if now.has(row) { linear.substitution_laws(now[row], was[row], name, level) }
+  }
+
+  claim every row: Text, levels: Amounts {
+    if level.at(levels) == levels.at(name) {
+      flow_at(now, row, levels) == if row == name { zero() } else { flow_at(was, row, levels) }
+    }
+  } by {
+    if now.has(row) { linear.substitution_laws(now[row], was[row], name, level) }
+  }
+}
+
+// A terminal's own coefficient is the sum of its conductors and its anchor.
+proof fn own_entry_is_not_negative(flows: Flows, name: Text) {
+  require is_passive(flows), flows.has(name)
+  claim entry(flows, name, name).sign() >= 0
+
+  prove every other: Text { other == name or flows[name].entry(other).sign() <= 0 } by {
+    prove entry(flows, name, other) == flows[name].entry(other)
+  }
+
+  prove anchor_at(flows, name).sign() >= 0
+
+  others = flows[name].coefficients().without(name)
+  amounts.total_splits(flows[name].coefficients(), name)
+  amounts.plus_multiple_total(:nothing, one().negated(), others)
+  amounts.nothing_cancels(Amounts.nothing.plus_multiple(one().negated(), others), name)
+  numbers.minus_undoes_plus(entry(flows, name, name), others.total())
+}
+
+proof fn eliminating_keeps_passive(now: Flows, was: Flows, name: Text, level: Linear) {
+  require is_passive(was), was.has(name), level.is_solved(was[name], name)
+  require is_removed(now, was, name, level)
+  claim is_passive(now)
+
+  removal_laws(now, was, name, level)
+  own_entry_is_not_negative(was, name)
+  linear.solution_laws(level, was[name], name)
+  factor = entry(was, name, name).negated().inverted()
+  prove factor.sign() < 0
+  prove every b: Text {
+    level.entry(b) == if b == name { zero() } else { factor.times(entry(was, name, b)) }
+  }
+
+  prove every a: Text, b: Text { entry(now, a, b) == entry(now, b, a) } by {
+    numbers.times_associates(entry(was, a, name), factor, entry(was, name, b))
+  }
+
+  prove every b: Text { level.entry(b).sign() >= 0 }
+  prove every a: Text, b: Text { a == b or entry(now, a, b).sign() <= 0 }
+  prove anchor_at(was, name).sign() >= 0
+  prove level.slope().minus(one()).sign() <= 0
+}
+
+proof fn merging_laws(
+  now: Flows,
+  removed: Flows,
+  was: Flows,
+  name: Text,
+  into: Text,
+  level: Linear,
+  moved: Linear,
+) {
+  require is_passive(was), was.has(name), name != into, level.slope() == one()
+  require every column: Text? {
+    level.entry(column) == if column == into { one() } else { zero() }
+  }
+
+  require is_removed(removed, was, name, level), moved.is_substituted(was[name], name, level)
+  require is_added(now, removed, into, moved)
+  require every row: Text { row == into or identical(now.get(row), removed.get(row)) }
+  claim is_passive(now)
+
+  removal_laws(removed, was, name, level)
+  linear.substitution_laws(moved, was[name], name, level)
+  prove every a: Text, b: Text {
+    if a != into or b != into {
+      entry(now, a, b)
+        == if a == name or b == name {
+          zero()
+        } else if a == into {
+          entry(was, into, b).plus(entry(was, name, b))
+        } else if b == into {
+          entry(was, a, into).plus(entry(was, a, name))
+        } else {
+          entry(was, a, b)
+        }
+    }
+  } by {
+    prove entry(removed, a, b) == entry(now, a, b) or a == into
+  }
+
+  prove is_reciprocal(now)
+  prove every a: Text { anchor_at(now, a).sign() >= 0 } by {
+    prove anchor_at(removed, a).sign() >= 0 and anchor_at(was, name).sign() >= 0
+  }
+}
+
+// Some rows of a table, which have no conductor to any of the others.
+proof fn sections_are_passive(some_rows: Flows, whole: Flows) {
+  require is_passive(whole)
+  require every row: Text {
+    if some_rows.has(row) { identical(some_rows.get(row), whole.get(row)) }
+  }
+
+  require every a: Text, b: Text {
+    if some_rows.has(a) and entry(whole, a, b) != zero() { some_rows.has(b) }
+  }
+
+  claim is_passive(some_rows)
+
+  prove every a: Text, b: Text {
+    entry(some_rows, a, b) == if some_rows.has(a) { entry(whole, a, b) } else { zero() }
+  }
+
+  prove every a: Text {
+    anchor_at(some_rows, a) == if some_rows.has(a) { anchor_at(whole, a) } else { zero() }
+  }
+}
