@@ -6,7 +6,7 @@
 pub module
 
 part src/flows, src/parts, src/floating, src/hiding, src/wiring, src/solving, src/resistance
-part src/meaning, proofs/passive
+part src/meaning, proofs/passive, proofs/reduction
 
 import ./src/amounts
 import ./src/fraction
@@ -64,6 +64,12 @@ pub fn Network.terminals(self) -> List<Text> { @flows.keys().sorted() }
 
 fn Network.check_terminal(self, name: Str) fails Problem {
   if not @flows.has(name) { fail :unknown_terminal(name) }
+}
+
+fn Network.check_terminals(self, names: [Text]) fails Problem {
+  claim succeeds == every name in names { @has(name) }
+
+  for name in names { @check_terminal(name) }
 }
 
 // Checks that each name is a terminal's, and that none is given twice.

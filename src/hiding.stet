@@ -8,9 +8,14 @@ part of networks
 pub fn Network.hide(take self, names: [Text]) -> Network fails Problem {
   spec was = old self
 
+  claim if succeeds {
+    every name: Text { result.has(name) == (was.has(name) and not names.has(name)) }
+  }
+
+  claim if succeeds { result.is_reduction_of(was) }
   claim if succeeds and names is [junction] { result.is_without(junction, was) }
 
-  for name in names { @check_terminal(name) }
+  @check_terminals(names)
   junctions = Set.of(names)
   @check_not_floating(junctions)
   @eliminate_all(junctions, (_, _) => {})
@@ -19,7 +24,15 @@ pub fn Network.hide(take self, names: [Text]) -> Network fails Problem {
 
 // Hides every terminal but these.
 pub fn Network.keep(take self, names: [Text]) -> Network fails Problem {
-  for name in names { @check_terminal(name) }
+  spec was = old self
+
+  claim if succeeds {
+    every name: Text { result.has(name) == names.has(name) }
+  }
+
+  claim if succeeds { result.is_reduction_of(was) }
+
+  @check_terminals(names)
   others = Set.of(@flows.keys()).difference(Set.of(names))
   @hide(others.keys())
 }
@@ -31,37 +44,53 @@ pub fn Network.keep(take self, names: [Text]) -> Network fails Problem {
 fn Network.eliminate_all(edit self, junctions: Set<Text>, report: fn(Str, Linear)) {
   spec was = old self
 
+  claim every name: Text { @has(name) == (was.has(name) and not junctions.has(name)) }
+  claim @is_reduction_of(was)
   claim if junctions.keys() is [junction] { @is_without(junction, was) }
 
   var queue = Heap<Candidate>()
   for name in junctions {
-    invariant every entry in queue.items() {
-      junctions.has(entry.name) and entry.term_count == @flows[entry.name].terms.size
+    invariant every entry in queue.items() { junctions.has(entry.name) }
+    invariant every other: Text {
+      if junctions.has(other) and not _rest.has(other) { @has(other) and @is_queued(other, queue) }
     }
-
-    invariant queue.size + _rest.size() == junctions.size
 
     queue.push(@candidate(name), goes_before)
   }
 
+  proof reduces_to_itself(self)
   while queue.pop(goes_before) is some(next) {
     invariant every entry in queue.items() { junctions.has(entry.name) }
+    invariant every name: Text {
+      if junctions.has(name) { @is_queued(name, queue) } else { @has(name) == was.has(name) }
+    }
+
+    invariant @is_reduction_of(was)
     invariant if junctions.keys() is [junction] {
-      @is_without(junction, was)
-        or (identical(self, was)
-          and was.flows.has(junction)
-          and queue.size > 0
-          and every entry in queue.items() { entry.term_count == was.flows[junction].terms.size })
+      @is_without(junction, was) or (identical(self, was) and was.has(junction))
     }
 
     // A junction is queued again whenever its neighbors change, so this entry may be out of date.
     if not @flows.has(next.name) or next != @candidate(next.name) { continue }
+    spec before = self
     level = @eliminate(next.name)
+    proof reductions_chain(self, before, was)
     report(next.name, level)
     for neighbor, _ in level.terms {
+      invariant every entry in queue.items() { junctions.has(entry.name) }
+      invariant every name: Text {
+        if junctions.has(name) and not _rest.has(name) { @is_queued(name, queue) }
+      }
+
       if junctions.has(neighbor) { queue.push(@candidate(neighbor), goes_before) }
     }
   }
+}
+
+// Whether a junction that's still there has an entry in the queue that's up to date.
+spec fn Network.is_queued(self, name: Text, queue: Heap<Candidate>) -> Bool {
+  flow = @flows.get(name) else return true
+  any entry in queue.items() { entry.name == name and entry.term_count == flow.terms.size }
 }
 
 type Candidate { name: Text, term_count: Size }
@@ -76,11 +105,15 @@ fn goes_before(a: Candidate, b: Candidate) -> Bool { a.term_count < b.term_count
 fn Network.eliminate(edit self, name: Str) -> Linear {
   spec was = old self
 
-  claim @is_without(name, was)
+  claim @is_without(name, was) and @is_reduction_of(was)
+  claim every row: Text {
+    row == name or result.terms.has(row) or identical(@flows.get(row), was.flows.get(row))
+  }
 
   level = @flows[name].solved_for(name) else panic("a junction that doesn't float conducts")
   _ = remove_terminal(edit @flows, name, level)
   proof eliminating_keeps_passive(@flows, was.flows, name, level)
   proof removal_laws(@flows, was.flows, name, level)
+  proof eliminating_reduces(self, was, name, level)
   level
 }

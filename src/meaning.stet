@@ -40,6 +40,36 @@ spec fn is_passive(flows: Flows) -> Bool {
     and every name: Text { anchor_at(flows, name).sign() >= 0 }
 }
 
+// Whether this is another network with some junctions hidden, which its terminals can't tell.
+pub spec fn Network.is_reduction_of(self, whole: Network) -> Bool {
+  opaque
+  every name: Text {
+    if @has(name) { whole.has(name) }
+  }
+    // Whatever the other levels are, the junctions have levels at which nothing enters there.
+    and every levels: Amounts {
+      any inner: Amounts { @settles(whole, levels, inner) }
+    }
+    // At any such levels, the two networks have the same flows.
+    and every inner: Amounts {
+      if @is_at_rest(whole, inner) {
+        every name: Text { @flow_at(name, inner) == whole.flow_at(name, inner) }
+      }
+    }
+}
+
+// Whether nothing enters the whole network at the junctions that this one doesn't have.
+pub spec fn Network.is_at_rest(self, whole: Network, inner: Amounts) -> Bool {
+  every name: Text { @has(name) or whole.flow_at(name, inner) == zero() }
+}
+
+// Whether those junctions are at rest at `inner`, which is otherwise the same as `levels`.
+pub spec fn Network.settles(self, whole: Network, levels: Amounts, inner: Amounts) -> Bool {
+  @is_at_rest(whole, inner) and every name: Text {
+    (whole.has(name) and not @has(name)) or inner.at(name) == levels.at(name)
+  }
+}
+
 // Whether this is what another network should be once a junction in it is hidden.
 pub spec fn Network.is_without(self, junction: Text, whole: Network) -> Bool {
   whole.entry(junction, junction) != zero()
