@@ -3,7 +3,7 @@
 part of networks
 
 // A flow depends only on the levels at the network's own terminals.
-internal proof fn only_terminals_matter(network: Network, a: Amounts, b: Amounts) {
+proof fn only_terminals_matter(network: Network, a: Amounts, b: Amounts) {
   require every name: Text {
     if network.has(name) { a.at(name) == b.at(name) }
   }
@@ -16,7 +16,7 @@ internal proof fn only_terminals_matter(network: Network, a: Amounts, b: Amounts
   }
 }
 
-proof fn reduces_to_itself(network: Network) {
+internal proof fn reduces_to_itself(network: Network) {
   claim network.is_reduction_of(network)
 
   prove every levels: Amounts {
@@ -55,7 +55,7 @@ proof fn eliminating_reduces(now: Network, was: Network, junction: Text, level: 
   }
 }
 
-proof fn reductions_chain(now: Network, between: Network, was: Network) {
+internal proof fn reductions_chain(now: Network, between: Network, was: Network) {
   require now.is_reduction_of(between), between.is_reduction_of(was)
   claim now.is_reduction_of(was)
 
@@ -81,6 +81,108 @@ proof fn reductions_chain(now: Network, between: Network, was: Network) {
     if now.is_at_rest(was, inner) {
       prove between.is_at_rest(was, inner)
       prove now.is_at_rest(between, inner)
+    }
+  }
+}
+
+// Both show what the whole network does once its junctions are at rest.
+internal proof fn reductions_agree(a: Network, b: Network, whole: Network) {
+  require a.is_reduction_of(whole), b.is_reduction_of(whole)
+  require every name: Text { a.has(name) == b.has(name) }
+  claim a.behaves_like(b)
+
+  unfold a.is_reduction_of(whole)
+  unfold b.is_reduction_of(whole)
+  prove every name: Text, levels: Amounts {
+    a.flow_at(name, levels) == b.flow_at(name, levels)
+  } by {
+    prove every inner: Amounts {
+      if a.settles(whole, levels, inner) { a.flow_at(name, levels) == b.flow_at(name, levels) }
+    } by {
+      if a.settles(whole, levels, inner) {
+        only_terminals_matter(a, levels, inner)
+        only_terminals_matter(b, levels, inner)
+        prove b.is_at_rest(whole, inner)
+      }
+    }
+
+    prove any inner: Amounts { a.settles(whole, levels, inner) }
+  }
+}
+
+internal proof fn table_is_behavior(a: Network, b: Network) {
+  claim a.has_same_table(b) == a.behaves_like(b)
+
+  if a.has_same_table(b) {
+    prove every name: Text, levels: Amounts {
+      a.flow_at(name, levels) == b.flow_at(name, levels)
+    } by {
+      if a.has(name) {
+        prove every column: Text? {
+          a.flows[name].entry(column) == b.entry(name, column)
+            and a.entry(name, column) == b.entry(name, column)
+        }
+
+        linear.entries_decide(a.flows[name], b.flows[name], levels)
+      }
+    }
+  }
+
+  if a.behaves_like(b) {
+    prove every row: Text, column: Text? { a.entry(row, column) == b.entry(row, column) } by {
+      if a.has(row) {
+        prove every levels: Amounts { a.flows[row].at(levels) == b.flows[row].at(levels) } by {
+          prove a.flow_at(row, levels) == b.flow_at(row, levels)
+        }
+
+        linear.values_decide(a.flows[row], b.flows[row], column)
+      }
+    }
+  }
+}
+
+// Whether `joined` is what `join` says that it makes of two networks.
+internal spec fn is_join(joined: Network, a: Network, b: Network) -> Bool {
+  every name: Text { joined.has(name) == (a.has(name) or b.has(name)) }
+    and every name: Text, levels: Amounts {
+      joined.flow_at(name, levels) == a.flow_at(name, levels).plus(b.flow_at(name, levels))
+    }
+}
+
+internal proof fn joining_keeps_reduction(
+  reduced: Network,
+  whole: Network,
+  other: Network,
+  now: Network,
+  was: Network,
+) {
+  require reduced.is_reduction_of(whole), is_join(now, reduced, other), is_join(was, whole, other)
+  require every name: Text {
+    if other.has(name) and whole.has(name) { reduced.has(name) }
+  }
+
+  claim now.is_reduction_of(was)
+
+  unfold reduced.is_reduction_of(whole)
+  prove every levels: Amounts {
+    any inner: Amounts { now.settles(was, levels, inner) }
+  } by {
+    prove every inner: Amounts {
+      if reduced.settles(whole, levels, inner) { now.settles(was, levels, inner) }
+    }
+  }
+
+  prove every inner: Amounts {
+    if now.is_at_rest(was, inner) {
+      every name: Text { now.flow_at(name, inner) == was.flow_at(name, inner) }
+    }
+  } by {
+    if now.is_at_rest(was, inner) {
+      prove every name: Text { reduced.has(name) or whole.flow_at(name, inner) == zero() } by {
+        prove now.has(name) or was.flow_at(name, inner) == zero()
+      }
+
+      prove reduced.is_at_rest(whole, inner)
     }
   }
 }

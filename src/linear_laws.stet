@@ -106,3 +106,31 @@ pub proof fn ignores_other_levels(linear: Linear, a: Amounts, b: Amounts) {
 
   amounts.same_dot(linear.coefficients(), a, linear.coefficients(), b)
 }
+
+pub proof fn entries_decide(a: Linear, b: Linear, levels: Amounts) {
+  require every column: Text? { a.entry(column) == b.entry(column) }
+  claim a.at(levels) == b.at(levels)
+
+  prove a.entry(none) == b.entry(none)
+
+  amounts.same_dot(a.coefficients(), levels, b.coefficients(), levels)
+}
+
+// The constant shows when every level is zero, and a coefficient when its level alone is one.
+pub proof fn values_decide(a: Linear, b: Linear, column: Text?) {
+  require every levels: Amounts { a.at(levels) == b.at(levels) }
+  claim a.entry(column) == b.entry(column)
+
+  amounts.same_dot(a.coefficients(), :nothing, :nothing, :nothing)
+  amounts.same_dot(b.coefficients(), :nothing, :nothing, :nothing)
+  prove a.at(:nothing) == a.entry(none) and b.at(:nothing) == b.entry(none)
+  if column is some(name) and (a.terms.has(name) or b.terms.has(name)) {
+    alone = Amounts.nothing.adding(name, one())
+    amounts.same_dot(a.coefficients(), alone, alone, a.coefficients())
+    amounts.same_dot(b.coefficients(), alone, alone, b.coefficients())
+    prove a.at(alone) == a.entry(name).plus(a.entry(none))
+    prove b.at(alone) == b.entry(name).plus(a.entry(none))
+    numbers.minus_undoes_plus(a.entry(name), a.entry(none))
+    numbers.minus_undoes_plus(b.entry(name), a.entry(none))
+  }
+}

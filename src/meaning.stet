@@ -94,6 +94,12 @@ pub spec fn Network.has_same_table(self, other: Network) -> Bool {
     and every row: Text, column: Text? { @entry(row, column) == other.entry(row, column) }
 }
 
+// Whether two networks have the same terminals, and take the same flows there at any levels.
+pub spec fn Network.behaves_like(self, other: Network) -> Bool {
+  every name: Text { @has(name) == other.has(name) }
+    and every name: Text, levels: Amounts { @flow_at(name, levels) == other.flow_at(name, levels) }
+}
+
 // Whether a row is what it was before, plus `flow`.
 spec fn is_added(now: Flows, was: Flows, row: Text, flow: Linear) -> Bool {
   every column: Text? {

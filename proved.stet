@@ -1,0 +1,75 @@
+// Laws about several calls.
+
+import ./networks { Network }
+
+// Two networks have the same table exactly when they behave the same.
+pub proof fn tables_show_behavior(a: Network, b: Network) {
+  claim a.has_same_table(b) == a.behaves_like(b)
+
+  networks.table_is_behavior(a, b)
+}
+
+spec fn is_among(name: Text, groups: [List<Text>]) -> Bool {
+  any names in groups { names.has(name) }
+}
+
+// Hides each group of names in a call of its own.
+fn hide_in_turn(whole: Network, groups: [List<Text>]) -> Network {
+  claim if succeeds { result.is_reduction_of(whole) }
+  claim if succeeds {
+    every name: Text {
+      result.has(name) == (whole.has(name) and not is_among(name, groups))
+    }
+  }
+
+  var network = copy whole
+  proof networks.reduces_to_itself(whole)
+  for at, names in groups {
+    invariant network.is_reduction_of(whole)
+    invariant every name: Text {
+      network.has(name) == (whole.has(name) and not is_among(name, groups[..at]))
+    }
+
+    spec before = network
+    network = network.hide(names)
+    proof networks.reductions_chain(network, before, whole)
+  }
+
+  network
+}
+
+// Hiding the same junctions gives the same table, in whatever order and in however many calls.
+pub fn order_is_ignored(
+  whole: Network,
+  one_way: [List<Text>],
+  another: [List<Text>],
+) -> ProofOnly<Bool> {
+  proved require every name: Text { is_among(name, one_way) == is_among(name, another) }
+  claim if succeeds { result }
+
+  first = hide_in_turn(whole, one_way)
+  second = hide_in_turn(whole, another)
+  proof networks.reductions_agree(first, second, whole)
+  proof tables_show_behavior(first, second)
+  proof_only(first.has_same_table(second))
+}
+
+// Hiding junctions and then joining another network, which doesn't use their names, gives the same
+// table as joining first.
+pub fn joining_shows_nothing_hidden(
+  whole: Network,
+  names: [Text],
+  other: Network,
+) -> ProofOnly<Bool> {
+  proved require every name in names { not other.has(name) }
+  claim if succeeds { result }
+
+  reduced = whole.hide(names)
+  hidden_first = (copy reduced).join(other)
+  joined = whole.join(other)
+  joined_first = (copy joined).hide(names)
+  proof networks.joining_keeps_reduction(reduced, whole, other, hidden_first, joined)
+  proof networks.reductions_agree(hidden_first, joined_first, joined)
+  proof tables_show_behavior(hidden_first, joined_first)
+  proof_only(hidden_first.has_same_table(joined_first))
+}
