@@ -6,7 +6,7 @@
 pub module
 
 part src/flows, src/parts, src/floating, src/hiding, src/wiring, src/solving, src/resistance
-part src/meaning, proofs/passive, proofs/reduction
+part src/meaning, src/physics, proofs/passive, proofs/reduction
 
 import ./src/amounts
 import ./src/fraction

@@ -21,12 +21,50 @@ pub type Part =
 
 // Builds a network from parts, which are connected wherever they use the same name.
 pub fn Network.of(parts: [Part]) -> Network fails Problem {
+  claim succeeds == every part in parts { part.is_valid() }
+  claim if succeeds {
+    every name: Text {
+      result.has(name) == any part in parts { part.names(name) }
+    }
+  }
+
+  claim if succeeds {
+    every name: Text, levels: Amounts {
+      result.flow_at(name, levels) == carried_by(parts, levels).at(name)
+    }
+  }
+
   var network = Network.empty()
-  for part in parts { network.add_part(part) }
+  for at, part in parts {
+    invariant every done in parts[..at] { done.is_valid() }
+    invariant every name: Text {
+      network.has(name) == any done in parts[..at] { done.names(name) }
+    }
+
+    invariant every name: Text, levels: Amounts {
+      network.flow_at(name, levels) == carried_by(parts[..at], levels).at(name)
+    }
+
+    network.add_part(part)
+  }
+
   network
 }
 
 fn Network.add_part(edit self, part: Part) fails Problem {
+  spec was = old self
+
+  claim succeeds == part.is_valid()
+  claim if succeeds {
+    every name: Text { @has(name) == (was.has(name) or part.names(name)) }
+  }
+
+  claim if succeeds {
+    every name: Text, levels: Amounts {
+      @flow_at(name, levels) == was.flow_at(name, levels).plus(part.carried(levels).at(name))
+    }
+  }
+
   match part {
     :terminal(name) => @add_own(name, Linear.zero())
     :conductor(a, b, conductance) => {
@@ -53,20 +91,36 @@ fn Network.add_part(edit self, part: Part) fails Problem {
 
 // Adds a flow that involves no other terminal.
 fn Network.add_own(edit self, at: Str, flow: Linear) {
+  spec was = old self
+
   proved require flow.slope().sign() >= 0
     and every name: Text { name == at or flow.entry(name) == zero() }
 
-  add_flow(edit @flows, at, flow)
-  prove every a: Text, b: Text {
-    a == b or entry(@flows, a, b) == entry((old self).flows, a, b)
+  claim every name: Text { @has(name) == (was.has(name) or name == at) }
+  claim every name: Text, levels: Amounts {
+    @flow_at(name, levels)
+      == was.flow_at(name, levels).plus(if name == at { flow.at(levels) } else { zero() })
   }
+
+  add_flow(edit @flows, at, flow)
+  prove every a: Text, b: Text { a == b or entry(@flows, a, b) == entry(was.flows, a, b) }
 }
 
 // Adds a path on which a flow enters at one terminal and leaves at another.
 fn Network.add_branch(edit self, from: Str, to: Str, flow: Linear) {
+  spec was = old self
+
   proved require flow.slope() == zero() and flow.entry(to) == flow.entry(from).negated()
   proved require flow.entry(from).sign() >= 0
   proved require every name: Text { name == from or name == to or flow.entry(name) == zero() }
+
+  claim every name: Text { @has(name) == (was.has(name) or name == from or name == to) }
+  claim every name: Text, levels: Amounts {
+    @flow_at(name, levels)
+      == was.flow_at(name, levels).plus(between(from, to, flow.at(levels)).at(name))
+  } by {
+    numbers.minus_undoes_plus(was.flow_at(name, levels), flow.at(levels))
+  }
 
   add_flow(edit @flows, from, flow)
   add_flow(edit @flows, to, flow.times(Fraction(-1)))
@@ -79,9 +133,9 @@ fn Network.add_branch(edit self, from: Str, to: Str, flow: Linear) {
       zero()
     }
 
-    entry(@flows, a, b) == entry((old self).flows, a, b).plus(added)
+    entry(@flows, a, b) == entry(was.flows, a, b).plus(added)
   } by {
-    numbers.minus_undoes_plus(entry((old self).flows, a, b), flow.entry(b))
+    numbers.minus_undoes_plus(entry(was.flows, a, b), flow.entry(b))
   }
 }
 

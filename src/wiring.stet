@@ -5,9 +5,29 @@ part of networks
 // Renames terminals, given as (old, new). All change at once, so two can swap their names. It fails
 // with `name_taken` if two would end up with one name: to connect them, use `merge`.
 pub fn Network.rename(self, changes: [(Text, Text)]) -> Network fails Problem {
+  claim if succeeds {
+    every name: Text {
+      result.has(name) == any a: Text { @has(a) and name_after(changes, a) == name }
+    }
+  }
+
+  claim if succeeds {
+    every a: Text, b: Text {
+      if @has(a) and @has(b) {
+        (a == b or name_after(changes, a) != name_after(changes, b))
+          and result.entry(name_after(changes, a), name_after(changes, b)) == @entry(a, b)
+          and result.entry(name_after(changes, a), none) == @entry(a, none)
+      }
+    }
+  }
+
   @check_distinct_terminals(changes.map(change => change.0))
   var new_names = Map.of(@flows.keys(), name => (name, name))
-  for (name, new_name) in changes {
+  for at, (name, new_name) in changes {
+    invariant every a: Text {
+      if new_names.has(a) { new_names[a] == name_after(changes[..at], a) }
+    }
+
     invariant every a: Text { new_names.has(a) == @has(a) }
 
     new_names[name] = new_name
@@ -54,8 +74,31 @@ pub fn Network.rename(self, changes: [(Text, Text)]) -> Network fails Problem {
   Network { flows }
 }
 
+pub spec fn name_after(changes: [(Text, Text)], name: Text) -> Text {
+  (from, to) = changes.last() else return name
+  if from == name { to } else { name_after(changes[..changes.size - 1], name) }
+}
+
 // Connects two terminals with no resistance between them, so that only `into` remains.
 pub fn Network.merge(take self, name: Str, into: Str) -> Network fails Problem {
+  spec was = old self
+
+  claim succeeds == (was.has(name) and was.has(into))
+  claim if succeeds and name == into { identical(result, was) }
+  claim if succeeds and name != into {
+    every row: Text { result.has(row) == (was.has(row) and row != name) }
+  }
+
+  // When the two are at one level, `into` takes the flows of both, and no other flow changes.
+  claim if succeeds and name != into {
+    every row: Text, levels: Amounts {
+      if row != name and levels.at(name) == levels.at(into) {
+        moved = if row == into { was.flow_at(name, levels) } else { zero() }
+        result.flow_at(row, levels) == was.flow_at(row, levels).plus(moved)
+      }
+    }
+  }
+
   @check_terminal(name)
   @check_terminal(into)
   if name == into { return self }
@@ -65,16 +108,34 @@ pub fn Network.merge(take self, name: Str, into: Str) -> Network fails Problem {
   flow.substitute(name, level)
   spec removed = @flows
   add_flow(edit @flows, into, flow)
-  proof merging_laws(@flows, removed, (old self).flows, name, into, level, flow)
+  proof merging_laws(@flows, removed, was.flows, name, into, level, flow)
+  proof removal_laws(removed, was.flows, name, level)
+  proof linear.substitution_laws(flow, was.flows[name], name, level)
   self
 }
 
 // Holds a terminal at a level for good, and hides it. Whatever was connected to it is then
 // anchored.
 pub fn Network.hold(take self, name: Str, level: Fraction) -> Network fails Problem {
+  spec was = old self
+
+  claim succeeds == was.has(name)
+  claim if succeeds {
+    every row: Text { result.has(row) == (was.has(row) and row != name) }
+  }
+
+  // The other terminals take what they did when it was at that level.
+  claim if succeeds {
+    every row: Text, levels: Amounts {
+      if row != name and levels.at(name) == level.number() {
+        result.flow_at(row, levels) == was.flow_at(row, levels)
+      }
+    }
+  }
+
   @check_terminal(name)
   fixed = Linear.fixed(level)
   _ = remove_terminal(edit @flows, name, fixed)
-  proof removal_laws(@flows, (old self).flows, name, fixed)
+  proof removal_laws(@flows, was.flows, name, fixed)
   self
 }
