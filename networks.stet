@@ -8,7 +8,7 @@ pub module
 part src/flows, src/parts, src/floating, src/hiding, src/wiring, src/solving, src/resistance
 part src/meaning, src/physics, proofs/passive, proofs/reduction
 
-import ./src/amounts
+import ./src/amounts { amounts_in }
 import ./src/fraction
 import ./src/linear { Linear }
 import ./src/number as numbers { one, zero }
@@ -60,7 +60,12 @@ pub Problem is Shown {
 pub fn Network.empty() -> Network { Network { flows: Map() } }
 
 // Returns the terminals' names in order.
-pub fn Network.terminals(self) -> List<Text> { @flows.keys().sorted() }
+pub fn Network.terminals(self) -> List<Text> {
+  claim every name: Text { result.has(name) == @has(name) }
+  claim every i in 1..result.size { result[i - 1] < result[i] }
+
+  @flows.keys().sorted()
+}
 
 fn Network.check_terminal(self, name: Str) fails Problem {
   if not @flows.has(name) { fail :unknown_terminal(name) }

@@ -18,7 +18,7 @@ pub fn Network.hide(take self, names: [Text]) -> Network fails Problem {
   @check_terminals(names)
   junctions = Set.of(names)
   @check_not_floating(junctions)
-  @eliminate_all(junctions, (_, _) => {})
+  _ = @eliminate_all(junctions, keeps_steps: false)
   self
 }
 
@@ -37,18 +37,38 @@ pub fn Network.keep(take self, names: [Text]) -> Network fails Problem {
   @hide(others.keys())
 }
 
-// Eliminates junctions that don't float, and reports each one's level in terms of what remains.
+// A junction's level, in terms of the terminals that remained when it was eliminated.
+type Step { name: Text, level: Linear }
+
+spec fn obeys(levels: Amounts, steps: [Step]) -> Bool {
+  every step in steps { step.level.at(levels) == levels.at(step.name) }
+}
+
+// Whether each step is about a new junction, and depends only on those that come after it.
+spec fn can_be_unwound(steps: [Step]) -> Bool {
+  every j in 0..steps.size {
+    every i in 0..=j {
+      steps[j].level.entry(steps[i].name) == zero() and (i == j or steps[i].name != steps[j].name)
+    }
+  }
+}
+
+// Eliminates junctions that don't float. It returns the steps if it's asked to keep them.
 //
 // Eliminating a junction connects all of its neighbors to each other. The order doesn't change the
 // result, so the one with the fewest neighbors goes first, which keeps the table sparse.
-fn Network.eliminate_all(edit self, junctions: Set<Text>, report: fn(Str, Linear)) {
+fn Network.eliminate_all(edit self, junctions: Set<Text>, keeps_steps: Bool) -> List<Step> {
   spec was = old self
 
   claim every name: Text { @has(name) == (was.has(name) and not junctions.has(name)) }
   claim @is_reduction_of(was)
   claim if junctions.keys() is [junction] { @is_without(junction, was) }
+  claim can_be_unwound(result) and every step in result { was.has(step.name) }
+  claim every levels: Amounts {
+    if keeps_steps and obeys(levels, result) { @is_at_rest(was, levels) }
+  }
 
-  var queue = Heap<Candidate>()
+  var queue = Heap<Candidate>(), steps = List<Step>()
   for name in junctions {
     invariant every entry in queue.items() { junctions.has(entry.name) }
     invariant every other: Text {
@@ -66,6 +86,18 @@ fn Network.eliminate_all(edit self, junctions: Set<Text>, report: fn(Str, Linear
     }
 
     invariant @is_reduction_of(was)
+    invariant every name: Text {
+      if @has(name) { was.has(name) }
+    }
+
+    invariant can_be_unwound(steps)
+      and every step in steps { was.has(step.name) and not @has(step.name) }
+    invariant every levels: Amounts, name: Text {
+      if keeps_steps and obeys(levels, steps) {
+        @flow_at(name, levels) == was.flow_at(name, levels)
+      }
+    }
+
     invariant if junctions.keys() is [junction] {
       @is_without(junction, was) or (identical(self, was) and was.has(junction))
     }
@@ -75,7 +107,6 @@ fn Network.eliminate_all(edit self, junctions: Set<Text>, report: fn(Str, Linear
     spec before = self
     level = @eliminate(next.name)
     proof reductions_chain(self, before, was)
-    report(next.name, level)
     for neighbor, _ in level.terms {
       invariant every entry in queue.items() { junctions.has(entry.name) }
       invariant every name: Text {
@@ -84,7 +115,11 @@ fn Network.eliminate_all(edit self, junctions: Set<Text>, report: fn(Str, Linear
 
       if junctions.has(neighbor) { queue.push(@candidate(neighbor), goes_before) }
     }
+
+    if keeps_steps { steps.push(Step { name: next.name, level }) }
   }
+
+  steps
 }
 
 // Whether a junction that's still there has an entry in the queue that's up to date.
@@ -106,6 +141,14 @@ fn Network.eliminate(edit self, name: Str) -> Linear {
   spec was = old self
 
   claim @is_without(name, was) and @is_reduction_of(was)
+  claim every other: Text { @has(other) or result.entry(other) == zero() } by {
+    prove was.entry(name, other) == was.entry(other, name)
+  }
+
+  claim every row: Text, levels: Amounts {
+    if result.at(levels) == levels.at(name) { @flow_at(row, levels) == was.flow_at(row, levels) }
+  }
+
   claim every row: Text {
     row == name or result.terms.has(row) or identical(@flows.get(row), was.flows.get(row))
   }
@@ -114,6 +157,7 @@ fn Network.eliminate(edit self, name: Str) -> Linear {
   _ = remove_terminal(edit @flows, name, level)
   proof eliminating_keeps_passive(@flows, was.flows, name, level)
   proof removal_laws(@flows, was.flows, name, level)
+  proof linear.solution_laws(level, was.flows[name], name)
   proof eliminating_reduces(self, was, name, level)
   level
 }

@@ -100,6 +100,75 @@ pub spec fn Network.behaves_like(self, other: Network) -> Bool {
     and every name: Text, levels: Amounts { @flow_at(name, levels) == other.flow_at(name, levels) }
 }
 
+// Whether each condition has a terminal of its own.
+pub spec fn Network.accepts(self, conditions: [Condition]) -> Bool {
+  every j in 0..conditions.size {
+    @has(conditions[j].name()) and every i in 0..j { conditions[i].name() != conditions[j].name() }
+  }
+}
+
+spec fn Condition.name(self) -> Text {
+  match self {
+    :level(at, _) | :flow(at, _) => at
+  }
+}
+
+// Whether the solution has the flows that the network takes at its levels, and meets the
+// conditions.
+pub spec fn Network.is_solved_by(self, solution: Solution, conditions: [Condition]) -> Bool {
+  levels = amounts_in(solution.levels)
+  flows = amounts_in(solution.flows)
+  every name: Text {
+    solution.levels.has(name) == @has(name) and solution.flows.has(name) == @has(name)
+  }
+    and every name: Text { flows.at(name) == @flow_at(name, levels) }
+    and every condition in conditions {
+      if condition is :level(at, level) { solution.levels.get(at) == level }
+    }
+    and every name: Text {
+      if @has(name) and not is_held(conditions, name) {
+        flows.at(name) == fed_by(conditions).at(name)
+      }
+    }
+}
+
+pub spec fn is_held(conditions: [Condition], name: Text) -> Bool {
+  any condition in conditions { condition is :level(at, _) and at == name }
+}
+
+// The flow that the conditions feed in at each terminal.
+pub spec fn fed_by(conditions: [Condition]) -> Amounts {
+  last = conditions.last() else return :nothing
+  before = fed_by(conditions[..conditions.size - 1])
+  if last is :flow(at, flow) { before.adding(at, flow.number()) } else { before }
+}
+
+// Whether this is another network with the conditions built in, and `held` has the levels they
+// hold.
+spec fn Network.is_under(
+  self,
+  whole: Network,
+  conditions: [Condition],
+  held: Map<Text, Fraction>,
+) -> Bool {
+  every name: Text { held.has(name) == is_held(conditions, name) }
+    and every name: Text { @has(name) == (whole.has(name) and not held.has(name)) }
+    and every condition in conditions {
+      if condition is :level(at, level) { held.get(at) == level }
+    }
+    and every name: Text, levels: Amounts {
+      if @has(name) and includes(levels, held) {
+        @flow_at(name, levels).plus(fed_by(conditions).at(name)) == whole.flow_at(name, levels)
+      }
+    }
+}
+
+spec fn includes(levels: Amounts, held: Map<Text, Fraction>) -> Bool {
+  every name: Text {
+    if held.get(name) is some(level) { levels.at(name) == level.number() }
+  }
+}
+
 // Whether a row is what it was before, plus `flow`.
 spec fn is_added(now: Flows, was: Flows, row: Text, flow: Linear) -> Bool {
   every column: Text? {

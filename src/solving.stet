@@ -15,28 +15,120 @@ pub data Solution { levels: Map<Text, Fraction>, flows: Map<Text, Fraction> }
 // Finds the steady state. A terminal may have one condition, and nothing enters at a terminal that
 // has none. It fails with `floating` if some section has neither an anchor nor a held level.
 pub fn Network.solve(self, conditions: [Condition]) -> Solution fails Problem {
-  @check_distinct_terminals(conditions.map(condition => condition.terminal()))
+  claim if succeeds { @is_solved_by(result, conditions) }
 
-  var rest = copy self, levels = Map<Text, Fraction>()
-  for condition in conditions {
+  @check_distinct_terminals(conditions.map(condition => condition.terminal()))
+  var levels = Map<Text, Fraction>()
+  rest = @under(conditions, edit levels)
+  spec (open, held) = (rest, levels)
+  resting = rest.resting_levels()
+  for name, level in resting {
+    invariant every other: Text {
+      identical(
+        levels.get(other),
+        if resting.has(other) and not _rest.has(other) {
+          resting.get(other)
+        } else {
+          held.get(other)
+        },
+      )
+    }
+
+    levels[name] = level
+  }
+
+  proof only_terminals_matter(open, amounts_in(levels), amounts_in(resting))
+  prove includes(amounts_in(levels), held)
+  @solution_at(levels)
+}
+
+// Returns the network with the conditions built in, and notes each level that's held.
+fn Network.under(self, conditions: [Condition], edit held: Map<Text, Fraction>) -> Network
+    fails Problem {
+  proved require held.is_empty() and @accepts(conditions)
+  claim succeeds and result.is_under(self, conditions, held)
+
+  var rest = copy self
+  for done, condition in conditions {
+    invariant rest.is_under(self, conditions[..done], held)
+
+    prove not held.has(condition.terminal())
+    spec (was, before) = (rest, held)
     match condition {
       :level(at, level) => {
         rest = rest.hold(at, level)
-        levels[at] = level
+        held[at] = level
+        prove every all: Amounts {
+          if includes(all, held) { includes(all, before) and all.at(at) == level.number() }
+        }
       }
-      :flow(at, flow) => rest.add_part(:source(at, flow))
+      :flow(at, flow) => {
+        rest.add_part(:source(at, flow))
+        prove every all: Amounts {
+          rest.flow_at(at, all).plus(fed_by(conditions[..=done]).at(at))
+            == was.flow_at(at, all).plus(fed_by(conditions[..done]).at(at))
+        } by {
+          numbers.sums_regroup(
+            was.flow_at(at, all),
+            flow.number().negated(),
+            fed_by(conditions[..done]).at(at),
+            flow.number(),
+          )
+        }
+      }
     }
   }
 
-  for name, level in rest.resting_levels() { levels[name] = level }
-  terminals = @terminals()
-  Solution {
-    levels: Map.of(terminals, name => (name, levels[name])),
-    flows: Map.of(terminals, name => (name, @flows[name].value(levels))),
+  rest
+}
+
+fn Network.solution_at(self, levels: Map<Text, Fraction>) -> Solution {
+  claim every name: Text {
+    result.levels.has(name) == @has(name) and result.flows.has(name) == @has(name)
   }
+
+  claim every name: Text {
+    if @has(name) { result.levels.get(name) == levels.get(name) }
+  }
+
+  claim every name: Text {
+    amounts_in(result.flows).at(name) == @flow_at(name, amounts_in(levels))
+  }
+
+  claim every name: Text {
+    @flow_at(name, amounts_in(result.levels)) == @flow_at(name, amounts_in(levels))
+  } by {
+    only_terminals_matter(self, amounts_in(levels), amounts_in(result.levels))
+  }
+
+  var solution = Solution { levels: Map(), flows: Map() }
+  terminals = @terminals()
+  for at, name in terminals {
+    invariant every other: Text {
+      solution.levels.has(other) == terminals[..at].has(other)
+        and solution.flows.has(other) == terminals[..at].has(other)
+    }
+
+    invariant every other: Text {
+      if solution.levels.has(other) { identical(solution.levels.get(other), levels.get(other)) }
+    }
+
+    invariant every other: Text {
+      if solution.flows.get(other) is some(flow) {
+        flow.number() == @flow_at(other, amounts_in(levels))
+      }
+    }
+
+    solution.levels[name] = levels[name]
+    solution.flows[name] = @flows[name].value(levels)
+  }
+
+  solution
 }
 
 fn Condition.terminal(self) -> Text {
+  claim result == @name()
+
   match self {
     :level(at, _) | :flow(at, _) => at
   }
@@ -44,13 +136,42 @@ fn Condition.terminal(self) -> Text {
 
 // Returns the levels at which nothing enters at any terminal.
 fn Network.resting_levels(take self) -> Map<Text, Fraction> fails Problem {
+  spec was = old self
+
+  claim if succeeds {
+    every name: Text {
+      if result.has(name) { was.has(name) }
+    }
+  }
+
+  claim if succeeds {
+    every name: Text { was.flow_at(name, amounts_in(result)) == zero() }
+  }
+
   terminals = Set.of(@flows.keys())
   @check_not_floating(terminals)
-  var steps = List<(Text, Linear)>()
-  @eliminate_all(terminals, (name, level) => steps.push((name, level)))
+  steps = @eliminate_all(terminals, keeps_steps: true)
 
   // Each level depends only on those that were eliminated after it.
   var levels = Map<Text, Fraction>()
-  while steps.pop() is some((name, level)) { levels[name] = level.value(levels) }
+  for at, step in reverse steps {
+    invariant every name: Text {
+      if levels.has(name) { was.has(name) }
+    }
+
+    invariant every j in at..steps.size {
+      steps[j].level.at(amounts_in(levels)) == amounts_in(levels).at(steps[j].name)
+    }
+
+    spec before = amounts_in(levels)
+    levels[step.name] = step.level.value(levels)
+    prove every j in at..steps.size {
+      steps[j].level.at(amounts_in(levels)) == steps[j].level.at(before)
+    } by {
+      linear.ignores_other_levels(steps[j].level, amounts_in(levels), before)
+    }
+  }
+
+  prove obeys(amounts_in(levels), steps)
   levels
 }
