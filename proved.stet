@@ -1,6 +1,7 @@
 // Laws about several calls.
 
-import ./networks { Network }
+import ./networks { Amounts, Condition, Network, Part, carried_by, lost_by, supplied_by }
+import ./src/amounts { amounts_in }
 
 // Two networks have the same table exactly when they behave the same.
 pub proof fn tables_show_behavior(a: Network, b: Network) {
@@ -72,4 +73,38 @@ pub fn joining_shows_nothing_hidden(
   proof networks.reductions_agree(hidden_first, joined_first, joined)
   proof tables_show_behavior(hidden_first, joined_first)
   proof_only(hidden_first.has_same_table(joined_first))
+}
+
+// Build a network, hide any junctions and solve it. The junctions then have levels at which nothing
+// enters there. At any such levels, the solution has just the flows that the parts carry, and what
+// enters at the terminals and the sources is what leaves through the anchors.
+pub fn flows_balance(parts: [Part], junctions: [Text], conditions: [Condition]) -> ProofOnly<Bool> {
+  claim if succeeds { result }
+
+  whole = Network.of(parts)
+  reduced = (copy whole).hide(junctions)
+  solution = reduced.solve(conditions)
+  spec levels = amounts_in(solution.levels)
+  spec flows = amounts_in(solution.flows)
+  prove every inner: Amounts {
+    if reduced.settles(whole, levels, inner) {
+      every name: Text { flows.at(name) == carried_by(parts, inner).at(name) }
+        and flows.total().plus(supplied_by(parts)) == lost_by(parts, inner)
+    }
+  } by {
+    if reduced.settles(whole, levels, inner) {
+      networks.flows_are_the_whole_ones(reduced, whole, levels, inner)
+      amounts.same_total(flows, carried_by(parts, inner))
+      networks.parts_balance(parts, inner)
+    }
+  }
+
+  proof_only(
+    any inner: Amounts { reduced.settles(whole, levels, inner) } and every inner: Amounts {
+      if reduced.settles(whole, levels, inner) {
+        every name: Text { flows.at(name) == carried_by(parts, inner).at(name) }
+          and flows.total().plus(supplied_by(parts)) == lost_by(parts, inner)
+      }
+    }
+  )
 }

@@ -186,3 +186,17 @@ internal proof fn joining_keeps_reduction(
     }
   }
 }
+
+// A reduced network's flows at some levels are the whole one's, once its junctions have settled.
+internal proof fn flows_are_the_whole_ones(
+  reduced: Network,
+  whole: Network,
+  levels: Amounts,
+  inner: Amounts,
+) {
+  require reduced.is_reduction_of(whole), reduced.settles(whole, levels, inner)
+  claim every name: Text { reduced.flow_at(name, levels) == whole.flow_at(name, inner) }
+
+  unfold reduced.is_reduction_of(whole)
+  only_terminals_matter(reduced, levels, inner)
+}

@@ -45,3 +45,47 @@ pub spec fn carried_by(parts: [Part], levels: Amounts) -> Amounts {
   last = parts.last() else return :nothing
   carried_by(parts[..parts.size - 1], levels).plus_multiple(one(), last.carried(levels))
 }
+
+// What the sources feed in, all together.
+pub spec fn supplied_by(parts: [Part]) -> Number {
+  last = parts.last() else return zero()
+  supplied = if last is :source(_, flow) { flow.number() } else { zero() }
+  supplied_by(parts[..parts.size - 1]).plus(supplied)
+}
+
+// What leaves through the anchors at these levels, all together.
+pub spec fn lost_by(parts: [Part], levels: Amounts) -> Number {
+  last = parts.last() else return zero()
+  lost = if last is :anchor(at, conductance, level) {
+    conductance.number().times(levels.at(at).minus(level.number()))
+  } else {
+    zero()
+  }
+
+  lost_by(parts[..parts.size - 1], levels).plus(lost)
+}
+
+// Every other part gives up at one end just what it takes in at the other.
+internal proof fn parts_balance(parts: [Part], levels: Amounts) {
+  claim carried_by(parts, levels).total().plus(supplied_by(parts)) == lost_by(parts, levels)
+
+  if parts.last() is some(last) {
+    before = parts[..parts.size - 1]
+    supplied = if last is :source(_, flow) { flow.number() } else { zero() }
+    parts_balance(before, levels)
+    prove last.carried(levels).total().plus(supplied)
+      == if last is :anchor(at, conductance, level) {
+        conductance.number().times(levels.at(at).minus(level.number()))
+      } else {
+        zero()
+      }
+
+    amounts.plus_multiple_total(carried_by(before, levels), one(), last.carried(levels))
+    numbers.sums_regroup(
+      carried_by(before, levels).total(),
+      last.carried(levels).total(),
+      supplied_by(before),
+      supplied,
+    )
+  }
+}
