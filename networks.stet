@@ -6,7 +6,7 @@
 pub module
 
 part src/flows, src/parts, src/floating, src/hiding, src/wiring, src/solving, src/resistance
-part src/meaning, src/physics, proofs/passive, proofs/reduction
+part src/meaning, src/physics, proofs/passive, proofs/reduction, proofs/floating
 
 import ./src/amounts { amounts_in }
 import ./src/fraction
@@ -73,6 +73,9 @@ fn Network.check_terminal(self, name: Str) fails Problem {
 
 fn Network.check_terminals(self, names: [Text]) fails Problem {
   claim succeeds == every name in names { @has(name) }
+  claim if fails problem {
+    problem is :unknown_terminal(name) and names.has(name) and not @has(name)
+  }
 
   for name in names { @check_terminal(name) }
 }

@@ -1,6 +1,6 @@
 // Laws about several calls.
 
-import ./networks { Amounts, Condition, Network, Part, carried_by, lost_by, supplied_by }
+import ./networks { Amounts, Condition, Network, Part, carried_by, is_among, lost_by, supplied_by }
 import ./src/amounts { amounts_in }
 
 // Two networks have the same table exactly when they behave the same.
@@ -8,10 +8,6 @@ pub proof fn tables_show_behavior(a: Network, b: Network) {
   claim a.has_same_table(b) == a.behaves_like(b)
 
   networks.table_is_behavior(a, b)
-}
-
-spec fn is_among(name: Text, groups: [List<Text>]) -> Bool {
-  any names in groups { names.has(name) }
 }
 
 // Hides each group of names in a call of its own.

@@ -52,6 +52,12 @@ spec fn Amounts.size(self) -> Int {
   if self is :more(_, _, rest) { rest.size() + 1 } else { 0 }
 }
 
+// One at each of these names.
+pub spec fn ones_at(names: [Text]) -> Amounts {
+  last = names.last() else return :nothing
+  ones_at(names[..names.size - 1]).without(last).adding(last, one())
+}
+
 pub spec fn amounts_in(map: Map<Text, Fraction>) -> Amounts { amounts_among(map.entry_list()) }
 
 pub spec fn amounts_among(entries: [MapEntry<Text, Fraction>]) -> Amounts {

@@ -128,3 +128,21 @@ pub proof fn dots_combine(sum: Amounts, a: Amounts, factor: Number, b: Amounts, 
 
   totals_combine(sum.weighted(weights), a.weighted(weights), factor, b.weighted(weights))
 }
+
+pub proof fn ones_at_name(names: [Text], name: Text) {
+  about ones_at(names).at(name)
+  claim ones_at(names).at(name) == if names.has(name) { one() } else { zero() }
+
+  if names.size > 0 { ones_at_name(names[..names.size - 1], name) }
+}
+
+pub proof fn weights_combine(amounts: Amounts, a: Amounts, factor: Number, b: Amounts) {
+  spec sum = a.plus_multiple(factor, b)
+
+  claim amounts.dot(sum) == amounts.dot(a).plus(factor.times(amounts.dot(b)))
+
+  dots_combine(sum, a, factor, b, amounts)
+  same_dot(amounts, sum, sum, amounts)
+  same_dot(amounts, a, a, amounts)
+  same_dot(amounts, b, b, amounts)
+}

@@ -7,17 +7,44 @@ pub type Section = List<Text>
 
 // Returns each section that has no path to an anchor, so that all of its levels could rise together
 // with no change in any flow. A pump isn't a path, since its flow doesn't depend on any level.
-pub fn Network.floating(self) -> List<Section> { @floating_among(Set.of(@flows.keys())) }
+pub fn Network.floating(self) -> List<Section> {
+  claim @is_reported(result, @names())
 
-fn Network.check_not_floating(self, free: Set<Text>) fails Problem {
+  terminals = Set.of(@flows.keys())
+  sections = @floating_among(terminals)
+  proof loose_is_floating(self, sections, terminals, @names())
+  sections
+}
+
+fn Network.check_not_floating(self, names: [Text]) fails Problem {
+  claim succeeds == every name: Text { not @floats(name, names) }
+  claim if fails problem {
+    problem is :floating(sections) and @is_reported(sections, names)
+  }
+
+  free = Set.of(names)
   sections = @floating_among(free)
+  proof loose_is_floating(self, sections, free, names)
+  prove if sections.size > 0 { is_among(sections[0][0], sections) }
   if not sections.is_empty() { fail :floating(sections) }
 }
 
 // Returns the sections of `free` that float when every other terminal's level is fixed.
 fn Network.floating_among(self, free: Set<Text>) -> List<Section> {
+  claim @are_all_loose_ones(result, free)
+
   var sections = List<Section>(), seen = Set<Text>()
-  for start in free.keys().sorted() {
+  starts = free.keys().sorted()
+  for at, start in starts {
+    invariant every name in starts[..at] { seen.has(name) }
+    invariant every section in sections {
+      section.size > 0 and @is_loose(SpecSet.of(section), free)
+    }
+
+    invariant every group: SpecSet<Text>, name: Text {
+      if @is_loose(group, free) and group.has(name) and seen.has(name) { is_among(name, sections) }
+    }
+
     if seen.has(start) { continue }
     section = @section_of(start, free)
     seen.extend(section)
@@ -29,6 +56,11 @@ fn Network.floating_among(self, free: Set<Text>) -> List<Section> {
 
 // Returns the terminals that `start` reaches by conductors without leaving `free`.
 fn Network.section_of(self, start: Str, free: Set<Text>) -> Section {
+  claim every name in result { name == start or free.has(name) }
+  claim every group: SpecSet<Text>, name: Text {
+    if @is_loose(group, free) and result.has(name) { group.has(name) == group.has(start) }
+  }
+
   claim result.has(start)
   claim every a: Text, b: Text {
     if result.has(a) and free.has(b) and @entry(a, b) != zero() { result.has(b) }
@@ -37,6 +69,16 @@ fn Network.section_of(self, start: Str, free: Set<Text>) -> Section {
   var reached = Set<Text>(), waiting: List<Text> = [start]
   while waiting.pop() is some(name) {
     invariant reached.has(start) or waiting.has(start)
+    invariant every a: Text {
+      if reached.has(a) or waiting.has(a) { a == start or free.has(a) }
+    }
+
+    invariant every group: SpecSet<Text>, a: Text {
+      if @is_loose(group, free) and (reached.has(a) or waiting.has(a)) {
+        group.has(a) == group.has(start)
+      }
+    }
+
     invariant every a: Text, b: Text {
       if reached.has(a) and free.has(b) and @entry(a, b) != zero() {
         reached.has(b) or waiting.has(b)
@@ -49,6 +91,12 @@ fn Network.section_of(self, start: Str, free: Set<Text>) -> Section {
     for neighbor, _ in flow.terms {
       invariant every b: Text {
         if before.has(b) { waiting.has(b) }
+      }
+
+      invariant every b: Text {
+        if waiting.has(b) {
+          before.has(b) or (free.has(b) and @entry(name, b) != zero() and @entry(b, name) != zero())
+        }
       }
 
       invariant every b: Text {
@@ -68,6 +116,10 @@ fn Network.section_of(self, start: Str, free: Set<Text>) -> Section {
 
 // Whether a terminal has an anchor, or a conductor to a terminal that isn't free.
 fn Network.is_tied(self, name: Str, free: Set<Text>) -> Bool {
+  claim result
+    == (anchor_at(@flows, name) != zero()
+      or any other: Text { @entry(name, other) != zero() and not free.has(other) })
+
   flow = @flows[name]
   flow.terms.any((neighbor, _) => not free.has(neighbor))
     or not flow.sum_of_coefficients().is_zero()

@@ -8,6 +8,9 @@ part of networks
 pub fn Network.hide(take self, names: [Text]) -> Network fails Problem {
   spec was = old self
 
+  claim succeeds
+    == (every name in names { was.has(name) } and every name: Text { not was.floats(name, names) })
+  claim if fails :floating(sections) { was.is_reported(sections, names) }
   claim if succeeds {
     every name: Text { result.has(name) == (was.has(name) and not names.has(name)) }
   }
@@ -16,9 +19,8 @@ pub fn Network.hide(take self, names: [Text]) -> Network fails Problem {
   claim if succeeds and names is [junction] { result.is_without(junction, was) }
 
   @check_terminals(names)
-  junctions = Set.of(names)
-  @check_not_floating(junctions)
-  _ = @eliminate_all(junctions, keeps_steps: false)
+  @check_not_floating(names)
+  _ = @eliminate_all(Set.of(names), keeps_steps: false)
   self
 }
 

@@ -100,6 +100,37 @@ pub spec fn Network.behaves_like(self, other: Network) -> Bool {
     and every name: Text, levels: Amounts { @flow_at(name, levels) == other.flow_at(name, levels) }
 }
 
+// How much a terminal's flow changes when the levels move by `shift`.
+pub spec fn Network.change_at(self, name: Text, shift: Amounts) -> Number {
+  if @flows.get(name) is some(flow) { flow.coefficients().dot(shift) } else { zero() }
+}
+
+// Whether `shift` moves only the free terminals' levels, and changes none of their flows.
+pub spec fn Network.can_drift(self, shift: Amounts, free: [Text]) -> Bool {
+  every name: Text {
+    if free.has(name) { @change_at(name, shift) == zero() } else { shift.at(name) == zero() }
+  }
+}
+
+// Whether nothing fixes a level, when those of all but the free terminals are held.
+pub spec fn Network.floats(self, name: Text, free: [Text]) -> Bool {
+  opaque
+  any shift: Amounts { @can_drift(shift, free) and shift.at(name) != zero() }
+}
+
+// Whether the sections have just the names that float, and none of them is empty.
+pub spec fn Network.is_reported(self, sections: [Section], free: [Text]) -> Bool {
+  every name: Text { is_among(name, sections) == @floats(name, free) }
+    and every section in sections { section.size > 0 }
+}
+
+pub spec fn is_among(name: Text, groups: [List<Text>]) -> Bool {
+  any names in groups { names.has(name) }
+}
+
+// The terminals' names, in no particular order.
+pub spec fn Network.names(self) -> [Text] { @flows.keys() }
+
 // Whether each condition has a terminal of its own.
 pub spec fn Network.accepts(self, conditions: [Condition]) -> Bool {
   every j in 0..conditions.size {

@@ -282,3 +282,10 @@ pub proof fn units(r: Ratio) {
 
   negation_of(ratio(1, 1))
 }
+
+pub proof fn differences_chain(a: Number, b: Number, c: Number) {
+  claim a.minus(b).plus(b.minus(c)) == a.minus(c)
+
+  plus_associates(a.minus(b), b, c.negated())
+  minus_undoes_plus(a, b)
+}

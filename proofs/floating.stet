@@ -1,0 +1,227 @@
+// Why the sections that a search finds are just those whose level nothing fixes.
+//
+// A *loose* group of free terminals has no anchor, and no conductor that leads out of it. All of
+// its levels can rise together. And no other level can drift, since the terminals that rose the
+// most would have to be a loose group too.
+
+part of networks
+
+spec fn Network.is_loose(self, group: SpecSet<Text>, free: Set<Text>) -> Bool {
+  every a: Text {
+    if group.has(a) { free.has(a) and anchor_at(@flows, a) == zero() }
+  }
+    and every a: Text, b: Text {
+      if group.has(a) and @entry(a, b) != zero() { group.has(b) }
+    }
+}
+
+// Whether each section is loose, and they have every member of every loose group.
+spec fn Network.are_all_loose_ones(self, sections: [Section], free: Set<Text>) -> Bool {
+  every section in sections { section.size > 0 and @is_loose(SpecSet.of(section), free) }
+    and every group: SpecSet<Text>, name: Text {
+      if @is_loose(group, free) and group.has(name) { is_among(name, sections) }
+    }
+}
+
+proof fn loose_is_floating(network: Network, sections: [Section], free: Set<Text>, names: [Text]) {
+  require network.are_all_loose_ones(sections, free)
+  require every name: Text { free.has(name) == names.has(name) }
+  claim network.is_reported(sections, names)
+
+  prove every section in sections {
+    every name in section { network.floats(name, names) }
+  } by {
+    loose_can_rise(network, section, free, names)
+  }
+
+  prove every name: Text, shift: Amounts {
+    if network.can_drift(shift, names) and not is_among(name, sections) { shift.at(name) == zero() }
+  } by {
+    if network.can_drift(shift, names) and not is_among(name, sections) {
+      opposite = Amounts.nothing.plus_multiple(one().negated(), shift)
+      prove every row: Text {
+        if names.has(row) { network.change_at(row, opposite) == zero() }
+      } by {
+        changes_combine(network, row, :nothing, one().negated(), shift)
+        no_shift(network, row)
+      }
+
+      only_loose_can_rise(network, sections, free, names, shift, name)
+      only_loose_can_rise(network, sections, free, names, opposite, name)
+      prove opposite.at(name) == shift.at(name).negated()
+    }
+  }
+
+  prove every name: Text {
+    if network.floats(name, names) { is_among(name, sections) }
+  } by {
+    unfold network.floats(name, names)
+  }
+}
+
+proof fn changes_combine(network: Network, name: Text, a: Amounts, factor: Number, b: Amounts) {
+  claim network.change_at(name, a.plus_multiple(factor, b))
+    == network.change_at(name, a).plus(factor.times(network.change_at(name, b)))
+
+  if network.flows.get(name) is some(flow) {
+    amounts.weights_combine(flow.coefficients(), a, factor, b)
+  }
+}
+
+proof fn no_shift(network: Network, name: Text) {
+  claim network.change_at(name, :nothing) == zero()
+
+  if network.flows.get(name) is some(flow) {
+    amounts.same_dot(flow.coefficients(), :nothing, :nothing, :nothing)
+  }
+}
+
+proof fn loose_can_rise(network: Network, section: Section, free: Set<Text>, names: [Text]) {
+  require network.is_loose(SpecSet.of(section), free)
+  require every name: Text { free.has(name) == names.has(name) }
+  claim every name in section { network.floats(name, names) }
+
+  rise = amounts.ones_at(section)
+  prove every row: Text { network.change_at(row, rise) == zero() } by {
+    if network.flows.get(row) is some(flow) {
+      prove every other: Text {
+        flow.entry(other) == network.entry(row, other)
+          and flow.entry(other) == network.entry(other, row)
+      }
+
+      prove every other: Text {
+        flow.entry(other) == zero() or section.has(other) == section.has(row)
+      }
+
+      if section.has(row) {
+        amounts.same_total(flow.coefficients().weighted(rise), flow.coefficients())
+        prove anchor_at(network.flows, row) == zero()
+      } else {
+        amounts.same_total(flow.coefficients().weighted(rise), :nothing)
+      }
+    }
+  }
+
+  prove network.can_drift(rise, names)
+  prove every name in section { network.floats(name, names) } by {
+    prove rise.at(name) != zero()
+    unfold network.floats(name, names)
+  }
+}
+
+// The name whose amount is the greatest.
+spec fn highest(levels: Amounts, names: [Text]) -> Text {
+  require names.size > 0
+
+  last = names[names.size - 1]
+  if names.size == 1 { return last }
+  best = highest(levels, names[..names.size - 1])
+  if levels.at(last).minus(levels.at(best)).sign() <= 0 { best } else { last }
+}
+
+proof fn highest_laws(levels: Amounts, names: [Text], name: Text) {
+  require names.size > 0
+  claim names.has(highest(levels, names))
+  claim if names.has(name) {
+    levels.at(name).minus(levels.at(highest(levels, names))).sign() <= 0
+  }
+
+  if names.size > 1 {
+    highest_laws(levels, names[..names.size - 1], name)
+    best = levels.at(highest(levels, names[..names.size - 1]))
+    last = levels.at(names[names.size - 1])
+    numbers.differences_chain(levels.at(name), best, last)
+    numbers.differences_chain(last, best, last)
+  }
+}
+
+proof fn only_loose_can_rise(
+  network: Network,
+  sections: [Section],
+  free: Set<Text>,
+  names: [Text],
+  shift: Amounts,
+  name: Text,
+) {
+  require network.are_all_loose_ones(sections, free), network.can_drift(shift, names)
+  require every other: Text { free.has(other) == names.has(other) }
+  require not is_among(name, sections)
+  claim shift.at(name).sign() <= 0
+
+  if shift.at(name).sign() > 0 {
+    others = names.filter(other => not is_among(other, sections))
+    prove others.has(name)
+    highest_laws(shift, others, name)
+    top = highest(shift, others)
+    peak = shift.at(top)
+    numbers.minus_undoes_plus(shift.at(name), peak)
+    prove peak.sign() > 0
+    group = SpecSet.of(others.filter(other => shift.at(other) == peak))
+    prove every a: Text { group.has(a) == (others.has(a) and shift.at(a) == peak) }
+    prove every a: Text, b: Text {
+      if others.has(a) and network.entry(a, b) != zero() { not is_among(b, sections) }
+    } by {
+      prove network.entry(a, b) == network.entry(b, a)
+    }
+
+    prove every b: Text {
+      if not is_among(b, sections) { shift.at(b).minus(peak).sign() <= 0 }
+    } by {
+      highest_laws(shift, others, b)
+    }
+
+    prove every a: Text {
+      if group.has(a) {
+        anchor_at(network.flows, a) == zero()
+          and every b: Text { network.entry(a, b) == zero() or shift.at(b) == peak }
+      }
+    } by {
+      if group.has(a) { peak_is_level(network, a, shift) }
+    }
+
+    prove network.is_loose(group, free)
+    prove group.has(top)
+    prove is_among(top, sections)
+  }
+}
+
+// If a terminal rises at least as far as its neighbors do, each conductor and its anchor can only
+// carry more away. So its flow only stays the same if none of them does.
+proof fn peak_is_level(network: Network, name: Text, shift: Amounts) {
+  spec peak = shift.at(name)
+
+  require peak.sign() > 0, network.change_at(name, shift) == zero()
+  require every other: Text {
+    network.entry(name, other) == zero() or shift.at(other).minus(peak).sign() <= 0
+  }
+
+  claim anchor_at(network.flows, name) == zero()
+  claim every other: Text {
+    network.entry(name, other) == zero() or shift.at(other) == peak
+  }
+
+  if network.flows.get(name) is some(flow) {
+    row = flow.coefficients()
+    extra = row.weighted(shift).plus_multiple(peak.negated(), row)
+    prove every other: Text {
+      extra.at(other) == network.entry(name, other).times(shift.at(other).minus(peak))
+    } by {
+      numbers.distributes(row.at(other), shift.at(other), peak.negated())
+    }
+
+    prove every other: Text { extra.at(other).sign() >= 0 } by {
+      prove other == name or network.entry(name, other).sign() <= 0
+    }
+
+    amounts.plus_multiple_total(row.weighted(shift), peak.negated(), row)
+    prove anchor_at(network.flows, name).sign() >= 0
+    amounts.nothing_cancels(extra, name)
+    prove extra.total() == zero()
+    prove every other: Text {
+      network.entry(name, other) == zero() or shift.at(other) == peak
+    } by {
+      amounts.nothing_cancels(extra, other)
+      numbers.minus_undoes_plus(shift.at(other), peak)
+    }
+  }
+}
