@@ -87,6 +87,8 @@ fn Network.check_distinct_terminals(self, names: [Text]) fails Problem {
       every i in 0..j { names[i] != names[j] }
     })
 
+  claim never fails :floating(_)
+
   var seen = Set<Text>()
   for at, name in names {
     invariant every other: Text { seen.has(other) == names[..at].has(other) }

@@ -2,6 +2,7 @@
 
 import ./networks { Amounts, Condition, Network, Part, carried_by, is_among, lost_by, supplied_by }
 import ./src/amounts { amounts_in }
+import ./src/number { one }
 
 // Two networks have the same table exactly when they behave the same.
 pub proof fn tables_show_behavior(a: Network, b: Network) {
@@ -103,4 +104,35 @@ pub fn flows_balance(parts: [Part], junctions: [Text], conditions: [Condition]) 
       }
     }
   )
+}
+
+// If two sets of levels have the same flows at the free
+// terminals, and the same levels at the others, they're the same wherever nothing floats.
+pub proof fn fixed_levels_are_certain(network: Network, free: [Text], a: Amounts, b: Amounts) {
+  require every name: Text {
+    if free.has(name) {
+      network.flow_at(name, a) == network.flow_at(name, b)
+    } else {
+      a.at(name) == b.at(name)
+    }
+  }
+
+  claim every name: Text { network.floats(name, free) or a.at(name) == b.at(name) }
+
+  networks.difference_drifts(network, free, a, b)
+}
+
+// From any levels, a drift leads to others that have the same flows at the free terminals.
+pub proof fn drifting_changes_no_flow(
+  network: Network,
+  free: [Text],
+  levels: Amounts,
+  shift: Amounts,
+) {
+  require network.can_drift(shift, free)
+  claim every name in free {
+    network.flow_at(name, levels.plus_multiple(one(), shift)) == network.flow_at(name, levels)
+  } by {
+    networks.shift_changes_flow(network, name, levels, shift)
+  }
 }

@@ -225,3 +225,95 @@ proof fn peak_is_level(network: Network, name: Text, shift: Amounts) {
     }
   }
 }
+
+internal proof fn shift_changes_flow(
+  network: Network,
+  name: Text,
+  levels: Amounts,
+  shift: Amounts,
+) {
+  spec moved = network.flow_at(name, levels.plus_multiple(one(), shift))
+
+  claim moved == network.flow_at(name, levels).plus(network.change_at(name, shift))
+  claim moved.minus(network.flow_at(name, levels)) == network.change_at(name, shift)
+
+  changes_combine(network, name, levels, one(), shift)
+  numbers.plus_associates(
+    network.entry(name, none),
+    network.change_at(name, levels),
+    network.change_at(name, shift),
+  )
+  numbers.minus_undoes_plus(network.change_at(name, shift), network.flow_at(name, levels))
+}
+
+// Two sets of levels differ by a drift if they have the same flows at the free terminals, and the
+// same levels at the others.
+internal proof fn difference_drifts(network: Network, free: [Text], a: Amounts, b: Amounts) {
+  require every name: Text {
+    if free.has(name) {
+      network.flow_at(name, a) == network.flow_at(name, b)
+    } else {
+      a.at(name) == b.at(name)
+    }
+  }
+
+  claim every name: Text { network.floats(name, free) or a.at(name) == b.at(name) }
+
+  shift = a.plus_multiple(one().negated(), b)
+  prove every name: Text {
+    if free.has(name) { network.change_at(name, shift) == zero() }
+  } by {
+    changes_combine(network, name, a, one().negated(), b)
+    numbers.minus_undoes_plus(network.change_at(name, a), network.entry(name, none))
+    numbers.minus_undoes_plus(network.change_at(name, b), network.entry(name, none))
+  }
+
+  prove network.can_drift(shift, free)
+  prove every name: Text { network.floats(name, free) or a.at(name) == b.at(name) } by {
+    numbers.minus_undoes_plus(a.at(name), b.at(name))
+    prove shift.at(name) == a.at(name).minus(b.at(name))
+    unfold network.floats(name, free)
+  }
+}
+
+// Building the conditions in leaves the same levels unfixed.
+proof fn conditions_float_alike(
+  rest: Network,
+  whole: Network,
+  conditions: [Condition],
+  held: Map<Text, Fraction>,
+) {
+  spec free = whole.unheld(conditions)
+
+  require rest.is_under(whole, conditions, held)
+
+  claim every name: Text { rest.floats(name, rest.names()) == whole.floats(name, free) }
+
+  prove every name: Text {
+    free.has(name) == rest.has(name) and rest.names().has(name) == rest.has(name)
+  }
+
+  prove every shift: Amounts {
+    rest.can_drift(shift, rest.names()) == whole.can_drift(shift, free)
+  } by {
+    if every name: Text { rest.has(name) or shift.at(name) == zero() } {
+      levels = amounts_in(held)
+      moved = levels.plus_multiple(one(), shift)
+      prove includes(levels, held) and includes(moved, held)
+      prove every name: Text {
+        if rest.has(name) { rest.change_at(name, shift) == whole.change_at(name, shift) }
+      } by {
+        shift_changes_flow(rest, name, levels, shift)
+        shift_changes_flow(whole, name, levels, shift)
+        fed = fed_by(conditions).at(name)
+        numbers.plus_associates(rest.change_at(name, shift), rest.flow_at(name, levels), fed)
+        numbers.minus_undoes_plus(rest.change_at(name, shift), whole.flow_at(name, levels))
+      }
+    }
+  }
+
+  prove every name: Text { rest.floats(name, rest.names()) == whole.floats(name, free) } by {
+    unfold rest.floats(name, rest.names())
+    unfold whole.floats(name, free)
+  }
+}

@@ -167,6 +167,10 @@ pub spec fn is_held(conditions: [Condition], name: Text) -> Bool {
   any condition in conditions { condition is :level(at, _) and at == name }
 }
 
+pub spec fn Network.unheld(self, conditions: [Condition]) -> [Text] {
+  @names().filter(name => not is_held(conditions, name))
+}
+
 // The flow that the conditions feed in at each terminal.
 pub spec fn fed_by(conditions: [Condition]) -> Amounts {
   last = conditions.last() else return :nothing

@@ -15,12 +15,17 @@ pub data Solution { levels: Map<Text, Fraction>, flows: Map<Text, Fraction> }
 // Finds the steady state. A terminal may have one condition, and nothing enters at a terminal that
 // has none. It fails with `floating` if some section has neither an anchor nor a held level.
 pub fn Network.solve(self, conditions: [Condition]) -> Solution fails Problem {
+  spec free = @unheld(conditions)
+
+  claim succeeds == (@accepts(conditions) and every name: Text { not @floats(name, free) })
+  claim if fails :floating(sections) { @is_reported(sections, free) }
   claim if succeeds { @is_solved_by(result, conditions) }
 
   @check_distinct_terminals(conditions.map(condition => condition.terminal()))
   var levels = Map<Text, Fraction>()
   rest = @under(conditions, edit levels)
   spec (open, held) = (rest, levels)
+  proof conditions_float_alike(open, self, conditions, held)
   resting = rest.resting_levels()
   for name, level in resting {
     invariant every other: Text {
@@ -137,6 +142,11 @@ fn Condition.terminal(self) -> Text {
 // Returns the levels at which nothing enters at any terminal.
 fn Network.resting_levels(take self) -> Map<Text, Fraction> fails Problem {
   spec was = old self
+
+  claim succeeds == every name: Text { not was.floats(name, was.names()) }
+  claim if fails problem {
+    problem is :floating(sections) and was.is_reported(sections, was.names())
+  }
 
   claim if succeeds {
     every name: Text {
