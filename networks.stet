@@ -6,7 +6,8 @@
 pub module
 
 part src/flows, src/parts, src/floating, src/hiding, src/wiring, src/solving, src/resistance
-part src/meaning, src/physics, proofs/passive, proofs/reduction, proofs/floating
+part src/meaning, src/physics
+part proofs/passive, proofs/reduction, proofs/floating, proofs/parts
 
 import ./src/amounts { amounts_in }
 import ./src/fraction
@@ -62,7 +63,9 @@ pub fn Network.empty() -> Network { Network { flows: Map() } }
 // Returns the terminals' names in order.
 pub fn Network.terminals(self) -> List<Text> {
   claim every name: Text { result.has(name) == @has(name) }
-  claim every i in 1..result.size { result[i - 1] < result[i] }
+  claim every j in 0..result.size {
+    every i in 0..j { result[i] < result[j] }
+  }
 
   @flows.keys().sorted()
 }

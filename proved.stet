@@ -136,3 +136,12 @@ pub proof fn drifting_changes_no_flow(
     networks.shift_changes_flow(network, name, levels, shift)
   }
 }
+
+// Any network can be built again from its parts, and then has the same table.
+pub fn parts_build_it_again(network: Network) -> ProofOnly<Bool> {
+  claim succeeds and result
+
+  again = Network.of(network.parts())
+  proof tables_show_behavior(again, network)
+  proof_only(again.has_same_table(network))
+}

@@ -289,3 +289,10 @@ pub proof fn differences_chain(a: Number, b: Number, c: Number) {
   plus_associates(a.minus(b), b, c.negated())
   minus_undoes_plus(a, b)
 }
+
+pub proof fn negated_difference(a: Number, b: Number) {
+  claim a.minus(b).negated() == b.minus(a)
+
+  differences_chain(b, a, b)
+  minus_undoes_plus(b.minus(a), a.minus(b))
+}

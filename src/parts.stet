@@ -149,20 +149,49 @@ fn conductance_of(resistance: Fraction) -> Fraction? {
 // conductor between two terminals, and at most one anchor or source at each. Equal networks give
 // the same list.
 pub fn Network.parts(self) -> List<Part> {
-  var parts = List<Part>()
-  for name in @terminals() {
-    flow = @flows[name]
-    if own_part(name, flow) is some(part) { parts.push(part) }
-    for other in flow.terms.keys().sorted() {
-      if name < other { parts.push(:conductor(name, other, flow.terms[other].neg())) }
-    }
+  claim every part in result { part.is_plain() and part.is_valid() }
+  claim every name: Text {
+    @has(name) == any part in result { part.names(name) }
   }
 
+  claim every name: Text, levels: Amounts {
+    carried_by(result, levels).at(name) == @flow_at(name, levels)
+  }
+
+  var parts = List<Part>()
+  terminals = @terminals()
+  for at, name in terminals {
+    invariant @is_listed(parts, terminals[..at], terminals[..at])
+
+    spec before = parts
+    flow = @flows[name]
+    if own_part(name, flow) is some(part) { parts.push(part) }
+    proof own_part_is_added(self, parts, before, terminals[..at], name)
+    spec owned = parts
+    others = flow.terms.keys().sorted()
+    for done, other in others {
+      invariant @adds_conductors(parts, owned, name, others[..done])
+
+      spec earlier = parts
+      if name < other { parts.push(:conductor(name, other, flow.terms[other].neg())) }
+      proof other_is_done(self, parts, earlier, owned, terminals[..at], name, others[..done], other)
+      prove others[..=done] == others[..done] + [other]
+    }
+
+    proof terminal_is_listed(self, parts, owned, terminals[..at], name, others)
+    prove terminals[..=at] == terminals[..at] + [name]
+  }
+
+  proof listed_parts_behave(self, parts, terminals)
   parts
 }
 
 // Returns the part that accounts for whatever a terminal's conductors don't, if it needs one.
 fn own_part(name: Str, flow: Linear) -> Part? {
+  claim is_own_part(result, name, flow) by {
+    numbers.times_associates(flow.slope(), flow.slope().inverted(), flow.entry(none).negated())
+  }
+
   // Raising every level together changes nothing in a conductor, so it only shows the anchor.
   conductance = flow.sum_of_coefficients()
   supply = flow.constant.neg()

@@ -18,6 +18,11 @@ pub spec fn Part.is_valid(self) -> Bool {
   }
 }
 
+// The kinds of part that a network is turned back into.
+pub spec fn Part.is_plain(self) -> Bool {
+  self is :terminal(_) | :conductor(_, _, _) | :anchor(_, _, _) | :source(_, _)
+}
+
 // What a part carries away from each of its ends, at these levels.
 pub spec fn Part.carried(self, levels: Amounts) -> Amounts {
   match self {
