@@ -317,3 +317,35 @@ proof fn conditions_float_alike(
     unfold whole.floats(name, free)
   }
 }
+
+// A junction whose flow doesn't depend on its own level has no conductor at all, so it would float.
+proof fn junction_conducts(now: Network, was: Network, free: [Text], name: Text) {
+  require now.is_reduction_of(was), now.has(name), not was.floats(name, free)
+  require free.has(name),
+    every other: Text { now.has(other) or not was.has(other) or free.has(other) }
+  claim now.entry(name, name) != zero()
+
+  if now.entry(name, name) == zero() {
+    own_entry_laws(now.flows, name)
+    raised = Amounts.nothing.adding(name, one())
+    prove every row: Text { now.flow_at(row, raised) == now.flow_at(row, :nothing) } by {
+      prove now.entry(row, name) == now.entry(name, row)
+      if now.flows.get(row) is some(flow) { linear.ignores_other_levels(flow, raised, :nothing) }
+    }
+
+    prove every a: Amounts, b: Amounts {
+      not (now.settles(was, raised, a) and now.settles(was, :nothing, b))
+    } by {
+      if now.settles(was, raised, a) and now.settles(was, :nothing, b) {
+        flows_are_the_whole_ones(now, was, raised, a)
+        flows_are_the_whole_ones(now, was, :nothing, b)
+        difference_drifts(was, free, a, b)
+        prove a.at(name) == one() and b.at(name) == zero() and one().sign() == 1
+      }
+    }
+
+    unfold now.is_reduction_of(was)
+    prove any a: Amounts { now.settles(was, raised, a) }
+    prove any b: Amounts { now.settles(was, :nothing, b) }
+  }
+}

@@ -31,9 +31,17 @@ proof fn removal_laws(now: Flows, was: Flows, name: Text, level: Linear) {
 }
 
 // A terminal's own coefficient is the sum of its conductors and its anchor.
-proof fn own_entry_is_not_negative(flows: Flows, name: Text) {
+proof fn own_entry_laws(flows: Flows, name: Text) {
   require is_passive(flows), flows.has(name)
   claim entry(flows, name, name).sign() >= 0
+  claim every other: Text {
+    entry(flows, name, name) != zero() or entry(flows, name, other) == zero()
+  } by {
+    amounts.nothing_cancels(
+      Amounts.nothing.plus_multiple(one().negated(), flows[name].coefficients().without(name)),
+      other,
+    )
+  }
 
   prove every other: Text { other == name or flows[name].entry(other).sign() <= 0 } by {
     prove entry(flows, name, other) == flows[name].entry(other)
@@ -54,7 +62,7 @@ proof fn eliminating_keeps_passive(now: Flows, was: Flows, name: Text, level: Li
   claim is_passive(now)
 
   removal_laws(now, was, name, level)
-  own_entry_is_not_negative(was, name)
+  own_entry_laws(was, name)
   linear.solution_laws(level, was[name], name)
   factor = entry(was, name, name).negated().inverted()
   prove factor.sign() < 0

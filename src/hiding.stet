@@ -20,7 +20,7 @@ pub fn Network.hide(take self, names: [Text]) -> Network fails Problem {
 
   @check_terminals(names)
   @check_not_floating(names)
-  _ = @eliminate_all(Set.of(names), keeps_steps: false)
+  _ = @eliminate_all(names, keeps_steps: false)
   self
 }
 
@@ -59,17 +59,19 @@ spec fn can_be_unwound(steps: [Step]) -> Bool {
 //
 // Eliminating a junction connects all of its neighbors to each other. The order doesn't change the
 // result, so the one with the fewest neighbors goes first, which keeps the table sparse.
-fn Network.eliminate_all(edit self, junctions: Set<Text>, keeps_steps: Bool) -> List<Step> {
+fn Network.eliminate_all(edit self, names: [Text], keeps_steps: Bool) -> List<Step> {
   spec was = old self
 
-  claim every name: Text { @has(name) == (was.has(name) and not junctions.has(name)) }
+  proved require every name in names { was.has(name) and not was.floats(name, names) }
+  claim every name: Text { @has(name) == (was.has(name) and not names.has(name)) }
   claim @is_reduction_of(was)
-  claim if junctions.keys() is [junction] { @is_without(junction, was) }
+  claim if names is [junction] { @is_without(junction, was) }
   claim can_be_unwound(result) and every step in result { was.has(step.name) }
   claim every levels: Amounts {
     if keeps_steps and obeys(levels, result) { @is_at_rest(was, levels) }
   }
 
+  junctions = Set.of(names)
   var queue = Heap<Candidate>(), steps = List<Step>()
   for name in junctions {
     invariant every entry in queue.items() { junctions.has(entry.name) }
@@ -100,13 +102,14 @@ fn Network.eliminate_all(edit self, junctions: Set<Text>, keeps_steps: Bool) -> 
       }
     }
 
-    invariant if junctions.keys() is [junction] {
+    invariant if names is [junction] {
       @is_without(junction, was) or (identical(self, was) and was.has(junction))
     }
 
     // A junction is queued again whenever its neighbors change, so this entry may be out of date.
     if not @flows.has(next.name) or next != @candidate(next.name) { continue }
     spec before = self
+    proof junction_conducts(self, was, names, next.name)
     level = @eliminate(next.name)
     proof reductions_chain(self, before, was)
     for neighbor, _ in level.terms {
@@ -142,6 +145,7 @@ fn goes_before(a: Candidate, b: Candidate) -> Bool { a.term_count < b.term_count
 fn Network.eliminate(edit self, name: Str) -> Linear {
   spec was = old self
 
+  proved require was.entry(name, name) != zero()
   claim @is_without(name, was) and @is_reduction_of(was)
   claim every other: Text { @has(other) or result.entry(other) == zero() } by {
     prove was.entry(name, other) == was.entry(other, name)

@@ -160,7 +160,7 @@ fn Network.resting_levels(take self) -> Map<Text, Fraction> fails Problem {
 
   terminals = @flows.keys()
   @check_not_floating(terminals)
-  steps = @eliminate_all(Set.of(terminals), keeps_steps: true)
+  steps = @eliminate_all(terminals, keeps_steps: true)
 
   // Each level depends only on those that were eliminated after it.
   var levels = Map<Text, Fraction>()
