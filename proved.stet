@@ -106,6 +106,19 @@ pub fn flows_balance(parts: [Part], junctions: [Text], conditions: [Condition]) 
   )
 }
 
+// However a network was made, a solution's flows balance with its own sources and anchors.
+pub fn any_flows_balance(network: Network, conditions: [Condition]) -> ProofOnly<Bool> {
+  claim if succeeds { result }
+
+  solution = network.solve(conditions)
+  parts = network.parts()
+  spec levels = amounts_in(solution.levels)
+  spec flows = amounts_in(solution.flows)
+  proof amounts.same_total(flows, carried_by(parts, levels))
+  proof networks.parts_balance(parts, levels)
+  proof_only(flows.total().plus(supplied_by(parts)) == lost_by(parts, levels))
+}
+
 // If two sets of levels have the same flows at the free
 // terminals, and the same levels at the others, they're the same wherever nothing floats.
 pub proof fn fixed_levels_are_certain(network: Network, free: [Text], a: Amounts, b: Amounts) {

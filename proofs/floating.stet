@@ -276,6 +276,15 @@ internal proof fn difference_drifts(network: Network, free: [Text], a: Amounts, 
   }
 }
 
+proof fn same_names_float_alike(network: Network, a: [Text], b: [Text]) {
+  require every name: Text { a.has(name) == b.has(name) }
+  claim every name: Text { network.floats(name, a) == network.floats(name, b) } by {
+    prove every shift: Amounts { network.can_drift(shift, a) == network.can_drift(shift, b) }
+    unfold network.floats(name, a)
+    unfold network.floats(name, b)
+  }
+}
+
 // Building the conditions in leaves the same levels unfixed.
 proof fn conditions_float_alike(
   rest: Network,

@@ -27,7 +27,11 @@ pub fn Network.hide(take self, names: [Text]) -> Network fails Problem {
 // Hides every terminal but these.
 pub fn Network.keep(take self, names: [Text]) -> Network fails Problem {
   spec was = old self
+  spec others = was.names().filter(name => not names.has(name))
 
+  claim succeeds
+    == (every name in names { was.has(name) } and every name: Text { not was.floats(name, others) })
+  claim if fails :floating(sections) { was.is_reported(sections, others) }
   claim if succeeds {
     every name: Text { result.has(name) == names.has(name) }
   }
@@ -35,8 +39,9 @@ pub fn Network.keep(take self, names: [Text]) -> Network fails Problem {
   claim if succeeds { result.is_reduction_of(was) }
 
   @check_terminals(names)
-  others = Set.of(@flows.keys()).difference(Set.of(names))
-  @hide(others.keys())
+  junctions = Set.of(@flows.keys()).difference(Set.of(names)).keys()
+  proof same_names_float_alike(self, junctions, others)
+  @hide(junctions)
 }
 
 // A junction's level, in terms of the terminals that remained when it was eliminated.
