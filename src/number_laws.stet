@@ -124,6 +124,45 @@ pub proof fn sign_of(a: Ratio) {
   same_number(a, ratio(0, 1))
 }
 
+proof fn sums_associate(a: Ratio, b: Ratio, c: Ratio) {
+  require a.bottom > 0, b.bottom > 0, c.bottom > 0
+  claim number(a).plus(number(b)).plus(number(c)) == number(a).plus(number(b).plus(number(c)))
+
+  prove a.plus(b).plus(c) == a.plus(b.plus(c))
+
+  sum_of(a, b)
+  sum_of(b, c)
+  sum_of(a.plus(b), c)
+  sum_of(a, b.plus(c))
+}
+
+proof fn products_associate(a: Ratio, b: Ratio, c: Ratio) {
+  require a.bottom > 0, b.bottom > 0, c.bottom > 0
+  claim number(a).times(number(b)).times(number(c)) == number(a).times(number(b).times(number(c)))
+
+  prove a.times(b).times(c) == a.times(b.times(c))
+
+  product_of(a, b)
+  product_of(b, c)
+  product_of(a.times(b), c)
+  product_of(a, b.times(c))
+}
+
+proof fn products_distribute(a: Ratio, b: Ratio, c: Ratio) {
+  require a.bottom > 0, b.bottom > 0, c.bottom > 0
+  claim number(a).times(number(b).plus(number(c)))
+    == number(a).times(number(b)).plus(number(a).times(number(c)))
+
+  prove a.times(b.plus(c)).equals(a.times(b).plus(a.times(c)))
+
+  same_number(a.times(b.plus(c)), a.times(b).plus(a.times(c)))
+  sum_of(b, c)
+  product_of(a, b)
+  product_of(a, c)
+  product_of(a, b.plus(c))
+  sum_of(a.times(b), a.times(c))
+}
+
 pub proof fn sign_laws(a: Number) {
   about a.sign()
   claim -1 <= a.sign() <= 1 and (a.sign() == 0) == (a == zero())
@@ -216,8 +255,7 @@ pub proof fn plus_associates(a: Number, b: Number, c: Number) {
   own_number(a)
   own_number(b)
   own_number(c)
-  sum_of(a.ratio.plus(b.ratio), c.ratio)
-  sum_of(a.ratio, b.ratio.plus(c.ratio))
+  sums_associate(a.ratio, b.ratio, c.ratio)
 }
 
 pub proof fn times_associates(a: Number, b: Number, c: Number) {
@@ -226,9 +264,7 @@ pub proof fn times_associates(a: Number, b: Number, c: Number) {
   own_number(a)
   own_number(b)
   own_number(c)
-  product_of(a.ratio.times(b.ratio), c.ratio)
-  product_of(a.ratio, b.ratio.times(c.ratio))
-  prove a.ratio.times(b.ratio).times(c.ratio) == a.ratio.times(b.ratio.times(c.ratio))
+  products_associate(a.ratio, b.ratio, c.ratio)
 }
 
 pub proof fn distributes(a: Number, b: Number, c: Number) {
@@ -237,10 +273,7 @@ pub proof fn distributes(a: Number, b: Number, c: Number) {
   own_number(a)
   own_number(b)
   own_number(c)
-  (x, y, z) = (a.ratio, b.ratio, c.ratio)
-  product_of(x, y.plus(z))
-  sum_of(x.times(y), x.times(z))
-  same_number(x.times(y.plus(z)), x.times(y).plus(x.times(z)))
+  products_distribute(a.ratio, b.ratio, c.ratio)
 }
 
 pub proof fn times_negated(a: Number, b: Number) {
