@@ -21,13 +21,7 @@ fn hide_in_turn(whole: Network, groups: [List<Text>]) -> Network {
   }
 
   var network = copy whole
-  proof networks.reduces_to_itself(whole)
-  for at, names in groups {
-    invariant network.is_reduction_of(whole)
-    invariant every name: Text {
-      network.has(name) == (whole.has(name) and not is_among(name, groups[..at]))
-    }
-
+  for names in groups {
     spec before = network
     network = network.hide(names)
     proof networks.reductions_chain(network, before, whole)

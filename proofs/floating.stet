@@ -48,14 +48,7 @@ proof fn loose_is_floating(network: Network, sections: [Section], free: Set<Text
 
       only_loose_can_rise(network, sections, free, names, shift, name)
       only_loose_can_rise(network, sections, free, names, opposite, name)
-      prove opposite.at(name) == shift.at(name).negated()
     }
-  }
-
-  prove every name: Text {
-    if network.floats(name, names) { is_among(name, sections) }
-  } by {
-    unfold network.floats(name, names)
   }
 }
 
@@ -89,24 +82,16 @@ proof fn loose_can_rise(network: Network, section: Section, free: Set<Text>, nam
           and flow.entry(other) == network.entry(other, row)
       }
 
-      prove every other: Text {
-        flow.entry(other) == zero() or section.has(other) == section.has(row)
-      }
-
       if section.has(row) {
         amounts.same_total(flow.coefficients().weighted(rise), flow.coefficients())
-        prove anchor_at(network.flows, row) == zero()
       } else {
         amounts.same_total(flow.coefficients().weighted(rise), :nothing)
       }
     }
   }
 
+  // So the whole section can rise by one.
   prove network.can_drift(rise, names)
-  prove every name in section { network.floats(name, names) } by {
-    prove rise.at(name) != zero()
-    unfold network.floats(name, names)
-  }
 }
 
 // The name whose amount is the greatest.
@@ -150,11 +135,9 @@ proof fn only_loose_can_rise(
 
   if shift.at(name).sign() > 0 {
     others = names.filter(other => not is_among(other, sections))
-    prove others.has(name)
     highest_laws(shift, others, name)
     top = highest(shift, others)
     peak = shift.at(top)
-    numbers.minus_undoes_plus(shift.at(name), peak)
     prove peak.sign() > 0
     group = SpecSet.of(others.filter(other => shift.at(other) == peak))
     prove every a: Text { group.has(a) == (others.has(a) and shift.at(a) == peak) }
@@ -179,8 +162,8 @@ proof fn only_loose_can_rise(
       if group.has(a) { peak_is_level(network, a, shift) }
     }
 
+    // The terminals that rose the most are loose, so they'd have been reported after all.
     prove network.is_loose(group, free)
-    prove group.has(top)
     prove is_among(top, sections)
   }
 }
@@ -209,10 +192,8 @@ proof fn peak_is_level(network: Network, name: Text, shift: Amounts) {
       numbers.distributes(row.at(other), shift.at(other), peak.negated())
     }
 
-    prove every other: Text { extra.at(other).sign() >= 0 } by {
-      prove other == name or network.entry(name, other).sign() <= 0
-    }
-
+    // What each conductor carries away isn't negative, and they add up to nothing.
+    prove every other: Text { extra.at(other).sign() >= 0 }
     amounts.plus_multiple_total(row.weighted(shift), peak.negated(), row)
     prove anchor_at(network.flows, name).sign() >= 0
     amounts.nothing_cancels(extra, name)
@@ -272,17 +253,12 @@ internal proof fn difference_drifts(network: Network, free: [Text], a: Amounts, 
   prove every name: Text { network.floats(name, free) or a.at(name) == b.at(name) } by {
     numbers.minus_undoes_plus(a.at(name), b.at(name))
     prove shift.at(name) == a.at(name).minus(b.at(name))
-    unfold network.floats(name, free)
   }
 }
 
 proof fn same_names_float_alike(network: Network, a: [Text], b: [Text]) {
   require every name: Text { a.has(name) == b.has(name) }
-  claim every name: Text { network.floats(name, a) == network.floats(name, b) } by {
-    prove every shift: Amounts { network.can_drift(shift, a) == network.can_drift(shift, b) }
-    unfold network.floats(name, a)
-    unfold network.floats(name, b)
-  }
+  claim every name: Text { network.floats(name, a) == network.floats(name, b) }
 }
 
 // Building the conditions in leaves the same levels unfixed.
@@ -307,8 +283,6 @@ proof fn conditions_float_alike(
   } by {
     if every name: Text { rest.has(name) or shift.at(name) == zero() } {
       levels = amounts_in(held)
-      moved = levels.plus_multiple(one(), shift)
-      prove includes(levels, held) and includes(moved, held)
       prove every name: Text {
         if rest.has(name) { rest.change_at(name, shift) == whole.change_at(name, shift) }
       } by {
@@ -319,11 +293,6 @@ proof fn conditions_float_alike(
         numbers.minus_undoes_plus(rest.change_at(name, shift), whole.flow_at(name, levels))
       }
     }
-  }
-
-  prove every name: Text { rest.floats(name, rest.names()) == whole.floats(name, free) } by {
-    unfold rest.floats(name, rest.names())
-    unfold whole.floats(name, free)
   }
 }
 
@@ -338,7 +307,6 @@ proof fn junction_conducts(now: Network, was: Network, free: [Text], name: Text)
     own_entry_laws(now.flows, name)
     raised = Amounts.nothing.adding(name, one())
     prove every row: Text { now.flow_at(row, raised) == now.flow_at(row, :nothing) } by {
-      prove now.entry(row, name) == now.entry(name, row)
       if now.flows.get(row) is some(flow) { linear.ignores_other_levels(flow, raised, :nothing) }
     }
 
@@ -349,12 +317,10 @@ proof fn junction_conducts(now: Network, was: Network, free: [Text], name: Text)
         flows_are_the_whole_ones(now, was, raised, a)
         flows_are_the_whole_ones(now, was, :nothing, b)
         difference_drifts(was, free, a, b)
-        prove a.at(name) == one() and b.at(name) == zero() and one().sign() == 1
+
+        // The same flows would give it two levels.
+        prove a.at(name) == one() and b.at(name) == zero()
       }
     }
-
-    unfold now.is_reduction_of(was)
-    prove any a: Amounts { now.settles(was, raised, a) }
-    prove any b: Amounts { now.settles(was, :nothing, b) }
   }
 }

@@ -168,8 +168,6 @@ proof fn terminal_is_listed(
     network.adds_conductors(now, owned, name, others)
   require every other: Text { others.has(other) or network.entry(name, other) == zero() }
   claim network.is_listed(now, done + [name], done + [name])
-
-  prove every other: Text { network.entry(name, other) == network.entry(other, name) }
 }
 
 proof fn conductor_is_added(now: [Part], was: [Part], a: Text, b: Text, conductance: Fraction) {
@@ -230,7 +228,6 @@ proof fn last_part_is_linear(parts: [Part], row: Text, levels: Amounts) {
     g = conductance.number()
     (x, y) = (levels.at(a), levels.at(b))
     numbers.distributes(g, x, y.negated())
-    numbers.distributes(g, y, x.negated())
     numbers.times_negated(g, x)
     numbers.times_negated(g, y)
     numbers.times_negated(x, g)
@@ -245,7 +242,6 @@ proof fn last_part_is_linear(parts: [Part], row: Text, levels: Amounts) {
 
   if last is :anchor(at, conductance, level) {
     numbers.distributes(conductance.number(), levels.at(at), level.number().negated())
-    numbers.times_negated(conductance.number(), level.number())
   }
 }
 
@@ -264,9 +260,7 @@ proof fn row_is_listed(network: Network, parts: [Part], all: [Text], row: Text) 
   terms = terms_of(parts, row)
   wanted = if network.flows.get(row) is some(flow) { flow.coefficients() } else { Amounts.nothing }
   prove every name: Text { wanted.at(name) == network.entry(row, name) }
-  prove every name: Text { name == row or terms.at(name) == wanted.at(name) } by {
-    prove network.entry(row, name) == network.entry(name, row)
-  }
+  prove every name: Text { name == row or terms.at(name) == wanted.at(name) }
 
   prove terms.total() == wanted.total()
   amounts.same_total(terms.without(row), wanted.without(row))

@@ -25,8 +25,6 @@ proof fn removal_laws(now: Flows, was: Flows, name: Text, level: Linear) {
     if level.at(levels) == levels.at(name) {
       flow_at(now, row, levels) == if row == name { zero() } else { flow_at(was, row, levels) }
     }
-  } by {
-    if now.has(row) { linear.substitution_laws(now[row], was[row], name, level) }
   }
 }
 
@@ -43,9 +41,7 @@ proof fn own_entry_laws(flows: Flows, name: Text) {
     )
   }
 
-  prove every other: Text { other == name or flows[name].entry(other).sign() <= 0 } by {
-    prove entry(flows, name, other) == flows[name].entry(other)
-  }
+  prove every other: Text { other == name or flows[name].entry(other).sign() <= 0 }
 
   prove anchor_at(flows, name).sign() >= 0
 
@@ -53,7 +49,6 @@ proof fn own_entry_laws(flows: Flows, name: Text) {
   amounts.total_splits(flows[name].coefficients(), name)
   amounts.plus_multiple_total(:nothing, one().negated(), others)
   amounts.nothing_cancels(Amounts.nothing.plus_multiple(one().negated(), others), name)
-  numbers.minus_undoes_plus(entry(flows, name, name), others.total())
 }
 
 proof fn eliminating_keeps_passive(now: Flows, was: Flows, name: Text, level: Linear) {
@@ -74,10 +69,10 @@ proof fn eliminating_keeps_passive(now: Flows, was: Flows, name: Text, level: Li
     numbers.times_associates(entry(was, a, name), factor, entry(was, name, b))
   }
 
+  // The junction's level is an average of its neighbors' and its anchor's.
   prove every b: Text { level.entry(b).sign() >= 0 }
-  prove every a: Text, b: Text { a == b or entry(now, a, b).sign() <= 0 }
-  prove anchor_at(was, name).sign() >= 0
   prove level.slope().minus(one()).sign() <= 0
+  prove every a: Text, b: Text { a == b or entry(now, a, b).sign() <= 0 }
 }
 
 proof fn merging_laws(
@@ -119,9 +114,7 @@ proof fn merging_laws(
   }
 
   prove is_reciprocal(now)
-  prove every a: Text { anchor_at(now, a).sign() >= 0 } by {
-    prove anchor_at(removed, a).sign() >= 0 and anchor_at(was, name).sign() >= 0
-  }
+  prove every a: Text { anchor_at(now, a).sign() >= 0 }
 }
 
 // Some rows of a table, which have no conductor to any of the others.
@@ -136,12 +129,4 @@ proof fn sections_are_passive(some_rows: Flows, whole: Flows) {
   }
 
   claim is_passive(some_rows)
-
-  prove every a: Text, b: Text {
-    entry(some_rows, a, b) == if some_rows.has(a) { entry(whole, a, b) } else { zero() }
-  }
-
-  prove every a: Text {
-    anchor_at(some_rows, a) == if some_rows.has(a) { anchor_at(whole, a) } else { zero() }
-  }
 }

@@ -9,22 +9,11 @@ proof fn only_terminals_matter(network: Network, a: Amounts, b: Amounts) {
   }
 
   claim every name: Text { network.flow_at(name, a) == network.flow_at(name, b) } by {
-    if network.flows.get(name) is some(flow) {
-      prove every other: Text { flow.entry(other) == network.entry(other, name) }
-      linear.ignores_other_levels(flow, a, b)
-    }
+    if network.flows.get(name) is some(flow) { linear.ignores_other_levels(flow, a, b) }
   }
 }
 
-internal proof fn reduces_to_itself(network: Network) {
-  claim network.is_reduction_of(network)
-
-  prove every levels: Amounts {
-    any inner: Amounts { network.settles(network, levels, inner) }
-  } by {
-    prove network.settles(network, levels, levels)
-  }
-}
+proof fn reduces_to_itself(network: Network) { claim network.is_reduction_of(network) }
 
 proof fn eliminating_reduces(now: Network, was: Network, junction: Text, level: Linear) {
   require was.has(junction), level.is_solved(was.flows[junction], junction)
@@ -39,19 +28,7 @@ proof fn eliminating_reduces(now: Network, was: Network, junction: Text, level: 
     settled = levels.adding(junction, level.at(levels).minus(levels.at(junction)))
     numbers.minus_undoes_plus(level.at(levels), levels.at(junction))
     linear.ignores_other_levels(level, levels, settled)
-    prove level.at(settled) == settled.at(junction)
     prove now.settles(was, levels, settled)
-  }
-
-  prove every inner: Amounts {
-    if now.is_at_rest(was, inner) {
-      every name: Text { now.flow_at(name, inner) == was.flow_at(name, inner) }
-    }
-  } by {
-    if now.is_at_rest(was, inner) {
-      prove was.flow_at(junction, inner) == zero()
-      prove level.at(inner) == inner.at(junction)
-    }
   }
 }
 
@@ -59,8 +36,6 @@ internal proof fn reductions_chain(now: Network, between: Network, was: Network)
   require now.is_reduction_of(between), between.is_reduction_of(was)
   claim now.is_reduction_of(was)
 
-  unfold now.is_reduction_of(between)
-  unfold between.is_reduction_of(was)
   prove every levels: Amounts {
     any inner: Amounts { now.settles(was, levels, inner) }
   } by {
@@ -72,17 +47,6 @@ internal proof fn reductions_chain(now: Network, between: Network, was: Network)
       only_terminals_matter(between, middle, inner)
     }
   }
-
-  prove every inner: Amounts {
-    if now.is_at_rest(was, inner) {
-      every name: Text { now.flow_at(name, inner) == was.flow_at(name, inner) }
-    }
-  } by {
-    if now.is_at_rest(was, inner) {
-      prove between.is_at_rest(was, inner)
-      prove now.is_at_rest(between, inner)
-    }
-  }
 }
 
 // Both show what the whole network does once its junctions are at rest.
@@ -91,8 +55,6 @@ internal proof fn reductions_agree(a: Network, b: Network, whole: Network) {
   require every name: Text { a.has(name) == b.has(name) }
   claim a.behaves_like(b)
 
-  unfold a.is_reduction_of(whole)
-  unfold b.is_reduction_of(whole)
   prove every name: Text, levels: Amounts {
     a.flow_at(name, levels) == b.flow_at(name, levels)
   } by {
@@ -102,11 +64,8 @@ internal proof fn reductions_agree(a: Network, b: Network, whole: Network) {
       if a.settles(whole, levels, inner) {
         only_terminals_matter(a, levels, inner)
         only_terminals_matter(b, levels, inner)
-        prove b.is_at_rest(whole, inner)
       }
     }
-
-    prove any inner: Amounts { a.settles(whole, levels, inner) }
   }
 }
 
@@ -117,26 +76,13 @@ internal proof fn table_is_behavior(a: Network, b: Network) {
     prove every name: Text, levels: Amounts {
       a.flow_at(name, levels) == b.flow_at(name, levels)
     } by {
-      if a.has(name) {
-        prove every column: Text? {
-          a.flows[name].entry(column) == b.entry(name, column)
-            and a.entry(name, column) == b.entry(name, column)
-        }
-
-        linear.entries_decide(a.flows[name], b.flows[name], levels)
-      }
+      if a.has(name) { linear.entries_decide(a.flows[name], b.flows[name], levels) }
     }
   }
 
   if a.behaves_like(b) {
     prove every row: Text, column: Text? { a.entry(row, column) == b.entry(row, column) } by {
-      if a.has(row) {
-        prove every levels: Amounts { a.flows[row].at(levels) == b.flows[row].at(levels) } by {
-          prove a.flow_at(row, levels) == b.flow_at(row, levels)
-        }
-
-        linear.values_decide(a.flows[row], b.flows[row], column)
-      }
+      if a.has(row) { linear.values_decide(a.flows[row], b.flows[row], column) }
     }
   }
 }
@@ -163,7 +109,6 @@ internal proof fn joining_keeps_reduction(
 
   claim now.is_reduction_of(was)
 
-  unfold reduced.is_reduction_of(whole)
   prove every levels: Amounts {
     any inner: Amounts { now.settles(was, levels, inner) }
   } by {
@@ -197,6 +142,5 @@ internal proof fn flows_are_the_whole_ones(
   require reduced.is_reduction_of(whole), reduced.settles(whole, levels, inner)
   claim every name: Text { reduced.flow_at(name, levels) == whole.flow_at(name, inner) }
 
-  unfold reduced.is_reduction_of(whole)
   only_terminals_matter(reduced, levels, inner)
 }

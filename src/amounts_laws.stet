@@ -70,7 +70,6 @@ pub proof fn total_splits(amounts: Amounts, gone: Text) {
   if amounts is :more(_, amount, rest) {
     total_splits(rest, gone)
     numbers.plus_associates(rest.without(gone).total(), rest.at(gone), amount)
-    numbers.plus_associates(rest.without(gone).total(), amount, rest.at(gone))
   }
 }
 

@@ -125,10 +125,6 @@ pub fn Linear.sum_of_coefficients(self) -> Fraction {
   var sum = Fraction.zero()
   spec var done: Amounts = :nothing
   for name, coefficient in @terms {
-    invariant every other: Text {
-      done.at(other) == if _rest.has(other) { zero() } else { @entry(other) }
-    }
-
     invariant sum.number() == done.total()
 
     spec done = done.adding(name, coefficient.number())

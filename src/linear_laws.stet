@@ -69,7 +69,6 @@ pub proof fn substitution_laws(now: Linear, was: Linear, name: Text, level: Line
   } by {
     term = factor.times(levels.at(name))
     numbers.times_negated(levels.at(name), factor)
-    prove base.dot(levels) == was.coefficients().dot(levels).minus(term)
     numbers.plus_associates(was.entry(none), was.coefficients().dot(levels), term.negated())
     numbers.minus_undoes_plus(was.at(levels), term)
   }
@@ -94,7 +93,6 @@ pub proof fn solution_laws(level: Linear, was: Linear, name: Text) {
   prove every levels: Amounts {
     (level.at(levels) == levels.at(name)) == (was.at(levels) == zero())
   } by {
-    prove base.dot(levels) == levels.at(name)
     numbers.minus_undoes_plus(factor.times(was.at(levels)), levels.at(name))
   }
 }
@@ -129,7 +127,6 @@ pub proof fn values_decide(a: Linear, b: Linear, column: Text?) {
     amounts.same_dot(a.coefficients(), alone, alone, a.coefficients())
     amounts.same_dot(b.coefficients(), alone, alone, b.coefficients())
     prove a.at(alone) == a.entry(name).plus(a.entry(none))
-    prove b.at(alone) == b.entry(name).plus(a.entry(none))
     numbers.minus_undoes_plus(a.entry(name), a.entry(none))
     numbers.minus_undoes_plus(b.entry(name), a.entry(none))
   }

@@ -43,7 +43,6 @@ proof fn fit_alike(a: Ratio, b: Ratio, bottom: Int) {
   if fits(a, bottom) {
     top = a.top * bottom / a.bottom
     prove a.top * bottom == top * a.bottom
-    prove b.top * bottom == top * b.bottom
   }
 }
 
@@ -53,8 +52,6 @@ proof fn one_form(a: Number, b: Number) {
   if a.ratio.equals(b.ratio) {
     fit_alike(a.ratio, b.ratio, a.ratio.bottom)
     fit_alike(b.ratio, a.ratio, b.ratio.bottom)
-    prove fits(a.ratio, a.ratio.bottom) and fits(b.ratio, b.ratio.bottom)
-    prove a.ratio.bottom == b.ratio.bottom
   }
 }
 
@@ -68,14 +65,12 @@ pub proof fn same_number(a: Ratio, b: Ratio) {
   claim (number(a) == number(b)) == a.equals(b)
 
   keeps_value(a)
-  keeps_value(b)
   one_form(number(a), number(b))
 }
 
 proof fn own_number(a: Number) {
   claim a.ratio.bottom > 0 and number(a.ratio) == a
 
-  keeps_value(a.ratio)
   one_form(number(a.ratio), a)
 }
 
@@ -83,9 +78,6 @@ pub proof fn sum_of(a: Ratio, b: Ratio) {
   require a.bottom != 0, b.bottom != 0
   claim number(a).plus(number(b)) == number(a.plus(b))
 
-  keeps_value(a)
-  keeps_value(b)
-  ratios.equal_sums(number(a).ratio, number(b).ratio, a, b)
   same_number(number(a).ratio.plus(number(b).ratio), a.plus(b))
 }
 
@@ -95,7 +87,6 @@ pub proof fn product_of(a: Ratio, b: Ratio) {
 
   keeps_value(a)
   keeps_value(b)
-  ratios.equal_products(number(a).ratio, number(b).ratio, a, b)
   same_number(number(a).ratio.times(number(b).ratio), a.times(b))
 }
 
@@ -103,7 +94,6 @@ pub proof fn negation_of(a: Ratio) {
   require a.bottom != 0
   claim number(a).negated() == number(a.negated())
 
-  keeps_value(a)
   same_number(number(a).ratio.negated(), a.negated())
 }
 
@@ -111,7 +101,6 @@ pub proof fn inverse_of(a: Ratio) {
   require a.bottom != 0, a.top != 0
   claim number(a).inverted() == number(a.inverted())
 
-  keeps_value(a)
   same_number(number(a).ratio.inverted(), a.inverted())
 }
 
@@ -119,9 +108,6 @@ pub proof fn sign_of(a: Ratio) {
   require a.bottom > 0
   claim number(a).sign() == if a.top < 0 { -1 } else if a.top == 0 { 0 } else { 1 }
   claim (number(a) == zero()) == (a.top == 0)
-
-  keeps_value(a)
-  same_number(a, ratio(0, 1))
 }
 
 proof fn sums_associate(a: Ratio, b: Ratio, c: Ratio) {
@@ -167,10 +153,6 @@ pub proof fn sign_laws(a: Number) {
   about a.sign()
   claim -1 <= a.sign() <= 1 and (a.sign() == 0) == (a == zero())
   claim one().sign() == 1
-
-  own_number(a)
-  sign_of(a.ratio)
-  sign_of(ratio(1, 1))
 }
 
 pub proof fn sum_laws(a: Number, b: Number) {
@@ -179,10 +161,8 @@ pub proof fn sum_laws(a: Number, b: Number) {
   claim if b == zero() { a.plus(b) == a }
   claim if a == zero() { a.plus(b) == b }
 
-  own_number(a)
   own_number(b)
   sum_of(a.ratio, ratio(0, 1))
-  sum_of(ratio(0, 1), b.ratio)
 }
 
 pub proof fn product_laws(a: Number, b: Number) {
@@ -195,7 +175,6 @@ pub proof fn product_laws(a: Number, b: Number) {
   own_number(a)
   own_number(b)
   product_of(a.ratio, ratio(1, 1))
-  product_of(ratio(1, 1), b.ratio)
   sign_of(a.ratio)
   sign_of(b.ratio)
   sign_of(a.ratio.times(b.ratio))
@@ -210,7 +189,6 @@ pub proof fn negation_laws(a: Number) {
   own_number(a)
   negation_of(a.ratio.negated())
   sum_of(a.ratio, a.ratio.negated())
-  sign_of(a.ratio.negated())
   sign_of(a.ratio.plus(a.ratio.negated()))
 }
 
@@ -221,11 +199,9 @@ pub proof fn inverse_laws(a: Number) {
   }
 
   own_number(a)
-  sign_of(a.ratio)
   if a != zero() {
     product_of(a.ratio, a.ratio.inverted())
     same_number(a.ratio.times(a.ratio.inverted()), ratio(1, 1))
-    keeps_value(a.ratio.inverted())
   }
 }
 
@@ -234,8 +210,6 @@ pub proof fn sign_of_sum(a: Number, b: Number) {
   claim if a.sign() >= 0 and b.sign() >= 0 { a.plus(b).sign() == max(a.sign(), b.sign()) }
   claim if a.sign() <= 0 and b.sign() <= 0 { a.plus(b).sign() == min(a.sign(), b.sign()) }
 
-  own_number(a)
-  own_number(b)
   sign_of(a.ratio.plus(b.ratio))
 }
 
@@ -244,8 +218,6 @@ pub proof fn sign_of_product(a: Number, b: Number) {
   claim a.times(b).sign()
     == if a.sign() < 0 { -b.sign() } else if a.sign() == 0 { 0 } else { b.sign() }
 
-  own_number(a)
-  own_number(b)
   sign_of(a.ratio.times(b.ratio))
 }
 
@@ -253,15 +225,12 @@ pub proof fn plus_associates(a: Number, b: Number, c: Number) {
   claim a.plus(b).plus(c) == a.plus(b.plus(c))
 
   own_number(a)
-  own_number(b)
-  own_number(c)
   sums_associate(a.ratio, b.ratio, c.ratio)
 }
 
 pub proof fn times_associates(a: Number, b: Number, c: Number) {
   claim a.times(b).times(c) == a.times(b.times(c))
 
-  own_number(a)
   own_number(b)
   own_number(c)
   products_associate(a.ratio, b.ratio, c.ratio)
@@ -270,7 +239,6 @@ pub proof fn times_associates(a: Number, b: Number, c: Number) {
 pub proof fn distributes(a: Number, b: Number, c: Number) {
   claim a.times(b.plus(c)) == a.times(b).plus(a.times(c))
 
-  own_number(a)
   own_number(b)
   own_number(c)
   products_distribute(a.ratio, b.ratio, c.ratio)
@@ -280,7 +248,6 @@ pub proof fn times_negated(a: Number, b: Number) {
   claim a.times(b.negated()) == a.times(b).negated()
 
   own_number(a)
-  own_number(b)
   product_of(a.ratio, b.ratio.negated())
   negation_of(a.ratio.times(b.ratio))
 }
@@ -295,16 +262,13 @@ pub proof fn times_minus_one(a: Number, b: Number) {
 pub proof fn sums_regroup(a: Number, b: Number, c: Number, d: Number) {
   claim a.plus(b).plus(c.plus(d)) == a.plus(c).plus(b.plus(d))
 
-  plus_associates(a, b, c.plus(d))
   plus_associates(b, c, d)
   plus_associates(c, b, d)
-  plus_associates(a, c, b.plus(d))
 }
 
 pub proof fn minus_undoes_plus(a: Number, b: Number) {
   claim a.plus(b).minus(b) == a and a.minus(b).plus(b) == a
 
-  plus_associates(a, b, b.negated())
   plus_associates(a, b.negated(), b)
 }
 
@@ -312,8 +276,6 @@ pub proof fn units(r: Ratio) {
   about number(r)
   claim if r == ratio(1, 1) { number(r) == one() and one().sign() == 1 }
   claim if r == ratio(-1, 1) { number(r) == one().negated() }
-
-  negation_of(ratio(1, 1))
 }
 
 pub proof fn differences_chain(a: Number, b: Number, c: Number) {

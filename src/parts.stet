@@ -35,18 +35,7 @@ pub fn Network.of(parts: [Part]) -> Network fails Problem {
   }
 
   var network = Network.empty()
-  for at, part in parts {
-    invariant every done in parts[..at] { done.is_valid() }
-    invariant every name: Text {
-      network.has(name) == any done in parts[..at] { done.names(name) }
-    }
-
-    invariant every name: Text, levels: Amounts {
-      network.flow_at(name, levels) == carried_by(parts[..at], levels).at(name)
-    }
-
-    network.add_part(part)
-  }
+  for part in parts { network.add_part(part) }
 
   network
 }

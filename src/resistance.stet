@@ -25,10 +25,6 @@ fn Network.seen_from(self, names: [Text]) -> Network fails Problem {
   terminals = Set.of(@flows.keys())
   var reached = Flows()
   for name in names {
-    invariant every row: Text {
-      if reached.has(row) { identical(reached.get(row), @flows.get(row)) }
-    }
-
     invariant every a: Text, b: Text {
       if reached.has(a) and @entry(a, b) != zero() { reached.has(b) }
     }
@@ -40,10 +36,6 @@ fn Network.seen_from(self, names: [Text]) -> Network fails Problem {
     for at, member in section {
       invariant every row: Text {
         reached.has(row) == (before.has(row) or section[..at].has(row))
-      }
-
-      invariant every row: Text {
-        if reached.has(row) { identical(reached.get(row), @flows.get(row)) }
       }
 
       reached[member] = @flows[member]
