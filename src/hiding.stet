@@ -10,7 +10,14 @@ pub fn Network.hide(take self, names: [Text]) -> Network fails Problem {
 
   claim succeeds
     == (every name in names { was.has(name) } and every name: Text { not was.floats(name, names) })
-  claim if fails :floating(sections) { was.is_reported(sections, names) }
+  claim if fails problem {
+    match problem {
+      :unknown_terminal(name) => names.has(name) and not was.has(name)
+      :floating(sections) => was.is_reported(sections, names)
+      else => false
+    }
+  }
+
   claim if succeeds {
     every name: Text { result.has(name) == (was.has(name) and not names.has(name)) }
   }
@@ -31,7 +38,14 @@ pub fn Network.keep(take self, names: [Text]) -> Network fails Problem {
 
   claim succeeds
     == (every name in names { was.has(name) } and every name: Text { not was.floats(name, others) })
-  claim if fails :floating(sections) { was.is_reported(sections, others) }
+  claim if fails problem {
+    match problem {
+      :unknown_terminal(name) => names.has(name) and not was.has(name)
+      :floating(sections) => was.is_reported(sections, others)
+      else => false
+    }
+  }
+
   claim if succeeds {
     every name: Text { result.has(name) == names.has(name) }
   }

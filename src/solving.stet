@@ -18,6 +18,7 @@ pub fn Network.solve(self, conditions: [Condition]) -> Solution fails Problem {
   spec free = @unheld(conditions)
 
   claim succeeds == (@accepts(conditions) and every name: Text { not @floats(name, free) })
+  claim if fails problem { (problem is :floating(_)) == @accepts(conditions) }
   claim if fails :floating(sections) { @is_reported(sections, free) }
   claim if succeeds { @is_solved_by(result, conditions) }
 
