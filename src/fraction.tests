@@ -74,3 +74,28 @@ test "it's rounded only for display" {
   expect Fraction(1, 10).to_float() == 0.1
   expect Fraction.parse("1e400")?.to_float() is none
 }
+
+// Euclid's method, since the library's own gcd is what's being checked.
+fn plain_gcd(a: Integer, b: Integer) -> Integer {
+  division = a.div_rem_truncated(b) else return a.abs()
+  plain_gcd(b, division.remainder)
+}
+
+type Factors = List<Int> where it.size <= 6
+
+fn product_of(factors: Factors) -> Integer {
+  var product = Integer.from_int(1)
+  for factor in factors { product = product.mul_int(factor) }
+  product
+}
+
+// `==` on networks depends on this, and no claim covers it.
+test "large numbers are in lowest terms too" (a: Factors, b: Factors, c: Factors, common: Factors) {
+  scale = product_of(common)
+  x = Fraction.of(product_of(a), product_of(b).mul(scale)) else return
+  y = Fraction.of(product_of(b).mul(scale), product_of(c).mul(scale)) else return
+  z = Fraction.of(product_of(c).sub(product_of(a)), scale) else return
+  for made in [x, y, z, x.add(z), x.sub(y), x.mul(y), z.div(y) else z, x.add(z).sub(x)] {
+    expect plain_gcd(made.numerator, made.denominator).to_int() == 1
+  }
+}
