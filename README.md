@@ -43,21 +43,37 @@ A call that can't be answered fails with a `Problem`, such as `unknown_terminal`
 Exact numbers grow with the network, and they set the cost. A chain of a million resistors takes about 8 seconds, a ladder of 20,000 rungs 22, a grid of 40 by 40 junctions 4, and one of 60 by 60 about 80.
 
 ## What's proved
-These cover every call that returns an answer.
-- Adding, subtracting, multiplying, dividing and comparing fractions is exact, and only a division by zero has no answer. That canceling leaves no remainder is checked on every call.
-- A join has the terminals of both networks, and its table is the sum of theirs.
-- Hiding one junction removes just that terminal, and gives exactly the table that a step of Gaussian elimination should.
-- Hiding one junction and then another gives the same terminals, and the same number in each place of the table, as the other order does (proved.stet).
+These hold for any names, numbers and size, and for every network that the calls can make. They cover each call that returns or fails. src/physics.stet says what each part does, src/meaning.stet defines the other terms, and proved.stet has the laws about several calls.
 
-The last two assume that the table is symmetric, as conductors make it. Hiding is proved to keep it so, and for the other calls that's only tested.
+**Hiding**
+- `hide` and `keep` remove just the names that they should, however many there are.
+- The terminals see no change. Whatever their levels are, the hidden junctions have levels at which nothing enters there, and at those the whole network takes the same flows as the reduced one.
+- Hiding the same junctions in any order, in one call or many, gives the same table. So does hiding them before or after a join with a network that doesn't use their names. That compares two ways that both succeed.
+
+**Flows**
+- A network that's built from parts takes just the flows that those parts carry. It's refused exactly when a conductance is negative or a resistance isn't above zero.
+- A solution has the flows that the network takes at its levels. It meets each condition, and nothing enters at a terminal that has none. No other levels would do.
+- Flows balance: what enters at the terminals and the sources is what leaves through the anchors. That holds for the parts that a network was built from, whatever has been hidden since, and for any network's own `parts()`.
+
+**Floating**
+- `floating()` lists a terminal exactly when nothing fixes its level, which means that the level could move with no change in any flow.
+- Given valid names, `hide`, `keep` and `solve` fail exactly when a level that they need isn't fixed, and report just those terminals as floating. They never have to divide by zero.
+
+**The other calls**
+- `join` adds two networks' flows, `merge` gives one terminal the flows of both, `hold` leaves the flows as they were at that level, and a `rename` that succeeds changes nothing but names.
+- `parts()` names just the terminals, is never refused by `Network.of`, and builds the same table again.
+- Two networks have the same table exactly when they have the same terminals and behave the same there.
+- Every table is symmetric, and has no negative conductance or anchor. That's a claim on the type, so a new call has to keep it too.
+- Adding, subtracting, multiplying, dividing and comparing fractions is exact, and only a division by zero has no answer. That canceling leaves no remainder is checked on every call.
 
 ## What's only tested
-Generated networks are checked against a plain model of their parts (tests/model.tests), against each other, and beside well-known circuits. That covers:
-- hiding three or more junctions in any order, or several in one call
-- that hiding changes no level, flow or resistance at the terminals, before or after a join
-- that flows balance with the sources
-- which sections float, and when each call fails
-- `Network.of`, `parts`, `table`, `solve`, the resistances, `keep`, `rename`, `merge` and `hold`
-- that `==` means "behaves the same", which needs fractions to be in lowest terms
+- **That networks with the same table are `==`.** The proofs compare what the numbers are worth. `==` also needs them to be in lowest terms, which rests on the library's gcd.
+- `resistance` and `resistance_to_anchors`, including that hiding doesn't change them.
+- That one order of hiding fails exactly when another does.
+- How floating terminals are grouped into sections, and the order of those, of `parts()` and of a solution.
+- That `parts()` gives equal networks the same list, with one conductor at most between two terminals.
+- When `rename` fails, which problem a bad part or a bad name gives (except in `hide` and `keep`), and the messages.
+- `table()`, printing a network, and reading, printing and rounding fractions.
+- That calls end, and don't panic in some other way.
 
-Reading and printing fractions is only tested too, and test/large.stet reduces networks of up to 100,000 junctions.
+The tests check generated networks against a plain model of their parts (tests/model.tests), against each other, and beside well-known circuits. They use names that look alike, numbers from 1e-25 to 1e20, runs of up to 24 mixed calls (tests/runs.tests), and crowded networks of up to 20 terminals. test/large.stet reduces networks of up to 100,000 junctions.
