@@ -6,7 +6,7 @@
 
 part of networks
 
-spec fn Network.is_loose(self, group: SpecSet<Text>, free: Set<Text>) -> Bool {
+spec fn Network.is_loose(self, group: [Text], free: Set<Text>) -> Bool {
   every a: Text {
     if group.has(a) { free.has(a) and anchor_at(@flows, a) == zero() }
   }
@@ -17,8 +17,8 @@ spec fn Network.is_loose(self, group: SpecSet<Text>, free: Set<Text>) -> Bool {
 
 // Whether each section is loose, and they have every member of every loose group.
 spec fn Network.are_all_loose_ones(self, sections: [Section], free: Set<Text>) -> Bool {
-  every section in sections { section.size > 0 and @is_loose(SpecSet.of(section), free) }
-    and every group: SpecSet<Text>, name: Text {
+  every section in sections { section.size > 0 and @is_loose(section, free) }
+    and every group: Section, name: Text {
       if @is_loose(group, free) and group.has(name) { is_among(name, sections) }
     }
 }
@@ -28,10 +28,11 @@ proof fn loose_is_floating(network: Network, sections: [Section], free: Set<Text
   require every name: Text { free.has(name) == names.has(name) }
   claim network.is_reported(sections, names)
 
-  prove every section in sections {
-    every name in section { network.floats(name, names) }
-  } by {
-    loose_can_rise(network, section, free, names)
+  prove every name: Text { not is_among(name, sections) or network.floats(name, names) } by {
+    if sections.first_where(section => section.has(name)) is some(section) {
+      prove network.is_loose(section, free)
+      loose_can_rise(network, section, free, names)
+    }
   }
 
   prove every name: Text, shift: Amounts {
@@ -69,12 +70,12 @@ proof fn no_shift(network: Network, name: Text) {
   }
 }
 
-proof fn loose_can_rise(network: Network, section: Section, free: Set<Text>, names: [Text]) {
-  require network.is_loose(SpecSet.of(section), free)
+proof fn loose_can_rise(network: Network, group: [Text], free: Set<Text>, names: [Text]) {
+  require network.is_loose(group, free)
   require every name: Text { free.has(name) == names.has(name) }
-  claim every name in section { network.floats(name, names) }
+  claim every name: Text { not group.has(name) or network.floats(name, names) }
 
-  rise = amounts.ones_at(section)
+  rise = amounts.ones_at(group)
   prove every row: Text { network.change_at(row, rise) == zero() } by {
     if network.flows.get(row) is some(flow) {
       prove every other: Text {
@@ -82,7 +83,7 @@ proof fn loose_can_rise(network: Network, section: Section, free: Set<Text>, nam
           and flow.entry(other) == network.entry(other, row)
       }
 
-      if section.has(row) {
+      if group.has(row) {
         amounts.same_total(flow.coefficients().weighted(rise), flow.coefficients())
       } else {
         amounts.same_total(flow.coefficients().weighted(rise), :nothing)
@@ -90,7 +91,7 @@ proof fn loose_can_rise(network: Network, section: Section, free: Set<Text>, nam
     }
   }
 
-  // So the whole section can rise by one.
+  // So the whole group can rise by one.
   prove network.can_drift(rise, names)
 }
 
@@ -130,16 +131,20 @@ proof fn only_loose_can_rise(
 ) {
   require network.are_all_loose_ones(sections, free), network.can_drift(shift, names)
   require every other: Text { free.has(other) == names.has(other) }
-  require not is_among(name, sections)
+  require name.size <= Size.max_items(), not is_among(name, sections)
   claim shift.at(name).sign() <= 0
 
   if shift.at(name).sign() > 0 {
-    others = names.filter(other => not is_among(other, sections))
+    others = free.keys().filter(other => not is_among(other, sections))
+
+    // Only a free level can move, so there's a highest one.
+    prove free.has(name)
+    prove others.has(name)
     highest_laws(shift, others, name)
     top = highest(shift, others)
     peak = shift.at(top)
     prove peak.sign() > 0
-    group = SpecSet.of(others.filter(other => shift.at(other) == peak))
+    group = others.filter(other => shift.at(other) == peak)
     prove every a: Text { group.has(a) == (others.has(a) and shift.at(a) == peak) }
     prove every a: Text, b: Text {
       if others.has(a) and network.entry(a, b) != zero() { not is_among(b, sections) }

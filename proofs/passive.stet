@@ -3,7 +3,7 @@
 part of networks
 
 proof fn removal_laws(now: Flows, was: Flows, name: Text, level: Linear) {
-  require is_removed(now, was, name, level)
+  require was.has(name), is_removed(now, was, name, level)
   claim every row: Text, column: Text? {
     rest = if column == name { zero() } else { entry(was, row, column) }
     entry(now, row, column)

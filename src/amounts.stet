@@ -52,10 +52,11 @@ spec fn Amounts.size(self) -> Int {
   if self is :more(_, _, rest) { rest.size() + 1 } else { 0 }
 }
 
-// One at each of these names.
+// One at each of these names that a program could hold.
 pub spec fn ones_at(names: [Text]) -> Amounts {
   last = names.last() else return :nothing
-  ones_at(names[..names.size - 1]).without(last).adding(last, one())
+  before = ones_at(names[..names.size - 1])
+  if last.size <= Size.max_items() { before.without(last).adding(last, one()) } else { before }
 }
 
 pub spec fn amounts_in(map: Map<Text, Fraction>) -> Amounts { amounts_among(map.entry_list()) }

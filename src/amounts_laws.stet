@@ -130,7 +130,8 @@ pub proof fn dots_combine(sum: Amounts, a: Amounts, factor: Number, b: Amounts, 
 
 pub proof fn ones_at_name(names: [Text], name: Text) {
   about ones_at(names).at(name)
-  claim ones_at(names).at(name) == if names.has(name) { one() } else { zero() }
+  claim ones_at(names).at(name)
+    == if names.has(name) and name.size <= Size.max_items() { one() } else { zero() }
 
   if names.size > 0 { ones_at_name(names[..names.size - 1], name) }
 }

@@ -37,11 +37,9 @@ fn Network.floating_among(self, free: Set<Text>) -> List<Section> {
   starts = free.keys().sorted()
   for at, start in starts {
     invariant every name in starts[..at] { seen.has(name) }
-    invariant every section in sections {
-      section.size > 0 and @is_loose(SpecSet.of(section), free)
-    }
+    invariant every section in sections { section.size > 0 and @is_loose(section, free) }
 
-    invariant every group: SpecSet<Text>, name: Text {
+    invariant every group: Section, name: Text {
       if @is_loose(group, free) and group.has(name) and seen.has(name) { is_among(name, sections) }
     }
 
@@ -57,7 +55,7 @@ fn Network.floating_among(self, free: Set<Text>) -> List<Section> {
 // Returns the terminals that `start` reaches by conductors without leaving `free`.
 fn Network.section_of(self, start: Str, free: Set<Text>) -> Section {
   claim every name in result { name == start or free.has(name) }
-  claim every group: SpecSet<Text>, name: Text {
+  claim every group: Section, name: Text {
     if @is_loose(group, free) and result.has(name) { group.has(name) == group.has(start) }
   }
 
@@ -73,7 +71,7 @@ fn Network.section_of(self, start: Str, free: Set<Text>) -> Section {
       if reached.has(a) or waiting.has(a) { a == start or free.has(a) }
     }
 
-    invariant every group: SpecSet<Text>, a: Text {
+    invariant every group: Section, a: Text {
       if @is_loose(group, free) and (reached.has(a) or waiting.has(a)) {
         group.has(a) == group.has(start)
       }

@@ -19,8 +19,8 @@ fn add_flow(edit flows: Flows, name: Str, flow: Linear) {
 fn remove_terminal(edit flows: Flows, name: Str, level: Linear) -> Linear {
   spec was = old flows
 
-  proved require is_reciprocal(was)
-  claim identical(was.get(name), some(result)) and is_removed(flows, was, name, level)
+  claim identical(was.get(name), some(result))
+  claim if is_reciprocal(was) { is_removed(flows, was, name, level) }
   claim every row: Text {
     row == name or result.terms.has(row) or identical(flows.get(row), was.get(row))
   }
@@ -44,9 +44,9 @@ fn remove_terminal(edit flows: Flows, name: Str, level: Linear) -> Linear {
   }
 
   prove every row: Text {
-    if flows.has(row) { flows[row].is_substituted(was[row], name, level) }
+    if is_reciprocal(was) and flows.has(row) { flows[row].is_substituted(was[row], name, level) }
   } by {
-    prove entry(was, row, name) == entry(was, name, row)
+    prove if is_reciprocal(was) { entry(was, row, name) == entry(was, name, row) }
   }
 
   flow

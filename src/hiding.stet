@@ -25,6 +25,9 @@ pub fn Network.hide(take self, names: [Text]) -> Network fails Problem {
   claim if succeeds { result.is_reduction_of(was) }
   claim if succeeds and names is [junction] { result.is_without(junction, was) }
 
+  // It never has to divide by zero.
+  claim before Network.eliminate(now, name) { now.entry(name, name) != zero() }
+
   @check_terminals(names)
   @check_not_floating(names)
   _ = @eliminate_all(names, keeps_steps: false)
@@ -80,8 +83,9 @@ spec fn can_be_unwound(steps: [Step]) -> Bool {
 // result, so the one with the fewest neighbors goes first, which keeps the table sparse.
 fn Network.eliminate_all(edit self, names: [Text], keeps_steps: Bool) -> List<Step> {
   spec was = old self
+  spec are_fixed = every name in names { not was.floats(name, names) }
 
-  proved require every name in names { was.has(name) and not was.floats(name, names) }
+  claim before Network.eliminate(now, name) { not are_fixed or now.entry(name, name) != zero() }
   claim every name: Text { @has(name) == (was.has(name) and not names.has(name)) }
   claim @is_reduction_of(was)
   claim if names is [junction] { @is_without(junction, was) }
@@ -128,7 +132,7 @@ fn Network.eliminate_all(edit self, names: [Text], keeps_steps: Bool) -> List<St
     // A junction is queued again whenever its neighbors change, so this entry may be out of date.
     if not @flows.has(next.name) or next != @candidate(next.name) { continue }
     spec before = self
-    proof junction_conducts(self, was, names, next.name)
+    proof if are_fixed { junction_conducts(self, was, names, next.name) }
     level = @eliminate(next.name)
     proof reductions_chain(self, before, was)
     for neighbor, _ in level.terms {
@@ -164,7 +168,6 @@ fn goes_before(a: Candidate, b: Candidate) -> Bool { a.term_count < b.term_count
 fn Network.eliminate(edit self, name: Str) -> Linear {
   spec was = old self
 
-  proved require was.entry(name, name) != zero()
   claim @is_without(name, was) and @is_reduction_of(was)
   claim every other: Text { @has(other) or result.entry(other) == zero() } by {
     prove was.entry(name, other) == was.entry(other, name)

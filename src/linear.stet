@@ -42,6 +42,20 @@ pub spec fn Linear.is_solved(self, was: Linear, name: Text) -> Bool {
   }
 }
 
+// Whether `old_names` undoes `new_names`, which has every level that the quantity depends on.
+pub spec fn Linear.can_be_renamed(
+  self,
+  new_names: Map<Text, Text>,
+  old_names: Map<Text, Text>,
+) -> Bool {
+  every name: Text {
+    not @terms.has(name) or (new_names.has(name) and old_names.get(new_names[name]) == name)
+  }
+    and every name: Text {
+      not old_names.has(name) or new_names.get(old_names[name]) == name
+    }
+}
+
 // Whether this is another quantity, in which each level had the name that `old_names` gives.
 pub spec fn Linear.is_renamed(self, was: Linear, old_names: Map<Text, Text>) -> Bool {
   @entry(none) == was.entry(none) and @slope() == was.slope() and every name: Text {
@@ -233,17 +247,9 @@ pub fn Linear.renamed(
   new_names: Map<Text, Text>,
   old_names: ProofOnly<Map<Text, Text>>,
 ) -> Linear {
-  proved require every name: Text {
-    if @terms.has(name) {
-      new_names.has(name) and old_names.get(new_names[name]) == name
-    }
-  }
+  spec are_inverse = @can_be_renamed(new_names, old_names)
 
-  proved require every name: Text {
-    if old_names.has(name) { new_names.get(old_names[name]) == name }
-  }
-
-  claim result.is_renamed(self, old_names)
+  claim if are_inverse { result.is_renamed(self, old_names) }
 
   var terms = Map<Text, Fraction>()
   spec var done: Amounts = :nothing
@@ -253,18 +259,23 @@ pub fn Linear.renamed(
       done.at(other) == if _rest.has(other) { zero() } else { @entry(other) }
     }
 
-    invariant every other: Text {
-      identical(
-        terms.get(other),
-        if old_names.get(other) is some(before) and not _rest.has(before) {
-          @terms.get(before)
-        } else {
-          none
-        },
-      )
+    invariant if are_inverse {
+      every other: Text {
+        identical(
+          terms.get(other),
+          if old_names.get(other) is some(before) and not _rest.has(before) {
+            @terms.get(before)
+          } else {
+            none
+          },
+        )
+      }
     }
 
-    invariant every other: Text { made.at(other) == amounts_in(terms).at(other) }
+    invariant if are_inverse {
+      every other: Text { made.at(other) == amounts_in(terms).at(other) }
+    }
+
     invariant made.total() == done.total()
 
     terms[new_names[name]] = coefficient
@@ -273,7 +284,7 @@ pub fn Linear.renamed(
   }
 
   proof amounts.same_total(done, @coefficients())
-  proof amounts.same_total(made, amounts_in(terms))
+  proof if are_inverse { amounts.same_total(made, amounts_in(terms)) }
   Linear { terms, constant: @constant }
 }
 

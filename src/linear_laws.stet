@@ -53,7 +53,7 @@ proof fn combines(sum: Linear, constant: Number, base: Amounts, factor: Number, 
 pub proof fn substitution_laws(now: Linear, was: Linear, name: Text, level: Linear) {
   spec factor = was.entry(name)
 
-  require now.is_substituted(was, name, level)
+  require name.size <= Size.max_items(), now.is_substituted(was, name, level)
 
   claim now.slope() == was.slope().plus(factor.times(level.slope().minus(one())))
   claim every levels: Amounts {
@@ -78,7 +78,7 @@ pub proof fn substitution_laws(now: Linear, was: Linear, name: Text, level: Line
 pub proof fn solution_laws(level: Linear, was: Linear, name: Text) {
   spec factor = was.entry(name).negated().inverted()
 
-  require level.is_solved(was, name)
+  require name.size <= Size.max_items(), level.is_solved(was, name)
 
   claim level.slope().minus(one()) == factor.times(was.slope())
   claim every levels: Amounts {

@@ -55,64 +55,70 @@ fn Network.add_part(edit self, part: Part) fails Problem {
   }
 
   match part {
-    :terminal(name) => @add_own(name, Linear.zero())
+    :terminal(name) => add_own(edit @flows, name, Linear.zero())
     :conductor(a, b, conductance) => {
       if conductance.sign() < 0 { fail :negative_conductance(part) }
-      @add_branch(a, b, level_difference(a, b).times(conductance))
+      add_branch(edit @flows, a, b, level_difference(a, b).times(conductance))
     }
     :resistor(a, b, resistance) => {
       conductance = conductance_of(resistance) else fail :resistance_not_positive(part)
-      @add_branch(a, b, level_difference(a, b).times(conductance))
+      add_branch(edit @flows, a, b, level_difference(a, b).times(conductance))
     }
     :anchor(at, conductance, level) => {
       if conductance.sign() < 0 { fail :negative_conductance(part) }
-      @add_own(at, Linear.level(at).minus(Linear.fixed(level)).times(conductance))
+      add_own(edit @flows, at, Linear.level(at).minus(Linear.fixed(level)).times(conductance))
     }
-    :source(at, flow) => @add_own(at, Linear.fixed(flow.neg()))
-    :pump(from, to, flow) => @add_branch(from, to, Linear.fixed(flow))
+    :source(at, flow) => add_own(edit @flows, at, Linear.fixed(flow.neg()))
+    :pump(from, to, flow) => add_branch(edit @flows, from, to, Linear.fixed(flow))
     :battery(minus, plus, rise, resistance) => {
       conductance = conductance_of(resistance) else fail :resistance_not_positive(part)
       drive = level_difference(minus, plus).plus(Linear.fixed(rise))
-      @add_branch(minus, plus, drive.times(conductance))
+      add_branch(edit @flows, minus, plus, drive.times(conductance))
     }
   }
 }
 
 // Adds a flow that involves no other terminal.
-fn Network.add_own(edit self, at: Str, flow: Linear) {
-  spec was = old self
-
-  proved require flow.slope().sign() >= 0
+fn add_own(edit flows: Flows, at: Str, flow: Linear) {
+  spec was = old flows
+  spec is_own = flow.slope().sign() >= 0
     and every name: Text { name == at or flow.entry(name) == zero() }
 
-  claim every name: Text { @has(name) == (was.has(name) or name == at) }
+  claim if is_passive(was) and is_own { is_passive(flows) }
+  claim every name: Text { flows.has(name) == (was.has(name) or name == at) }
   claim every name: Text, levels: Amounts {
-    @flow_at(name, levels)
-      == was.flow_at(name, levels).plus(if name == at { flow.at(levels) } else { zero() })
+    flow_at(flows, name, levels)
+      == flow_at(was, name, levels).plus(if name == at { flow.at(levels) } else { zero() })
   }
 
-  add_flow(edit @flows, at, flow)
-  prove every a: Text, b: Text { a == b or entry(@flows, a, b) == entry(was.flows, a, b) }
+  add_flow(edit flows, at, flow)
+  prove if is_own {
+    every a: Text, b: Text { a == b or entry(flows, a, b) == entry(was, a, b) }
+  }
 }
 
 // Adds a path on which a flow enters at one terminal and leaves at another.
-fn Network.add_branch(edit self, from: Str, to: Str, flow: Linear) {
-  spec was = old self
+fn add_branch(edit flows: Flows, from: Str, to: Str, flow: Linear) {
+  spec was = old flows
+  spec is_branch = flow.slope() == zero()
+    and flow.entry(from).sign() >= 0
+    and flow.entry(to) == flow.entry(from).negated()
+    and every name: Text { name == from or name == to or flow.entry(name) == zero() }
 
-  proved require flow.slope() == zero() and flow.entry(to) == flow.entry(from).negated()
-  proved require flow.entry(from).sign() >= 0
-  proved require every name: Text { name == from or name == to or flow.entry(name) == zero() }
-
-  claim every name: Text { @has(name) == (was.has(name) or name == from or name == to) }
-  claim every name: Text, levels: Amounts {
-    @flow_at(name, levels)
-      == was.flow_at(name, levels).plus(between(from, to, flow.at(levels)).at(name))
-  } by {
-    numbers.minus_undoes_plus(was.flow_at(name, levels), flow.at(levels))
+  claim if is_passive(was) and is_branch { is_passive(flows) }
+  claim every name: Text {
+    flows.has(name) == (was.has(name) or name == from or name == to)
   }
 
-  add_flow(edit @flows, from, flow)
-  add_flow(edit @flows, to, flow.times(Fraction(-1)))
+  claim every name: Text, levels: Amounts {
+    flow_at(flows, name, levels)
+      == flow_at(was, name, levels).plus(between(from, to, flow.at(levels)).at(name))
+  } by {
+    numbers.minus_undoes_plus(flow_at(was, name, levels), flow.at(levels))
+  }
+
+  add_flow(edit flows, from, flow)
+  add_flow(edit flows, to, flow.times(Fraction(-1)))
   prove every a: Text, b: Text {
     added = if a == from and a != to {
       flow.entry(b)
@@ -122,9 +128,9 @@ fn Network.add_branch(edit self, from: Str, to: Str, flow: Linear) {
       zero()
     }
 
-    entry(@flows, a, b) == entry(was.flows, a, b).plus(added)
+    entry(flows, a, b) == entry(was, a, b).plus(added)
   } by {
-    numbers.minus_undoes_plus(entry(was.flows, a, b), flow.entry(b))
+    numbers.minus_undoes_plus(entry(was, a, b), flow.entry(b))
   }
 }
 

@@ -51,21 +51,24 @@ pub fn Network.solve(self, conditions: [Condition]) -> Solution fails Problem {
 // Returns the network with the conditions built in, and notes each level that's held.
 fn Network.under(self, conditions: [Condition], edit held: Map<Text, Fraction>) -> Network
     fails Problem {
-  proved require held.is_empty() and @accepts(conditions)
-  claim succeeds and result.is_under(self, conditions, held)
+  spec is_valid = (old held).is_empty() and @accepts(conditions)
+
+  claim if is_valid { succeeds and result.is_under(self, conditions, held) }
 
   var rest = copy self
   for done, condition in conditions {
-    invariant rest.is_under(self, conditions[..done], held)
+    invariant if is_valid { rest.is_under(self, conditions[..done], held) }
 
-    prove not held.has(condition.terminal())
+    prove if is_valid { not held.has(condition.terminal()) }
     spec (was, before) = (rest, held)
     match condition {
       :level(at, level) => {
         rest = rest.hold(at, level)
         held[at] = level
         prove every all: Amounts {
-          if includes(all, held) { includes(all, before) and all.at(at) == level.number() }
+          if is_valid and includes(all, held) {
+            includes(all, before) and all.at(at) == level.number()
+          }
         }
       }
       :flow(at, flow) => {
@@ -144,6 +147,7 @@ fn Condition.terminal(self) -> Text {
 fn Network.resting_levels(take self) -> Map<Text, Fraction> fails Problem {
   spec was = old self
 
+  claim before Network.eliminate(now, name) { now.entry(name, name) != zero() }
   claim succeeds == every name: Text { not was.floats(name, was.names()) }
   claim if fails problem {
     problem is :floating(sections) and was.is_reported(sections, was.names())

@@ -59,6 +59,7 @@ pub fn Network.rename(self, changes: [(Text, Text)]) -> Network fails Problem {
     }
 
     prove every a: Text { @flows[name].entry(a) == @entry(a, name) }
+    prove @flows[name].can_be_renamed(new_names, old_names)
     flows[new_name] = @flows[name].renamed(new_names, proof_only(old_names))
   }
 

@@ -1,0 +1,35 @@
+#!/bin/sh
+# A program that imports the package proves its claims again if it relies on them, without the
+# proofs that are saved here. This checks that one can.
+set -eu
+
+package=$PWD
+folder=$(mktemp -d)
+trap 'rm -rf "$folder"' EXIT
+stet new "$folder/app" tool empty
+cd "$folder/app"
+stet add "$package" scope/networks
+rm -f src/*.tests
+cat > src/main.stet <<'END'
+import scope/networks { Fraction, Network, Solution }
+
+fn ends_of(rod: Network) -> Network {
+  claim if succeeds { result.is_reduction_of(rod) and not result.has("middle") }
+
+  rod.keep(["left", "right"])
+}
+
+fn at_rest(network: Network) -> Solution {
+  claim if succeeds { network.is_solved_by(result, []) }
+
+  network.solve([])
+}
+
+fn main() {
+  halves = Network.of([:resistor("left", "middle", Fraction(1)), :resistor("middle", "right", Fraction(2))])
+  rod = ends_of(halves).hold("left", Fraction(7))
+  Console.print("{at_rest(rod).levels["right"]}")
+}
+END
+stet prove
+test "$(stet run src/main.stet)" = 7
