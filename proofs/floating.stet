@@ -30,7 +30,6 @@ proof fn loose_is_floating(network: Network, sections: [Section], free: Set<Text
 
   prove every name: Text { not is_among(name, sections) or network.floats(name, names) } by {
     if sections.first_where(section => section.has(name)) is some(section) {
-      prove network.is_loose(section, free)
       loose_can_rise(network, section, free, names)
     }
   }
@@ -139,7 +138,6 @@ proof fn only_loose_can_rise(
 
     // Only a free level can move, so there's a highest one.
     prove free.has(name)
-    prove others.has(name)
     highest_laws(shift, others, name)
     top = highest(shift, others)
     peak = shift.at(top)
@@ -169,7 +167,6 @@ proof fn only_loose_can_rise(
 
     // The terminals that rose the most are loose, so they'd have been reported after all.
     prove network.is_loose(group, free)
-    prove is_among(top, sections)
   }
 }
 
@@ -201,7 +198,6 @@ proof fn peak_is_level(network: Network, name: Text, shift: Amounts) {
     prove every other: Text { extra.at(other).sign() >= 0 }
     amounts.plus_multiple_total(row.weighted(shift), peak.negated(), row)
     prove anchor_at(network.flows, name).sign() >= 0
-    amounts.nothing_cancels(extra, name)
     prove extra.total() == zero()
     prove every other: Text {
       network.entry(name, other) == zero() or shift.at(other) == peak

@@ -228,7 +228,6 @@ proof fn last_part_is_linear(parts: [Part], row: Text, levels: Amounts) {
     g = conductance.number()
     (x, y) = (levels.at(a), levels.at(b))
     numbers.distributes(g, x, y.negated())
-    numbers.times_negated(g, x)
     numbers.times_negated(g, y)
     numbers.times_negated(x, g)
     numbers.times_negated(y, g)

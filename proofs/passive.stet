@@ -60,7 +60,6 @@ proof fn eliminating_keeps_passive(now: Flows, was: Flows, name: Text, level: Li
   own_entry_laws(was, name)
   linear.solution_laws(level, was[name], name)
   factor = entry(was, name, name).negated().inverted()
-  prove factor.sign() < 0
   prove every b: Text {
     level.entry(b) == if b == name { zero() } else { factor.times(entry(was, name, b)) }
   }
@@ -71,8 +70,6 @@ proof fn eliminating_keeps_passive(now: Flows, was: Flows, name: Text, level: Li
 
   // The junction's level is an average of its neighbors' and its anchor's.
   prove every b: Text { level.entry(b).sign() >= 0 }
-  prove level.slope().minus(one()).sign() <= 0
-  prove every a: Text, b: Text { a == b or entry(now, a, b).sign() <= 0 }
 }
 
 proof fn merging_laws(

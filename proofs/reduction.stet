@@ -122,13 +122,7 @@ internal proof fn joining_keeps_reduction(
       every name: Text { now.flow_at(name, inner) == was.flow_at(name, inner) }
     }
   } by {
-    if now.is_at_rest(was, inner) {
-      prove every name: Text { reduced.has(name) or whole.flow_at(name, inner) == zero() } by {
-        prove now.has(name) or was.flow_at(name, inner) == zero()
-      }
-
-      prove reduced.is_at_rest(whole, inner)
-    }
+    if now.is_at_rest(was, inner) { prove reduced.is_at_rest(whole, inner) }
   }
 }
 

@@ -209,16 +209,12 @@ pub proof fn sign_of_sum(a: Number, b: Number) {
   about a.plus(b)
   claim if a.sign() >= 0 and b.sign() >= 0 { a.plus(b).sign() == max(a.sign(), b.sign()) }
   claim if a.sign() <= 0 and b.sign() <= 0 { a.plus(b).sign() == min(a.sign(), b.sign()) }
-
-  sign_of(a.ratio.plus(b.ratio))
 }
 
 pub proof fn sign_of_product(a: Number, b: Number) {
   about a.times(b)
   claim a.times(b).sign()
     == if a.sign() < 0 { -b.sign() } else if a.sign() == 0 { 0 } else { b.sign() }
-
-  sign_of(a.ratio.times(b.ratio))
 }
 
 pub proof fn plus_associates(a: Number, b: Number, c: Number) {
@@ -231,7 +227,6 @@ pub proof fn plus_associates(a: Number, b: Number, c: Number) {
 pub proof fn times_associates(a: Number, b: Number, c: Number) {
   claim a.times(b).times(c) == a.times(b.times(c))
 
-  own_number(b)
   own_number(c)
   products_associate(a.ratio, b.ratio, c.ratio)
 }
@@ -240,7 +235,6 @@ pub proof fn distributes(a: Number, b: Number, c: Number) {
   claim a.times(b.plus(c)) == a.times(b).plus(a.times(c))
 
   own_number(b)
-  own_number(c)
   products_distribute(a.ratio, b.ratio, c.ratio)
 }
 
