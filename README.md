@@ -76,4 +76,4 @@ These hold for any names, numbers and size, and for every network that the calls
 - `table()`, printing a network, and reading, printing and rounding fractions.
 - That calls end, and don't panic in some other way.
 
-The tests check generated networks against a plain model of their parts (tests/model.tests), against each other, and beside well-known circuits. They use names that look alike, numbers from 1e-25 to 1e20, runs of up to 24 mixed calls (tests/runs.tests), and crowded networks of up to 20 terminals. test/large.stet reduces networks of up to 100,000 junctions.
+The tests check generated networks against a plain model of their parts (tests/model.tests), against each other, and beside well-known circuits. They use names that look alike, numbers from 1e-25 to 1e20, runs of up to 24 mixed calls (tests/runs.tests), and crowded networks of up to 20 terminals. test/large.stet reduces networks of up to 100,000 junctions, and test/importer.sh checks that another program can prove claims from these.
