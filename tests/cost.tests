@@ -1,28 +1,97 @@
-// What calls cost. Each step of the arithmetic allocates its answer, so the bytes that a call
-// allocates measure its work, and are the same on every machine.
+// What calls cost. Work is counted in the test runner's steps, which are the same on every machine.
 
 import networks { Fraction, Network, Part }
-import sim
+import random
+import runtime
 
-// One segment of a cooling fin, which loses heat to the air as it passes it along.
-fn fin_segment(at: Int) -> List<Part> {
-  [
-    :resistor("{at}", "{at + 1}", Fraction(13_001, 1_000_000)),
-    :anchor("{at}", Fraction(2_707, 1_000_000), Fraction(20)),
-  ]
+fn steps_so_far() -> Int {
+  runtime.read(:test_steps) else panic("a test counts its steps")
 }
 
-fn fin_by_halves(from: Int, to: Int) -> Network {
-  if to == from + 1 { return Network.of(fin_segment(from)) }
+fn work_of<E>(call: fn() fails E) -> Int fails E {
+  before = steps_so_far()
+  call()
+  steps_so_far() - before
+}
+
+// A long, thin network is a list of segments, each of which leads from one cut to the next.
+type Segment = List<Part>
+
+fn point(cut: Int, row: Int) -> Text { "{cut}.{row}" }
+
+// Reduces each half to its ends, joins the two, and hides the cut between them.
+fn by_halves(segments: [Segment], from: Size, to: Size, rows: Size) -> Network {
+  if to == from + 1 { return Network.of(segments[from]) }
   middle = (from + to) / 2
-  fin_by_halves(from, middle).join(fin_by_halves(middle, to)).hide(["{middle}"])
+  joined = by_halves(segments, from, middle, rows).join(by_halves(segments, middle, to, rows))
+  joined.hide(List.filled_by(rows, row => point(middle, row)))
+}
+
+fn expect_little_more_work_than_by_halves(
+  segments: [Segment],
+  rows: Size,
+  parts: [Part],
+  kept: [Text],
+) {
+  var at_once = Network.empty(), halved = Network.empty()
+  work = work_of(() => { at_once = Network.of(parts).keep(kept) })
+  enough = work_of(() => {
+    halved = by_halves(segments, 0, segments.size, rows).keep(kept)
+  })
+
+  expect at_once == halved
+  expect work <= 2 * enough
 }
 
 test "a long fin is reduced with little more work than it takes by halves" {
-  parts = List.filled_by(2000, at => fin_segment(at)).flat_map(segment => segment)
-  var at_once = Network.empty(), by_halves = Network.empty()
-  work = sim.bytes_allocated(() => { at_once = Network.of(parts).keep(["0"]) })
-  enough = sim.bytes_allocated(() => { by_halves = fin_by_halves(0, 2000).keep(["0"]) })
-  expect at_once == by_halves
-  expect work <= 2 * enough
+  segments: List<Segment> = List.filled_by(1000, cut => [
+    :resistor(point(cut, 0), point(cut + 1, 0), Fraction(13_001, 1_000_000)),
+    :anchor(point(cut, 0), Fraction(2_707, 1_000_000), Fraction(20)),
+  ])
+
+  parts = segments.flat_map(segment => segment)
+  expect_little_more_work_than_by_halves(segments, 1, parts, [point(0, 0)])
+}
+
+// Values with many digits make a short network's numbers grow as a long one's do.
+fn measured(edit rng: random.Rng) -> Fraction {
+  Fraction(rng.between(1, 1 << 60), rng.between(1, 1 << 60))
+}
+
+// What each segment has besides its resistors.
+type Fitting = nothing | anchor | source | battery | rung_to_ground
+
+fn segment(cut: Int, rows: Size, fitting: Fitting, edit rng: random.Rng) -> Segment {
+  var parts = List<Part>()
+  for row in 0..rows {
+    parts.push(:resistor(point(cut, row), point(cut + 1, row), measured(edit rng)))
+    if row > 0 {
+      parts.push(:resistor(point(cut, row - 1), point(cut, row), measured(edit rng)))
+    }
+  }
+
+  at = point(cut, 0)
+  match fitting {
+    :nothing => {}
+    :anchor => parts.push(:anchor(at, measured(edit rng), Fraction(20)))
+    :source => parts.push(:source(at, measured(edit rng)))
+    :battery => parts.push(:battery(at, point(cut + 1, rows - 1), Fraction(3), measured(edit rng)))
+    :rung_to_ground => parts.push(:resistor(at, "ground", measured(edit rng)))
+  }
+
+  parts
+}
+
+test "any long, thin network is reduced with little more work than it takes by halves" {
+  set_time_limit(120s)
+  (rows, fitting) = (each(1, 2), each(Fitting.all))
+  (keeps_far_end, is_shuffled) = (each(false, true), each(false, true))
+  var rng = random.new(1)
+  segments = List.filled_by(120, cut => segment(cut, rows, fitting, edit rng))
+  var parts = segments.flat_map(segment => segment)
+  if is_shuffled { rng.shuffle(edit parts) }
+  var kept: List<Text> = [point(0, 0)]
+  if keeps_far_end { kept.push(point(segments.size, 0)) }
+  if fitting == :rung_to_ground { kept.push("ground") }
+  expect_little_more_work_than_by_halves(segments, rows, parts, kept)
 }
