@@ -79,8 +79,7 @@ spec fn can_be_unwound(steps: [Step]) -> Bool {
 
 // Eliminates junctions that don't float. It returns the steps if it's asked to keep them.
 //
-// Eliminating a junction connects all of its neighbors to each other. The order doesn't change the
-// result, so the one with the fewest neighbors goes first, which keeps the table sparse.
+// The order doesn't change the result, so it's chosen to save work: see Candidate.
 fn Network.eliminate_all(edit self, names: [Text], keeps_steps: Bool) -> List<Step> {
   spec was = old self
   spec are_fixed = every name in names { not was.floats(name, names) }
@@ -95,21 +94,27 @@ fn Network.eliminate_all(edit self, names: [Text], keeps_steps: Bool) -> List<St
   }
 
   junctions = Set.of(names)
-  var queue = Heap<Candidate>(), steps = List<Step>()
+  var queue = Heap<Candidate>(), depths = Depths(), steps = List<Step>()
   for name in junctions {
     invariant every entry in queue.items() { junctions.has(entry.name) }
     invariant every other: Text {
-      if junctions.has(other) and not _rest.has(other) { @has(other) and @is_queued(other, queue) }
+      if junctions.has(other) and not _rest.has(other) {
+        @has(other) and @is_queued(other, queue, depths)
+      }
     }
 
-    queue.push(@candidate(name), goes_before)
+    queue.push(@candidate(name, depths), goes_before)
   }
 
   proof reduces_to_itself(self)
   while queue.pop(goes_before) is some(next) {
     invariant every entry in queue.items() { junctions.has(entry.name) }
     invariant every name: Text {
-      if junctions.has(name) { @is_queued(name, queue) } else { @has(name) == was.has(name) }
+      if junctions.has(name) {
+        @is_queued(name, queue, depths)
+      } else {
+        @has(name) == was.has(name)
+      }
     }
 
     invariant @is_reduction_of(was)
@@ -130,18 +135,28 @@ fn Network.eliminate_all(edit self, names: [Text], keeps_steps: Bool) -> List<St
     }
 
     // A junction is queued again whenever its neighbors change, so this entry may be out of date.
-    if not @flows.has(next.name) or next != @candidate(next.name) { continue }
+    if not @flows.has(next.name) or next != @candidate(next.name, depths) { continue }
     spec before = self
     proof if are_fixed { junction_conducts(self, was, names, next.name) }
     level = @eliminate(next.name)
     proof reductions_chain(self, before, was)
+    depth = if is_dead_end(level) { next.depth } else { next.depth + 1 }
     for neighbor, _ in level.terms {
       invariant every entry in queue.items() { junctions.has(entry.name) }
       invariant every name: Text {
-        if junctions.has(name) and not _rest.has(name) { @is_queued(name, queue) }
+        if junctions.has(name) and not _rest.has(name) { @is_queued(name, queue, depths) }
       }
 
-      if junctions.has(neighbor) { queue.push(@candidate(neighbor), goes_before) }
+      if not junctions.has(neighbor) { continue }
+      spec (old_queue, old_depths) = (queue, depths)
+      depths[neighbor] = max(depths.get(neighbor) else 0, depth)
+      queue.push(@candidate(neighbor, depths), goes_before)
+      prove @is_queued(neighbor, queue, depths)
+      prove every name: Text {
+        if name != neighbor and @is_queued(name, old_queue, old_depths) {
+          @is_queued(name, queue, depths)
+        }
+      }
     }
 
     if keeps_steps { steps.push(Step { name: next.name, level }) }
@@ -151,18 +166,39 @@ fn Network.eliminate_all(edit self, names: [Text], keeps_steps: Bool) -> List<St
 }
 
 // Whether a junction that's still there has an entry in the queue that's up to date.
-spec fn Network.is_queued(self, name: Text, queue: Heap<Candidate>) -> Bool {
+spec fn Network.is_queued(self, name: Text, queue: Heap<Candidate>, depths: Depths) -> Bool {
   flow = @flows.get(name) else return true
-  any entry in queue.items() { entry.name == name and entry.term_count == flow.terms.size }
+  any entry in queue.items() {
+    entry.name == name
+      and entry.term_count == flow.terms.size
+      and entry.depth == (depths.get(name) else 0)
+  }
 }
 
-type Candidate { name: Text, term_count: Size }
+// A junction is costly to eliminate if it has many neighbors, since they all get connected to each
+// other. It's also costly if it's deep, which means that a long run of eliminations has led to it,
+// and each has made its numbers longer. So a long, thin network is far cheaper to reduce all over
+// than to work along from one end.
+type Candidate { name: Text, term_count: Size, depth: Int }
 
-fn Network.candidate(self, name: Str) -> Candidate {
-  Candidate { name, term_count: @flows[name].terms.size }
+// A junction that isn't listed has a depth of zero.
+type Depths = Map<Text, Int>
+
+fn Network.candidate(self, name: Str, depths: Depths) -> Candidate {
+  Candidate { name, term_count: @flows[name].terms.size, depth: depths.get(name) else 0 }
 }
 
-fn goes_before(a: Candidate, b: Candidate) -> Bool { a.term_count < b.term_count }
+// This was found by timing. It's high enough to leave a grid to be ordered by its neighbors.
+const depth_per_neighbor = 8
+
+fn Candidate.cost(self) -> Int { max(@term_count, @depth / depth_per_neighbor) }
+
+fn goes_before(a: Candidate, b: Candidate) -> Bool { (a.cost(), a.depth) < (b.cost(), b.depth) }
+
+// Whether a junction just follows its only neighbor. Eliminating it then makes no number longer.
+fn is_dead_end(level: Linear) -> Bool {
+  level.terms.size == 1 and level.sum_of_coefficients() == Fraction(1)
+}
 
 // Removes one junction, and returns its level in terms of the terminals that remain.
 fn Network.eliminate(edit self, name: Str) -> Linear {

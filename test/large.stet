@@ -70,6 +70,6 @@ fn main() {
   check_chain(100_000)
   check_wheel(20_000)
   for size in [30, 60, 120] { check_clique(size) }
-  check_ladder(2000)
+  check_ladder(20_000)
   check_grid(20)
 }

@@ -95,3 +95,14 @@ test "any long, thin network is reduced with little more work than it takes by h
   if fitting == :rung_to_ground { kept.push("ground") }
   expect_little_more_work_than_by_halves(segments, rows, parts, kept)
 }
+
+fn work_of_dead_end(length: Size) -> Int {
+  var rng = random.new(1)
+  segments = List.filled_by(length, cut => segment(cut, 1, :nothing, edit rng))
+  chain = Network.of(segments.flat_map(segment => segment))
+  work_of(() => { _ = chain.keep([point(0, 0)]) })
+}
+
+test "a dead end takes work in proportion to its length" {
+  expect work_of_dead_end(1000) <= 12 * work_of_dead_end(100)
+}
