@@ -3,6 +3,7 @@
 import networks { Fraction, Network, Part }
 import random
 import runtime
+import sim
 
 fn steps_so_far() -> Int {
   runtime.read(:test_steps) else panic("a test counts its steps")
@@ -105,4 +106,22 @@ fn work_of_dead_end(length: Size) -> Int {
 
 test "a dead end takes work in proportion to its length" {
   expect work_of_dead_end(1000) <= 12 * work_of_dead_end(100)
+}
+
+// A copy has as much spare room as its original, so it shows what a value holds on to.
+fn bytes_in(network: Network) -> Int {
+  var copies = List<Network>()
+  copies.reserve(1)
+  bytes = sim.bytes_allocated(() => copies.push(copy network))
+  expect copies == [network]
+  bytes
+}
+
+fn expect_no_larger_than_new(network: Network) {
+  expect bytes_in(network) <= 2 * bytes_in(Network.of(network.parts()))
+}
+
+test "a long chain that's reduced to its ends is as small as one resistor" {
+  chain = Network.of(List.filled_by(5000, at => Part.resistor("{at}", "{at + 1}", Fraction(1))))
+  expect_no_larger_than_new(chain.keep(["0", "5000"]))
 }
