@@ -125,3 +125,29 @@ test "a long chain that's reduced to its ends is as small as one resistor" {
   chain = Network.of(List.filled_by(5000, at => Part.resistor("{at}", "{at + 1}", Fraction(1))))
   expect_no_larger_than_new(chain.keep(["0", "5000"]))
 }
+
+// Each call that removes terminals.
+type Removal = keep | hide_in_turn | hold_in_turn | merge_in_turn
+
+type Spokes = Int where 0 <= it <= 600
+type Few = Int where 0 <= it <= 8
+
+// The hub's own row is as long as the whole table, so both have to shrink.
+test "a network is as small as its table, however its terminals were removed" (
+  removal: Removal,
+  kept: Few,
+  removed: Spokes,
+) {
+  spokes = List.filled_by(kept + removed, at => "{at}")
+  var network =
+    Network.of(spokes.map(spoke => Part.resistor("hub", spoke, Fraction(1))) + [:terminal("hub")])
+
+  match removal {
+    :keep => network = network.keep(spokes[..kept] + ["hub"])
+    :hide_in_turn => for spoke in spokes[kept..] { network = network.hide([spoke]) }
+    :hold_in_turn => for spoke in spokes[kept..] { network = network.hold(spoke, Fraction(1)) }
+    :merge_in_turn => for spoke in spokes[kept..] { network = network.merge(spoke, into: "hub") }
+  }
+
+  expect_no_larger_than_new(network)
+}
