@@ -22,7 +22,7 @@ fn remove_terminal(edit flows: Flows, name: Str, level: Linear) -> Linear {
   claim identical(was.get(name), some(result))
   claim if is_reciprocal(was) { is_removed(flows, was, name, level) }
   claim every row: Text {
-    row == name or result.terms.has(row) or identical(flows.get(row), was.get(row))
+    row == name or result.terms.has(row) or is_unchanged(flows, was, row)
   }
 
   flow = flows.swap_remove(name) else panic("only a terminal is removed")
@@ -49,5 +49,32 @@ fn remove_terminal(edit flows: Flows, name: Str, level: Linear) -> Linear {
     prove if is_reciprocal(was) { entry(was, row, name) == entry(was, name, row) }
   }
 
+  if is_power_of_three(flows.size) { shrink_to_fit(edit flows) }
   flow
+}
+
+// A map keeps the room of the entries that it loses, so a network would stay as large as it ever
+// was. Freeing that room costs up to as much as a copy, so it's only done at powers of three.
+fn shrink_to_fit(edit flows: Flows) {
+  spec was = old flows
+
+  claim every row: Text { is_unchanged(flows, was, row) }
+
+  flows.shrink_to_fit()
+  for _, edit flow in flows {
+    invariant every row: Text { is_unchanged(flows, was, row) }
+
+    flow.shrink_to_fit()
+  }
+}
+
+fn is_power_of_three(size: Size) -> Bool {
+  var rest = size
+  while rest > 1 and rest % 3 == 0 {
+    decreases rest
+
+    rest /= 3
+  }
+
+  rest == 1
 }

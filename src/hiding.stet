@@ -214,7 +214,7 @@ fn Network.eliminate(edit self, name: Str) -> Linear {
   }
 
   claim every row: Text {
-    row == name or result.terms.has(row) or identical(@flows.get(row), was.flows.get(row))
+    row == name or result.terms.has(row) or is_unchanged(@flows, was.flows, row)
   }
 
   level = @flows[name].solved_for(name) else panic("a junction that doesn't float conducts")

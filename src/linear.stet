@@ -34,6 +34,11 @@ pub spec fn Linear.at(self, levels: Amounts) -> Number {
 // How much the quantity changes when every level rises by one.
 pub spec fn Linear.slope(self) -> Number { @coefficients().total() }
 
+// Whether two quantities have the same terms, whatever room their maps have.
+pub spec fn Linear.is_same_as(self, other: Linear) -> Bool {
+  @terms.size == other.terms.size and every column: Text? { @entry(column) == other.entry(column) }
+}
+
 // Whether this is the level at `name` that makes another quantity zero.
 pub spec fn Linear.is_solved(self, was: Linear, name: Text) -> Bool {
   factor = was.entry(name).negated().inverted()
@@ -239,6 +244,12 @@ pub fn Linear.substitute(edit self, name: Str, level: Linear) {
   claim @is_substituted(old self, name, level)
 
   if @terms.swap_remove(name) is some(coefficient) { @add_multiple(coefficient, level) }
+}
+
+pub fn Linear.shrink_to_fit(edit self) {
+  claim @is_same_as(old self)
+
+  @terms.shrink_to_fit()
 }
 
 // `new_names` has to have a different name for each level that the quantity depends on.
