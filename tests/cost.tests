@@ -151,3 +151,15 @@ test "a network is as small as its table, however its terminals were removed" (
 
   expect_no_larger_than_new(network)
 }
+
+fn plate(side: Size, edit rng: random.Rng) -> List<Part> {
+  List.filled_by(side, cut => segment(cut, side, :nothing, edit rng)).flat_map(segment => segment)
+}
+
+test "a floating plate isn't reduced to find that it has no path to an anchor" {
+  var rng = random.new(1)
+  network = Network.of(plate(6, edit rng))
+  enough = work_of(() => { _ = network.floating() })
+  work = work_of(() => { expect network.resistance_to_anchors(point(0, 0)) is none })
+  expect work <= 5 * enough
+}
