@@ -163,3 +163,27 @@ test "a floating plate isn't reduced to find that it has no path to an anchor" {
   work = work_of(() => { expect network.resistance_to_anchors(point(0, 0)) is none })
   expect work <= 5 * enough
 }
+
+test "a resistance of zero or none takes no more than a few searches of the network" {
+  var rng = random.new(1)
+  var parts = plate(6, edit rng) + [:resistor("x", "y", Fraction(1))]
+  for name in [point(0, 0), "y"] {
+    if each(false, true) { parts.push(:anchor(name, Fraction(1), Fraction(0))) }
+  }
+
+  network = Network.of(parts)
+  names = [point(0, 0), point(6, 5), "x"]
+  (from, to) = (names[each(0..3)], names.get(each(0..4)))
+  var answer: Fraction? = none
+  work = work_of(() => {
+    answer = if to is some(other) {
+      network.resistance(from, other)
+    } else {
+      network.resistance_to_anchors(from)
+    }
+  })
+
+  if answer is none or answer == Fraction(0) {
+    expect work <= 5 * work_of(() => { _ = network.floating() })
+  }
+}
