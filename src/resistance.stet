@@ -6,22 +6,25 @@ part of networks
 // Returns the resistance that a flow meets if it enters at one terminal and leaves at the other. It
 // may pass out through one anchor and back in through another. Returns none if it has no path.
 pub fn Network.resistance(self, a: Str, b: Str) -> Fraction? fails Problem {
-  seen = @seen_from([a, b])
+  reached = @reached_from([a, b])
   if a == b { return Fraction.zero() }
+  if reached.floating().any(section => section.has(a) != section.has(b)) { return none }
 
+  seen = reached.keep([a, b])
   direct = seen.flows[a].coefficient(b).neg()
   by_anchors = in_series(seen.flows[a].sum_of_coefficients(), seen.flows[b].sum_of_coefficients())
-  direct.add(by_anchors).inverse()
+  direct.add(by_anchors).inverse() else panic("a path conducts")
 }
 
 // Returns the resistance between a terminal and all of the anchors, or none if it's floating.
 pub fn Network.resistance_to_anchors(self, name: Str) -> Fraction? fails Problem {
-  @seen_from([name]).flows[name].coefficient(name).inverse()
+  reached = @reached_from([name])
+  if not reached.floating().is_empty() { return none }
+  reached.keep([name]).flows[name].coefficient(name).inverse() else panic("a path conducts")
 }
 
-// Reduces the network to these terminals. Sections that they can't reach are left out, so it
-// doesn't matter whether those float.
-fn Network.seen_from(self, names: [Text]) -> Network fails Problem {
+// Returns just the sections that these terminals are in, so it doesn't matter whether others float.
+fn Network.reached_from(self, names: [Text]) -> Network fails Problem {
   terminals = Set.of(@flows.keys())
   var reached = Flows()
   for name in names {
@@ -43,7 +46,7 @@ fn Network.seen_from(self, names: [Text]) -> Network fails Problem {
   }
 
   proof sections_are_passive(reached, @flows)
-  Network { flows: reached }.keep(names)
+  Network { flows: reached }
 }
 
 // Returns the conductance of two conductors, one after the other.
