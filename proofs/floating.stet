@@ -146,8 +146,6 @@ proof fn only_loose_can_rise(
     prove every a: Text { group.has(a) == (others.has(a) and shift.at(a) == peak) }
     prove every a: Text, b: Text {
       if others.has(a) and network.entry(a, b) != zero() { not is_among(b, sections) }
-    } by {
-      prove network.entry(a, b) == network.entry(b, a)
     }
 
     prove every b: Text {
