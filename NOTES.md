@@ -22,4 +22,7 @@
 - All anchors lead to one outside, so the resistance between two anchored terminals includes the way round through it. Sources don't affect a resistance, and a terminal's resistance to itself is zero.
 - `hide` and `keep` accept a name twice. `solve` and `rename` fail with `repeated`, since the two could disagree.
 - `rename` changes all of its names at once, and never connects two terminals.
-- `parts` returns only conductors, anchors, sources and bare terminals. A battery or a pump comes back as a source at each end.
+- `parts` returns only conductors, anchors, sources and bare terminals. A pump comes back as a source at each end, and a battery as those and a conductor. Where a terminal has an anchor, its source becomes part of that anchor's level.
+- `Fraction.parse` returns none for a number of more than 5,000 digits, unless it's given a larger `max_digits`. A large network's numbers can print longer than that.
+- `Fraction(n, 0)` panics, while `Fraction.of`, `parse` and `div` return none for a zero divisor.
+- Printing and messages show names as they are, without quotes, so they're for people to read. `table()` and a `Problem` have the exact names.

@@ -40,7 +40,7 @@ demo/main.stet is a longer example, which heats a cabin.
 
 A call that can't be answered fails with a `Problem`, such as `unknown_terminal` or `floating`. Numbers are fractions of any size: `Fraction(13, 100)` and `Fraction.parse("0.13")` make one, and `to_fixed(places)` and `to_float()` round one for display.
 
-Exact numbers grow with the network, and they set the cost. A chain of a million resistors takes about 8 seconds, a ladder of 20,000 rungs 22, a grid of 40 by 40 junctions 4, and one of 60 by 60 about 80.
+Exact numbers grow with the network, and they set the cost. Reducing a ladder of 20,000 rungs takes under a second, a chain of a million equal resistors about 9, a grid of 40 by 40 junctions 5, and one of 60 by 60 about 45. Values with more digits take longer. `solve` works out a long number for every terminal, which takes 16 seconds for a cooling fin of 3,000 segments, so first `keep` the terminals that you need.
 
 ## What's proved
 These hold for any names, numbers and size, and for every network that the calls can make. They cover each call that returns or fails. src/physics.stet says what each part does, src/meaning.stet defines the other terms, and proved.stet has the laws about several calls.
@@ -53,7 +53,7 @@ These hold for any names, numbers and size, and for every network that the calls
 **Flows**
 - A network that's built from parts takes just the flows that those parts carry. It's refused exactly when a conductance is negative or a resistance isn't above zero.
 - A solution has the flows that the network takes at its levels. It meets each condition, and nothing enters at a terminal that has none. No other levels would do.
-- Flows balance: what enters at the terminals and the sources is what leaves through the anchors. That holds for the parts that a network was built from, whatever has been hidden since, and for any network's own `parts()`.
+- Flows balance: what enters at the terminals and the sources is what leaves through the anchors. That holds for the parts that a network was built from, even after `hide` has removed any of its junctions, and for any network's own `parts()`. After `hold`, only the second holds, since flow can also leave where the level is held.
 
 **Floating**
 - `floating()` lists a terminal exactly when nothing fixes its level, which means that the level could move with no change in any flow.
@@ -75,5 +75,6 @@ These hold for any names, numbers and size, and for every network that the calls
 - When `rename` fails, which problem a bad part or a bad name gives (except in `hide` and `keep`), and the messages.
 - `table()`, printing a network, and reading, printing and rounding fractions.
 - That calls end, and don't panic in some other way.
+- What calls cost (tests/cost.tests): that a long, thin network is reduced with little more work than it takes by halves, that a reduced network frees what was hidden, and that finding no path is cheap.
 
 The tests check generated networks against a plain model of their parts (tests/model.tests), against each other, and beside well-known circuits. They use names that look alike, numbers from 1e-25 to 1e20, runs of up to 24 mixed calls (tests/runs.tests), and crowded networks of up to 20 terminals. test/large.stet reduces networks of up to 100,000 junctions, and test/importer.sh checks that another program can prove claims from these.
