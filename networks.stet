@@ -6,11 +6,12 @@
 pub module
 
 part src/flows, src/parts, src/floating, src/hiding, src/wiring, src/solving, src/resistance
-part src/meaning, src/physics
+part src/gauging, src/meaning, src/physics
 part proofs/passive, proofs/reduction, proofs/floating, proofs/parts
 
 import ./src/amounts { amounts_in }
 import ./src/fraction
+import ./src/gauges { Gauges }
 import ./src/linear { Linear }
 import ./src/number as numbers { one, zero }
 import ./src/ratio as ratios
@@ -25,9 +26,10 @@ pub type Number = numbers.Number
 pub type Amounts = amounts.Amounts
 pub type Label = amounts.Label
 
-// For each terminal, a network keeps how the flow there depends on the levels, and nothing else. So
-// two networks are `==` exactly when they have the same terminals and behave the same at them.
-pub type Network { flows: Flows }
+// A network keeps how the flow at each terminal and the reading of each gauge depend on the levels,
+// and nothing else. So two networks are `==` exactly when they have the same terminals and gauges,
+// and those behave the same.
+pub type Network { flows: Flows, gauges: Gauges = Gauges.empty() }
   // Whatever calls made it, conductors, anchors and sources could have built it.
   claim is_passive(@flows)
 
@@ -40,6 +42,7 @@ pub type Problem =
   | repeated(Text)
   | name_taken(Text)
   | floating(List<Section>)
+  | gauge_name_taken(Text)
 
 pub Problem is Shown {
   fn text(self) -> Text {
@@ -53,6 +56,7 @@ pub Problem is Shown {
         names = sections.map(section => section.join(", ")).join("; ")
         "floating, with nothing to fix the level: {names}"
       }
+      :gauge_name_taken(name) => "two gauges would be named {name}"
     }
   }
 }
@@ -105,17 +109,25 @@ fn Network.check_distinct_terminals(self, names: [Text]) fails Problem {
   }
 }
 
-// Connects two networks at the terminals whose names they share. Those remain terminals.
-pub fn Network.join(take self, other: Network) -> Network {
+// Connects two networks at the terminals whose names they share. Those remain terminals. It fails
+// with `gauge_name_taken` if both have a gauge of the same name.
+pub fn Network.join(take self, other: Network) -> Network fails Problem {
   spec was = old self
 
-  claim every name: Text { result.has(name) == (was.has(name) or other.has(name)) }
-  claim every row: Text, column: Text? {
-    result.entry(row, column) == was.entry(row, column).plus(other.entry(row, column))
+  claim if succeeds {
+    every name: Text { result.has(name) == (was.has(name) or other.has(name)) }
   }
 
-  claim every name: Text, levels: Amounts {
-    result.flow_at(name, levels) == was.flow_at(name, levels).plus(other.flow_at(name, levels))
+  claim if succeeds {
+    every row: Text, column: Text? {
+      result.entry(row, column) == was.entry(row, column).plus(other.entry(row, column))
+    }
+  }
+
+  claim if succeeds {
+    every name: Text, levels: Amounts {
+      result.flow_at(name, levels) == was.flow_at(name, levels).plus(other.flow_at(name, levels))
+    }
   }
 
   for name, flow in other.flows {
@@ -130,6 +142,7 @@ pub fn Network.join(take self, other: Network) -> Network {
     add_flow(edit @flows, name, flow)
   }
 
+  add_gauges(edit @gauges, other.gauges)
   self
 }
 

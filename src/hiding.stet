@@ -30,7 +30,10 @@ pub fn Network.hide(take self, names: [Text]) -> Network fails Problem {
 
   @check_terminals(names)
   @check_not_floating(names)
-  _ = @eliminate_all(names, keeps_steps: false)
+  var gauges = replace(edit @gauges, Gauges.empty())
+  steps = @eliminate_all(names, keeps_steps: not gauges.rows.is_empty())
+  for step in steps { gauges.substitute(step.name, step.level) }
+  @gauges = gauges
   self
 }
 

@@ -9,8 +9,13 @@ pub type Condition =
   // Feeds a flow into it. A negative one is drawn out.
   | flow(at: Text, flow: Fraction)
 
-// The level at every terminal, and the flow that enters there from outside, in order of name.
-pub data Solution { levels: Map<Text, Fraction>, flows: Map<Text, Fraction> }
+// The level at every terminal, the flow that enters there from outside, and every gauge's reading.
+// Each is in order of name.
+pub data Solution {
+  levels: Map<Text, Fraction>,
+  flows: Map<Text, Fraction>,
+  readings: Map<Text, Fraction> = Map(),
+}
 
 // Finds the steady state. A terminal may have one condition, and nothing enters at a terminal that
 // has none. It fails with `floating` if some section has neither an anchor nor a held level.
@@ -48,14 +53,14 @@ pub fn Network.solve(self, conditions: [Condition]) -> Solution fails Problem {
   @solution_at(levels)
 }
 
-// Returns the network with the conditions built in, and notes each level that's held.
+// Returns the network with the conditions built in and no gauges, and notes each level that's held.
 fn Network.under(self, conditions: [Condition], edit held: Map<Text, Fraction>) -> Network
     fails Problem {
   spec is_valid = (old held).is_empty() and @accepts(conditions)
 
   claim if is_valid { succeeds and result.is_under(self, conditions, held) }
 
-  var rest = copy self
+  var rest = Network { flows: @flows }
   for done, condition in conditions {
     invariant if is_valid { rest.is_under(self, conditions[..done], held) }
 
@@ -110,7 +115,7 @@ fn Network.solution_at(self, levels: Map<Text, Fraction>) -> Solution {
     only_terminals_matter(self, amounts_in(levels), amounts_in(result.levels))
   }
 
-  var solution = Solution { levels: Map(), flows: Map() }
+  var solution = Solution { levels: Map(), flows: Map(), readings: @readings_at(levels) }
   terminals = @terminals()
   for at, name in terminals {
     invariant every other: Text {
@@ -133,6 +138,12 @@ fn Network.solution_at(self, levels: Map<Text, Fraction>) -> Solution {
   }
 
   solution
+}
+
+fn Network.readings_at(self, levels: Map<Text, Fraction>) -> Map<Text, Fraction> {
+  var readings = Map<Text, Fraction>()
+  for name in @gauge_names() { readings[name] = @gauges.rows[name].value(levels) }
+  readings
 }
 
 fn Condition.terminal(self) -> Text {

@@ -72,7 +72,7 @@ pub fn Network.rename(self, changes: [(Text, Text)]) -> Network fails Problem {
       }
   }
 
-  Network { flows }
+  Network { flows, gauges: @gauges.with_terminals_renamed(new_names, proof_only(old_names)) }
 }
 
 pub spec fn name_after(changes: [(Text, Text)], name: Text) -> Text {
@@ -109,6 +109,7 @@ pub fn Network.merge(take self, name: Str, into: Str) -> Network fails Problem {
   flow.substitute(name, level)
   spec removed = @flows
   add_flow(edit @flows, into, flow)
+  @gauges.substitute(name, level)
   proof merging_laws(@flows, removed, was.flows, name, into, level, flow)
   proof removal_laws(removed, was.flows, name, level)
   proof linear.substitution_laws(flow, was.flows[name], name, level)
@@ -137,6 +138,7 @@ pub fn Network.hold(take self, name: Str, level: Fraction) -> Network fails Prob
   @check_terminal(name)
   fixed = Linear.fixed(level)
   _ = remove_terminal(edit @flows, name, fixed)
+  @gauges.substitute(name, fixed)
   proof removal_laws(@flows, was.flows, name, fixed)
   self
 }

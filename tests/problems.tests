@@ -7,6 +7,7 @@ test message {
   :repeated("tap")               => "the terminal tap is given twice"
   :name_taken("tap")             => "two terminals would be named tap"
   :floating([["a", "b"], ["c"]]) => "floating, with nothing to fix the level: a, b; c"
+  :gauge_name_taken("dew")       => "two gauges would be named dew"
 }
 
 test "a message about a part shows the part" {

@@ -1,0 +1,56 @@
+// The gauges of a network: for each one, how its reading depends on the levels at the terminals.
+
+import ./linear { Linear }
+
+// `readers` has the gauges that depend on each terminal, so that removing a terminal only visits
+// those. It has nothing else, and no empty set, so `==` compares just the rows.
+pub type Gauges { pub readonly rows: Map<Text, Linear>, readers: Readers }
+
+Gauges is Equal
+
+type Readers = Map<Text, Set<Text>>
+
+pub fn Gauges.empty() -> Gauges { Gauges { rows: Map(), readers: Map() } }
+
+// The name has to be a new one.
+pub fn Gauges.add(edit self, name: Str, take row: Linear) {
+  for terminal, _ in row.terms { add_reader(edit @readers, terminal, name) }
+  @rows[name] = row
+}
+
+// Writes `level` in place of the level at a terminal, in every row.
+pub fn Gauges.substitute(edit self, terminal: Str, level: Linear) {
+  names = @readers.swap_remove(terminal) else return
+  for name in names {
+    edit row = @rows[name]
+    row.substitute(terminal, level)
+    for other, _ in level.terms {
+      if row.terms.has(other) {
+        add_reader(edit @readers, other, name)
+      } else {
+        remove_reader(edit @readers, other, name)
+      }
+    }
+  }
+}
+
+fn add_reader(edit readers: Readers, terminal: Str, name: Str) {
+  readers.get_or_insert(terminal, Set()).add(name)
+}
+
+fn remove_reader(edit readers: Readers, terminal: Str, name: Str) {
+  edit names = readers.get(terminal) else return
+  names.swap_remove(name)
+  if names.is_empty() { readers.swap_remove(terminal) }
+}
+
+// `new_names` has to have a different name for each terminal that a row depends on.
+pub fn Gauges.with_terminals_renamed(
+  self,
+  new_names: Map<Text, Text>,
+  old_names: ProofOnly<Map<Text, Text>>,
+) -> Gauges {
+  var renamed = Gauges.empty()
+  for name, row in @rows { renamed.add(name, row.renamed(new_names, old_names)) }
+  renamed
+}

@@ -1,0 +1,31 @@
+// Putting gauges on a network. A gauge is a row beside the table, which no flow depends on.
+
+part of networks
+
+// Returns the gauges' names in order.
+pub fn Network.gauge_names(self) -> List<Text> { @gauges.rows.keys().sorted() }
+
+// Puts on a gauge that reads the level at a terminal.
+pub fn Network.add_level_gauge(take self, name: Str, at: Str) -> Network fails Problem {
+  @check_terminal(at)
+  add_gauge(edit @gauges, name, Linear.level(at))
+  self
+}
+
+// Puts on a gauge that reads the flow that enters this network at a terminal. It doesn't count
+// whatever is joined or merged to that terminal later.
+pub fn Network.add_intake_gauge(take self, name: Str, at: Str) -> Network fails Problem {
+  @check_terminal(at)
+  add_gauge(edit @gauges, name, @flows[at])
+  self
+}
+
+fn add_gauge(edit gauges: Gauges, name: Str, take row: Linear) fails Problem {
+  if gauges.rows.has(name) { fail :gauge_name_taken(name) }
+  gauges.add(name, row)
+}
+
+// Adds another network's gauges. They're taken in order, so that a failure names the first clash.
+fn add_gauges(edit gauges: Gauges, others: Gauges) fails Problem {
+  for name in others.rows.keys().sorted() { add_gauge(edit gauges, name, others.rows[name]) }
+}

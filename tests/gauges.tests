@@ -1,0 +1,71 @@
+import networks { Condition, Fraction, Network, Part }
+
+fn resistor(a: Text, b: Text, ohms: Int) -> Part { :resistor(a, b, Fraction(ohms)) }
+
+fn level(at: Text, level: Int) -> Condition { :level(at, Fraction(level)) }
+
+// Lists a solution's readings in its own order.
+fn readings(network: Network, conditions: [Condition]) -> Text {
+  network.solve(conditions).readings.map((name, reading) => "{name} {reading}").join(", ")
+}
+
+fn wall() -> Network {
+  layers = Network.of([
+    :resistor("inside", "plaster", Fraction(1, 200)),
+    :resistor("plaster", "wool", Fraction(1, 10)),
+    :resistor("wool", "outside", Fraction(1, 50)),
+  ])
+
+  layers.add_level_gauge("dew", at: "wool").keep(["inside", "outside"])
+}
+
+test "a level gauge still reads after its terminal is hidden" {
+  expect wall().gauge_names() == ["dew"]
+  expect readings(wall(), [level("inside", 20), level("outside", -5)]) == "dew -1"
+  expect wall() != Network.of([:resistor("inside", "outside", Fraction(1, 8))])
+}
+
+test "an intake gauge doesn't count what's joined or merged to its terminal later" {
+  pipe = Network.of([resistor("a", "b", 2)]).add_intake_gauge("in", at: "a")
+  joined = pipe.join(Network.of([resistor("a", "b", 1), resistor("c", "b", 1)]))
+  ends = [level("a", 6), level("b", 0)]
+  expect readings(joined, ends) == "in 3"
+  expect readings(joined.merge("c", into: "a"), ends) == "in 3"
+  expect readings(joined.merge("a", into: "c"), [level("c", 6), level("b", 0)]) == "in 3"
+}
+
+test "gauges are listed and read in order of name, even with no terminal left" {
+  var network = Network.of([:anchor("a", Fraction(2), Fraction(1))])
+  network = network.add_level_gauge("z", at: "a").add_intake_gauge("a", at: "a")
+  network = network.add_level_gauge("B", at: "a").hold("a", Fraction(5))
+  expect network.terminals().is_empty() and network.gauge_names() == ["B", "a", "z"]
+  expect readings(network, []) == "B 5, a 8, z 5"
+}
+
+test "renaming a terminal leaves a gauge of the same name alone" {
+  network = Network.of([resistor("a", "b", 1)]).add_level_gauge("a", at: "a")
+  swapped = network.rename([("a", "b"), ("b", "a")])
+  expect swapped == Network.of([resistor("a", "b", 1)]).add_level_gauge("a", at: "b")
+}
+
+test "a gauge needs a terminal, and a name of its own" {
+  expect wall().add_level_gauge("damp", at: "wool") fails :unknown_terminal("wool")
+  expect wall().add_intake_gauge("dew", at: "dew") fails :unknown_terminal("dew")
+  expect wall().add_level_gauge("dew", at: "inside") fails :gauge_name_taken("dew")
+  expect wall().add_intake_gauge("dew", at: "inside") fails :gauge_name_taken("dew")
+}
+
+fn with_level_gauges(names: [Text]) -> Network {
+  var network = Network.of([:terminal("a")])
+  for name in names { network = network.add_level_gauge(name, at: "a") }
+  network
+}
+
+test "a join is refused if two gauges would share a name, and reports the first in order" {
+  expect wall().join(wall()) fails :gauge_name_taken("dew")
+  expect wall().join(wall().rename([("inside", "bedroom")])) fails :gauge_name_taken("dew")
+  (left, right) =
+    (with_level_gauges(["z", "n2", "n10", "a"]), with_level_gauges(["n2", "z", "n10"]))
+  expect left.join(right) fails :gauge_name_taken("n10")
+  expect right.join(left) fails :gauge_name_taken("n10")
+}
