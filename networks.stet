@@ -147,24 +147,35 @@ pub fn Network.join(take self, other: Network) -> Network fails Problem {
 }
 
 // The flow at terminal i is offsets[i], plus coefficients[i][j] times the level at each terminal j.
+// In the same way, gauge i reads constants[i], plus weights[i][j] times the level at each j.
 pub data Table {
   terminals: List<Text>,
   coefficients: List<List<Fraction>>,
   offsets: List<Fraction>,
+  gauges: List<Text> = [],
+  weights: List<List<Fraction>> = [],
+  constants: List<Fraction> = [],
 }
 
 pub fn Network.table(self) -> Table {
   terminals = @terminals()
+  names = @gauge_names()
   Table {
     coefficients: terminals.map(row => terminals.map(column => @flows[row].coefficient(column))),
     offsets: terminals.map(row => @flows[row].constant),
+    weights: names.map(row => terminals.map(column => @gauges.rows[row].coefficient(column))),
+    constants: names.map(row => @gauges.rows[row].constant),
+    gauges: names,
     terminals,
   }
 }
 
 // Prints a line for each terminal, such as "flow at a = 2 [a] - 2 [b] + 3", where [a] is a's level.
+// Then it prints one for each gauge, such as "gauge drop = 1 [a] - 1 [b]".
 pub Network is Shown {
   fn text(self) -> Text {
-    @terminals().map(name => "flow at {name} = {@flows[name]}").join("\n")
+    flows = @terminals().map(name => "flow at {name} = {@flows[name]}")
+    readings = @gauge_names().map(name => "gauge {name} = {@gauges.rows[name]}")
+    (flows + readings).join("\n")
   }
 }

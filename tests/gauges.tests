@@ -1,4 +1,4 @@
-import networks { Condition, Fraction, Network, Part }
+import networks { Condition, Fraction, Network, Part, Table }
 
 fn resistor(a: Text, b: Text, ohms: Int) -> Part { :resistor(a, b, Fraction(ohms)) }
 
@@ -68,4 +68,30 @@ test "a join is refused if two gauges would share a name, and reports the first 
     (with_level_gauges(["z", "n2", "n10", "a"]), with_level_gauges(["n2", "z", "n10"]))
   expect left.join(right) fails :gauge_name_taken("n10")
   expect right.join(left) fails :gauge_name_taken("n10")
+}
+
+test "the table and the printed form show the gauges after the flows, in order of name" {
+  network =
+    wall().join(Network.of([:source("inside", Fraction(3))])).add_intake_gauge("a", "inside")
+  expect "{network}".lines() == [
+    "flow at inside = 8 [inside] - 8 [outside] - 3",
+    "flow at outside = -8 [inside] + 8 [outside]",
+    "gauge a = 8 [inside] - 8 [outside] - 3",
+    "gauge dew = 4/25 [inside] + 21/25 [outside]",
+  ]
+
+  expect network.table() == Table {
+    terminals: ["inside", "outside"],
+    coefficients: [[Fraction(8), Fraction(-8)], [Fraction(-8), Fraction(8)]],
+    offsets: [Fraction(-3), Fraction(0)],
+    gauges: ["a", "dew"],
+    weights: [[Fraction(8), Fraction(-8)], [Fraction(4, 25), Fraction(21, 25)]],
+    constants: [Fraction(-3), Fraction(0)],
+  }
+}
+
+test "a gauge's row is just a constant once no terminal is left" {
+  network = wall().hold("inside", Fraction(20)).hold("outside", Fraction(-5))
+  expect "{network}" == "gauge dew = -1"
+  expect network.table().weights == [[]] and network.table().constants == [Fraction(-1)]
 }
