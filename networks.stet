@@ -42,6 +42,8 @@ pub type Problem =
   | repeated(Text)
   | name_taken(Text)
   | floating(List<Section>)
+  | unknown_gauge(Text)
+  | gauge_repeated(Text)
   | gauge_name_taken(Text)
 
 pub Problem is Shown {
@@ -56,6 +58,8 @@ pub Problem is Shown {
         names = sections.map(section => section.join(", ")).join("; ")
         "floating, with nothing to fix the level: {names}"
       }
+      :unknown_gauge(name) => "there's no gauge named {name}"
+      :gauge_repeated(name) => "the gauge {name} is given twice"
       :gauge_name_taken(name) => "two gauges would be named {name}"
     }
   }

@@ -18,6 +18,13 @@ pub fn Gauges.add(edit self, name: Str, take row: Linear) {
   @rows[name] = row
 }
 
+// Returns the gauge's row, or none if there's no such gauge.
+pub fn Gauges.remove(edit self, name: Str) -> Linear? {
+  row = try @rows.swap_remove(name)
+  for terminal, _ in row.terms { remove_reader(edit @readers, terminal, name) }
+  row
+}
+
 // Writes `level` in place of the level at a terminal, in every row.
 pub fn Gauges.substitute(edit self, terminal: Str, level: Linear) {
   names = @readers.swap_remove(terminal) else return

@@ -1,4 +1,4 @@
-// Putting gauges on a network. A gauge is a row beside the table, which no flow depends on.
+// Putting gauges on a network, and taking them off. No flow depends on a gauge.
 
 part of networks
 
@@ -19,6 +19,29 @@ pub fn Network.add_intake_gauge(take self, name: Str, at: Str) -> Network fails 
   add_gauge(edit @gauges, name, @flows[at])
   self
 }
+
+// Renames gauges, given as (old, new). All change at once, so two can swap their names.
+pub fn Network.rename_gauges(take self, changes: [(Text, Text)]) -> Network fails Problem {
+  var moved = Map<Text, Linear>()
+  for (name, _) in changes {
+    if moved.has(name) { fail :gauge_repeated(name) }
+    moved[name] = @gauges.remove(name) else fail :unknown_gauge(name)
+  }
+
+  for (name, new_name) in changes { add_gauge(edit @gauges, new_name, moved[name]) }
+  self
+}
+
+pub fn Network.remove_gauges(take self, names: [Text]) -> Network fails Problem {
+  for name in names {
+    if not @gauges.rows.has(name) { fail :unknown_gauge(name) }
+  }
+
+  for name in names { _ = @gauges.remove(name) }
+  self
+}
+
+pub fn Network.remove_all_gauges(take self) -> Network { Network { flows: @flows } }
 
 fn add_gauge(edit gauges: Gauges, name: Str, take row: Linear) fails Problem {
   if gauges.rows.has(name) { fail :gauge_name_taken(name) }

@@ -95,3 +95,38 @@ test "a gauge's row is just a constant once no terminal is left" {
   expect "{network}" == "gauge dew = -1"
   expect network.table().weights == [[]] and network.table().constants == [Fraction(-1)]
 }
+
+test "a copy can be joined once its gauge is renamed" {
+  bedroom = wall().rename([("inside", "bedroom")]).rename_gauges([("dew", "bedroom dew")])
+  conditions = [level("inside", 20), level("bedroom", 15), level("outside", -5)]
+  expect readings(wall().join(bedroom), conditions) == "bedroom dew -9/5, dew -1"
+}
+
+fn gauged_ends(first: Text, second: Text) -> Network {
+  Network.of([resistor("a", "b", 1)]).add_level_gauge(first, "a").add_level_gauge(second, "b")
+}
+
+test "gauges are renamed all at once, and terminals keep their names" {
+  expect gauged_ends("a", "b").rename_gauges([("a", "b"), ("b", "a")]) == gauged_ends("b", "a")
+  expect gauged_ends("a", "b").rename_gauges([("a", "b"), ("b", "c")]) == gauged_ends("b", "c")
+  expect gauged_ends("a", "b").rename_gauges([("a", "a")]) == gauged_ends("a", "b")
+}
+
+test "renaming gauges never gives two one name, or ignores a name" {
+  network = gauged_ends("x", "y")
+  expect network.rename_gauges([("x", "y")]) fails :gauge_name_taken("y")
+  expect network.rename_gauges([("x", "z"), ("y", "z")]) fails :gauge_name_taken("z")
+  expect network.rename_gauges([("x", "z"), ("x", "z")]) fails :gauge_repeated("x")
+  expect network.rename_gauges([("a", "z")]) fails :unknown_gauge("a")
+  expect network.rename_gauges([("x", "z"), ("z", "w")]) fails :unknown_gauge("z")
+  expect network.rename([("x", "z")]) fails :unknown_terminal("x")
+}
+
+test "removing a gauge leaves no trace of it" {
+  plain = Network.of([:resistor("inside", "outside", Fraction(1, 8))])
+  expect wall().remove_gauges(["dew"]) == plain
+  expect wall().add_intake_gauge("in", "inside").remove_gauges(["in", "in"]) == wall()
+  expect wall().add_intake_gauge("in", "inside").remove_all_gauges() == plain
+  expect wall().remove_gauges([]) == wall()
+  expect wall().remove_gauges(["dew", "inside"]) fails :unknown_gauge("inside")
+}

@@ -7,6 +7,8 @@ test message {
   :repeated("tap")               => "the terminal tap is given twice"
   :name_taken("tap")             => "two terminals would be named tap"
   :floating([["a", "b"], ["c"]]) => "floating, with nothing to fix the level: a, b; c"
+  :unknown_gauge("dew")          => "there's no gauge named dew"
+  :gauge_repeated("dew")         => "the gauge dew is given twice"
   :gauge_name_taken("dew")       => "two gauges would be named dew"
 }
 
