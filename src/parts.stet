@@ -2,7 +2,7 @@
 
 part of networks
 
-// Each name in a part becomes a terminal.
+// Each name in a part becomes a terminal, except for a gauge's own.
 pub type Part =
   // A terminal that needn't be connected to anything.
   | terminal(name: Text)
@@ -18,6 +18,8 @@ pub type Part =
   | pump(from: Text, to: Text, flow: Fraction)
   // Keeps `plus` above `minus` by `rise`, less what its own resistance takes from the flow.
   | battery(minus: Text, plus: Text, rise: Fraction, resistance: Fraction)
+  // A gauge that reads `constant`, plus each weight times the level at its terminal.
+  | formula(gauge: Text, constant: Fraction, weights: List<(Text, Fraction)>)
 
 // Builds a network from parts, which are connected wherever they use the same name.
 pub fn Network.of(parts: [Part]) -> Network fails Problem {
@@ -35,11 +37,17 @@ pub fn Network.of(parts: [Part]) -> Network fails Problem {
   }
 
   var network = Network.empty()
-  for part in parts { network.add_part(part) }
+  for part in parts {
+    network.add_part(part)
+    if part is :formula(gauge, constant, weights) {
+      add_gauge(edit network.gauges, gauge, weighted_sum(constant, weights))
+    }
+  }
 
   network
 }
 
+// Adds a part's terminals and flows, but not its gauge.
 fn Network.add_part(edit self, part: Part) fails Problem {
   spec was = old self
 
@@ -75,7 +83,16 @@ fn Network.add_part(edit self, part: Part) fails Problem {
       drive = level_difference(minus, plus).plus(Linear.fixed(rise))
       add_branch(edit @flows, minus, plus, drive.times(conductance))
     }
+    :formula(_, _, weights) => for (name, _) in weights {
+      add_own(edit @flows, name, Linear.zero())
+    }
   }
+}
+
+fn weighted_sum(constant: Fraction, weights: [(Text, Fraction)]) -> Linear {
+  var sum = Linear.fixed(constant)
+  for (name, weight) in weights { sum.add_multiple(weight, Linear.level(name)) }
+  sum
 }
 
 // Adds a flow that involves no other terminal.
@@ -141,9 +158,29 @@ fn conductance_of(resistance: Fraction) -> Fraction? {
 }
 
 // Returns parts that build this network and name nothing but its terminals. There's at most one
-// conductor between two terminals, and at most one anchor or source at each. Equal networks give
-// the same list.
+// conductor between two terminals, and at most one anchor or source at each. Each gauge follows
+// them as a formula, in order of name. Equal networks give the same list.
 pub fn Network.parts(self) -> List<Part> {
+  claim every part in result { part.is_plain() and part.is_valid() }
+  claim every name: Text {
+    @has(name) == any part in result { part.names(name) }
+  }
+
+  claim every name: Text, levels: Amounts {
+    carried_by(result, levels).at(name) == @flow_at(name, levels)
+  }
+
+  var parts = @carrying_parts()
+  for name in @gauge_names() { parts.push(formula_for(name, @gauges.rows[name])) }
+  parts
+}
+
+fn formula_for(gauge: Str, row: Linear) -> Part {
+  :formula(gauge, row.constant, row.terms.keys().sorted().map(name => (name, row.terms[name])))
+}
+
+// Returns the parts that build this network without its gauges.
+fn Network.carrying_parts(self) -> List<Part> {
   claim every part in result { part.is_plain() and part.is_valid() }
   claim every name: Text {
     @has(name) == any part in result { part.names(name) }

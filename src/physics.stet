@@ -7,6 +7,7 @@ pub spec fn Part.names(self, name: Text) -> Bool {
     :terminal(at) | :anchor(at, _, _) | :source(at, _) => name == at
     :conductor(a, b, _) | :resistor(a, b, _) | :pump(a, b, _) | :battery(a, b, _, _) =>
       name == a or name == b
+    :formula(_, _, weights) => any weight in weights { weight.0 == name }
   }
 }
 
@@ -14,19 +15,19 @@ pub spec fn Part.is_valid(self) -> Bool {
   match self {
     :conductor(_, _, conductance) | :anchor(_, conductance, _) => conductance.number().sign() >= 0
     :resistor(_, _, resistance) | :battery(_, _, _, resistance) => resistance.number().sign() > 0
-    :terminal(_) | :source(_, _) | :pump(_, _, _) => true
+    :terminal(_) | :source(_, _) | :pump(_, _, _) | :formula(_, _, _) => true
   }
 }
 
 // The kinds of part that a network is turned back into.
 pub spec fn Part.is_plain(self) -> Bool {
-  self is :terminal(_) | :conductor(_, _, _) | :anchor(_, _, _) | :source(_, _)
+  self is :terminal(_) | :conductor(_, _, _) | :anchor(_, _, _) | :source(_, _) | :formula(_, _, _)
 }
 
 // What a part carries away from each of its ends, at these levels.
 pub spec fn Part.carried(self, levels: Amounts) -> Amounts {
   match self {
-    :terminal(_) => :nothing
+    :terminal(_) | :formula(_, _, _) => :nothing
     :conductor(a, b, conductance) =>
       between(a, b, conductance.number().times(levels.at(a).minus(levels.at(b))))
     :resistor(a, b, resistance) =>

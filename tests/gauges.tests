@@ -130,3 +130,50 @@ test "removing a gauge leaves no trace of it" {
   expect wall().remove_gauges([]) == wall()
   expect wall().remove_gauges(["dew", "inside"]) fails :unknown_gauge("inside")
 }
+
+fn formula(gauge: Text, constant: Int, weights: [(Text, Int)]) -> Part {
+  :formula(gauge, Fraction(constant), weights.map(((name, weight)) => (name, Fraction(weight))))
+}
+
+test "a formula's names become terminals, but it's no path and fixes no level" {
+  network =
+    Network.of([:anchor("a", Fraction(1), Fraction(0)), formula("drop", 0, [("a", 1), ("b", -1)])])
+  expect network.terminals() == ["a", "b"] and network.floating() == [["b"]]
+  expect network.resistance("a", "b") is none
+  expect network.hide(["b"]) fails :floating(sections) and sections == [["b"]]
+  expect network.solve([]) fails :floating(sections) and sections == [["b"]]
+  expect readings(network, [level("b", 3)]) == "drop -3"
+}
+
+test "the weights of a name that's given twice add, and a name with none is still a terminal" {
+  network =
+    Network.of([formula("f", 7, [("z", 1), ("b", 2), ("a", 0), ("b", -2), ("z", 3), ("c", 5)])])
+  expect network.terminals() == ["a", "b", "c", "z"]
+  expect network.parts().last() == formula("f", 7, [("c", 5), ("z", 4)])
+  expect Network.of(network.parts()) == network
+}
+
+test "gauges come back as formulas, after the other parts and in order of name" {
+  dew: Part =
+    :formula("dew", Fraction(0), [("inside", Fraction(4, 25)), ("outside", Fraction(21, 25))])
+  conductor: Part = :conductor("inside", "outside", Fraction(8))
+  expect wall().parts() == [conductor, dew]
+  expect Network.of(wall().parts()) == wall()
+  (first, last) = (formula("a", 1, []), formula("z", 0, []))
+  expect Network.of([last, dew, first, conductor]).parts() == [conductor, first, dew, last]
+}
+
+test "gauges that read the same are equal, however they were put on" {
+  pipe = Network.of([resistor("a", "b", 1)])
+  expect pipe.add_level_gauge("g", "a") == pipe.join(Network.of([formula("g", 0, [("a", 1)])]))
+  expect pipe.add_intake_gauge("g", "b")
+    == Network.of([formula("g", 0, [("b", 1), ("a", -1)]), resistor("a", "b", 1)])
+  expect pipe.add_level_gauge("g", "a") != pipe.add_level_gauge("g", "b")
+  expect pipe.add_level_gauge("g", "a") != pipe.add_level_gauge("h", "a")
+  expect Network.of([formula("g", 0, [])]) != Network.of([formula("g", 1, [])])
+  expect Network.of([formula("g", 0, [])]) != Network.empty()
+}
+
+test "two formulas can't share a name, even if they read the same" {
+  expect Network.of([formula("g", 1, []), formula("g", 1, [])]) fails :gauge_name_taken("g")
+}

@@ -13,6 +13,7 @@ pub fn names_in(parts: [Part]) -> List<Text> {
         names.add(a)
         names.add(b)
       }
+      :formula(_, _, weights) => for (name, _) in weights { names.add(name) }
     }
   }
 
@@ -66,7 +67,7 @@ fn through(resistance: Fraction, drive: Fraction) -> Fraction {
 // Returns what a part carries away from each of its ends.
 fn carried_by(part: Part, levels: Map<Text, Fraction>) -> List<(Text, Fraction)> {
   match part {
-    :terminal(_) => []
+    :terminal(_) | :formula(_, _, _) => []
     :anchor(at, conductance, level) => [(at, conductance.mul(levels[at].sub(level)))]
     :source(at, flow) => [(at, flow.neg())]
     :conductor(a, b, conductance) => between(a, b, conductance.mul(drop(levels, a, b)))
@@ -102,5 +103,7 @@ pub fn renamed(part: Part, new_name: fn(Text) -> Text) -> Part {
     :pump(from, to, flow) => :pump(new_name(from), new_name(to), flow)
     :battery(minus, plus, rise, resistance) =>
       :battery(new_name(minus), new_name(plus), rise, resistance)
+    :formula(gauge, constant, weights) =>
+      :formula(gauge, constant, weights.map(((name, weight)) => (new_name(name), weight)))
   }
 }
