@@ -42,6 +42,7 @@ pub type Problem =
   | repeated(Text)
   | name_taken(Text)
   | floating(List<Section>)
+  | cannot_be_gauged(Part)
   | unknown_gauge(Text)
   | gauge_repeated(Text)
   | gauge_name_taken(Text)
@@ -58,6 +59,7 @@ pub Problem is Shown {
         names = sections.map(section => section.join(", ")).join("; ")
         "floating, with nothing to fix the level: {names}"
       }
+      :cannot_be_gauged(part) => "there's no flow of its own for a gauge to read, in {part}"
       :unknown_gauge(name) => "there's no gauge named {name}"
       :gauge_repeated(name) => "the gauge {name} is given twice"
       :gauge_name_taken(name) => "two gauges would be named {name}"

@@ -18,6 +18,10 @@ pub type Part =
   | pump(from: Text, to: Text, flow: Fraction)
   // Keeps `plus` above `minus` by `rise`, less what its own resistance takes from the flow.
   | battery(minus: Text, plus: Text, rise: Fraction, resistance: Fraction)
+  // One of the six parts above, with a gauge that reads the flow through it alone, from its first
+  // terminal to its second. An anchor's reads what leaves through it, and a source's what it feeds
+  // in.
+  | gauged(gauge: Text, part: Part)
   // A gauge that reads `constant`, plus each weight times the level at its terminal.
   | formula(gauge: Text, constant: Fraction, weights: List<(Text, Fraction)>)
 
@@ -39,6 +43,7 @@ pub fn Network.of(parts: [Part]) -> Network fails Problem {
   var network = Network.empty()
   for part in parts {
     network.add_part(part)
+    if part is :gauged(gauge, inner) { add_gauge(edit network.gauges, gauge, flow_through(inner)) }
     if part is :formula(gauge, constant, weights) {
       add_gauge(edit network.gauges, gauge, weighted_sum(constant, weights))
     }
@@ -62,30 +67,41 @@ fn Network.add_part(edit self, part: Part) fails Problem {
     }
   }
 
-  match part {
+  bare = if part is :gauged(_, inner) { inner } else { part }
+  match bare {
     :terminal(name) => add_own(edit @flows, name, Linear.zero())
-    :conductor(a, b, conductance) => {
-      if conductance.sign() < 0 { fail :negative_conductance(part) }
-      add_branch(edit @flows, a, b, level_difference(a, b).times(conductance))
-    }
-    :resistor(a, b, resistance) => {
-      conductance = conductance_of(resistance) else fail :resistance_not_positive(part)
-      add_branch(edit @flows, a, b, level_difference(a, b).times(conductance))
-    }
-    :anchor(at, conductance, level) => {
-      if conductance.sign() < 0 { fail :negative_conductance(part) }
-      add_own(edit @flows, at, Linear.level(at).minus(Linear.fixed(level)).times(conductance))
-    }
+    :conductor(a, b, _) | :resistor(a, b, _) | :pump(a, b, _) | :battery(a, b, _, _) =>
+      add_branch(edit @flows, a, b, flow_through(bare))
+    :anchor(at, _, _) => add_own(edit @flows, at, flow_through(bare))
     :source(at, flow) => add_own(edit @flows, at, Linear.fixed(flow.neg()))
-    :pump(from, to, flow) => add_branch(edit @flows, from, to, Linear.fixed(flow))
-    :battery(minus, plus, rise, resistance) => {
-      conductance = conductance_of(resistance) else fail :resistance_not_positive(part)
-      drive = level_difference(minus, plus).plus(Linear.fixed(rise))
-      add_branch(edit @flows, minus, plus, drive.times(conductance))
-    }
     :formula(_, _, weights) => for (name, _) in weights {
       add_own(edit @flows, name, Linear.zero())
     }
+    :gauged(_, _) => fail :cannot_be_gauged(bare)
+  }
+}
+
+// Returns the flow that a part's gauge would read.
+fn flow_through(part: Part) -> Linear fails Problem {
+  match part {
+    :conductor(a, b, conductance) => {
+      if conductance.sign() < 0 { fail :negative_conductance(part) }
+      level_difference(a, b).times(conductance)
+    }
+    :resistor(a, b, resistance) => {
+      conductance = conductance_of(resistance) else fail :resistance_not_positive(part)
+      level_difference(a, b).times(conductance)
+    }
+    :anchor(at, conductance, level) => {
+      if conductance.sign() < 0 { fail :negative_conductance(part) }
+      Linear.level(at).minus(Linear.fixed(level)).times(conductance)
+    }
+    :source(_, flow) | :pump(_, _, flow) => Linear.fixed(flow)
+    :battery(minus, plus, rise, resistance) => {
+      conductance = conductance_of(resistance) else fail :resistance_not_positive(part)
+      level_difference(minus, plus).plus(Linear.fixed(rise)).times(conductance)
+    }
+    :terminal(_) | :formula(_, _, _) | :gauged(_, _) => fail :cannot_be_gauged(part)
   }
 }
 

@@ -2,20 +2,32 @@
 
 part of networks
 
+// A gauge makes no difference to what a part does.
+pub spec fn Part.ungauged(self) -> Part {
+  if self is :gauged(_, part) { part } else { self }
+}
+
+// Whether a part has a flow that a gauge could read.
+pub spec fn Part.can_be_gauged(self) -> Bool {
+  self is not :terminal(_) | :formula(_, _, _) | :gauged(_, _)
+}
+
 pub spec fn Part.names(self, name: Text) -> Bool {
-  match self {
+  match @ungauged() {
     :terminal(at) | :anchor(at, _, _) | :source(at, _) => name == at
     :conductor(a, b, _) | :resistor(a, b, _) | :pump(a, b, _) | :battery(a, b, _, _) =>
       name == a or name == b
     :formula(_, _, weights) => any weight in weights { weight.0 == name }
+    :gauged(_, _) => false
   }
 }
 
 pub spec fn Part.is_valid(self) -> Bool {
-  match self {
+  if self is :gauged(_, part) and not part.can_be_gauged() { return false }
+  match @ungauged() {
     :conductor(_, _, conductance) | :anchor(_, conductance, _) => conductance.number().sign() >= 0
     :resistor(_, _, resistance) | :battery(_, _, _, resistance) => resistance.number().sign() > 0
-    :terminal(_) | :source(_, _) | :pump(_, _, _) | :formula(_, _, _) => true
+    :terminal(_) | :source(_, _) | :pump(_, _, _) | :formula(_, _, _) | :gauged(_, _) => true
   }
 }
 
@@ -26,8 +38,8 @@ pub spec fn Part.is_plain(self) -> Bool {
 
 // What a part carries away from each of its ends, at these levels.
 pub spec fn Part.carried(self, levels: Amounts) -> Amounts {
-  match self {
-    :terminal(_) | :formula(_, _, _) => :nothing
+  match @ungauged() {
+    :terminal(_) | :formula(_, _, _) | :gauged(_, _) => :nothing
     :conductor(a, b, conductance) =>
       between(a, b, conductance.number().times(levels.at(a).minus(levels.at(b))))
     :resistor(a, b, resistance) =>
@@ -55,14 +67,14 @@ pub spec fn carried_by(parts: [Part], levels: Amounts) -> Amounts {
 // What the sources feed in, all together.
 pub spec fn supplied_by(parts: [Part]) -> Number {
   last = parts.last() else return zero()
-  supplied = if last is :source(_, flow) { flow.number() } else { zero() }
+  supplied = if last.ungauged() is :source(_, flow) { flow.number() } else { zero() }
   supplied_by(parts[..parts.size - 1]).plus(supplied)
 }
 
 // What leaves through the anchors at these levels, all together.
 pub spec fn lost_by(parts: [Part], levels: Amounts) -> Number {
   last = parts.last() else return zero()
-  lost = if last is :anchor(at, conductance, level) {
+  lost = if last.ungauged() is :anchor(at, conductance, level) {
     conductance.number().times(levels.at(at).minus(level.number()))
   } else {
     zero()
@@ -77,10 +89,10 @@ internal proof fn parts_balance(parts: [Part], levels: Amounts) {
 
   if parts.last() is some(last) {
     before = parts[..parts.size - 1]
-    supplied = if last is :source(_, flow) { flow.number() } else { zero() }
+    supplied = if last.ungauged() is :source(_, flow) { flow.number() } else { zero() }
     parts_balance(before, levels)
     prove last.carried(levels).total().plus(supplied)
-      == if last is :anchor(at, conductance, level) {
+      == if last.ungauged() is :anchor(at, conductance, level) {
         conductance.number().times(levels.at(at).minus(level.number()))
       } else {
         zero()

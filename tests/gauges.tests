@@ -177,3 +177,76 @@ test "gauges that read the same are equal, however they were put on" {
 test "two formulas can't share a name, even if they read the same" {
   expect Network.of([formula("g", 1, []), formula("g", 1, [])]) fails :gauge_name_taken("g")
 }
+
+test "a house's gauges tell what each piece takes, once no terminal is left" {
+  fittings = Network.of([
+    :gauged("window", :conductor("inside", "outside", Fraction(12))),
+    :source("inside", Fraction(500)),
+  ])
+
+  house = wall().add_intake_gauge("wall", "inside").join(fittings)
+  winter =
+    house.add_intake_gauge("weather", "outside").hold("outside", Fraction(-5)).hide(["inside"])
+  expect winter.terminals().is_empty()
+  expect readings(winter, []) == "dew -1, wall 200, weather -500, window 300"
+}
+
+fn supply() -> Part {
+  :gauged("supply", :battery("ground", "top", rise: Fraction(12), resistance: Fraction(1)))
+}
+
+test "a bridge's gauges read the same in either order of hiding" {
+  bridge = Network.of([
+    supply(),
+    resistor("top", "left", 1),
+    resistor("left", "ground", 2),
+    resistor("top", "right", 2),
+    resistor("right", "ground", 1),
+    :gauged("middle", resistor("left", "right", 1)),
+  ])
+
+  reduced = bridge.hide(["left"]).hide(["right"])
+  expect reduced == bridge.hide(["right"]).hide(["left"])
+  expect "{reduced}".lines().has("gauge middle = -1/7 [ground] + 1/7 [top]")
+  expect readings(each(bridge, reduced), [level("ground", 0)]) == "middle 1, supply 5"
+}
+
+test "a merge bypasses a part, and an intake gauge reads what the wire carries" {
+  parts = [supply(), :gauged("bypassed", resistor("top", "out", 2)), resistor("out", "ground", 3)]
+  network = Network.of(parts).add_intake_gauge("wire", "out")
+  expect readings(network, [level("ground", 0)]) == "bypassed 2, supply 2, wire 0"
+  expect readings(network.merge("out", into: "top"), [level("ground", 0)])
+    == "bypassed 0, supply 3, wire 3"
+}
+
+test "a source, a pump and an anchor each have their own direction" {
+  network = Network.of([
+    :gauged("a", :source("a", Fraction(5))),
+    :gauged("pump", :pump("a", "b", Fraction(2))),
+    :gauged("drain", :anchor("a", Fraction(1), Fraction(10))),
+    :anchor("b", Fraction(4), Fraction(0)),
+    formula("head", 1, [("a", 1), ("b", -1)]),
+  ])
+
+  expect readings(network, []) == "a 5, drain 3, head 27/2, pump 2"
+  expect each(network, network.remove_all_gauges()).resistance("a", "b") == Fraction(5, 4)
+}
+
+test "a part whose ends meet still carries a flow" {
+  network = Network.of([
+    :gauged("battery", :battery("a", "a", rise: Fraction(6), resistance: Fraction(2))),
+    :gauged("pump", :pump("a", "a", Fraction(4))),
+    :gauged("resistor", resistor("a", "a", 1)),
+  ])
+
+  expect readings(network, [level("a", 9)]) == "battery 3, pump 4, resistor 0"
+}
+
+test "a part's gauge needs a valid part with a flow, and a name of its own" {
+  part = each(Part.terminal("a"), formula("f", 0, []), supply())
+  expect Network.of([:gauged("g", part)]) fails :cannot_be_gauged(refused) and refused == part
+  expect Network.of([:gauged("g", resistor("a", "b", 0))]) fails :resistance_not_positive(refused)
+    and refused == resistor("a", "b", 0)
+  expect Network.of([supply(), supply()]) fails :gauge_name_taken("supply")
+  expect Network.of([formula("supply", 0, []), supply()]) fails :gauge_name_taken("supply")
+}

@@ -14,6 +14,7 @@ pub fn names_in(parts: [Part]) -> List<Text> {
         names.add(b)
       }
       :formula(_, _, weights) => for (name, _) in weights { names.add(name) }
+      :gauged(_, inner) => names.extend(names_in([inner]))
     }
   }
 
@@ -25,6 +26,7 @@ fn path_in(part: Part) -> (Text, Text)? {
   match part {
     :conductor(a, b, conductance) if not conductance.is_zero() => (a, b)
     :resistor(a, b, _) | :battery(a, b, _, _) => (a, b)
+    :gauged(_, inner) => path_in(inner)
     else => none
   }
 }
@@ -41,8 +43,16 @@ pub fn reached_from(parts: [Part], starts: [Text]) -> List<Text> {
   reached.keys().sorted()
 }
 
+pub fn ungauged(part: Part) -> Part {
+  if part is :gauged(_, inner) { inner } else { part }
+}
+
 pub fn anchored_names(parts: [Part]) -> List<Text> {
-  parts.filter_map(part => if part is :anchor(at, g, _) and not g.is_zero() { at } else { none })
+  parts.filter_map(part => if ungauged(part) is :anchor(at, g, _) and not g.is_zero() {
+    at
+  } else {
+    none
+  })
 }
 
 // Returns the sections that have no path to an anchor, or to a name whose level is held.
@@ -75,6 +85,7 @@ fn carried_by(part: Part, levels: Map<Text, Fraction>) -> List<(Text, Fraction)>
     :pump(from, to, flow) => between(from, to, flow)
     :battery(minus, plus, rise, resistance) =>
       between(plus, minus, through(resistance, drop(levels, plus, minus).sub(rise)))
+    :gauged(_, inner) => carried_by(inner, levels)
   }
 }
 
@@ -105,5 +116,6 @@ pub fn renamed(part: Part, new_name: fn(Text) -> Text) -> Part {
       :battery(new_name(minus), new_name(plus), rise, resistance)
     :formula(gauge, constant, weights) =>
       :formula(gauge, constant, weights.map(((name, weight)) => (new_name(name), weight)))
+    :gauged(gauge, inner) => :gauged(gauge, renamed(inner, new_name))
   }
 }

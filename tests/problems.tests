@@ -17,4 +17,6 @@ test "a message about a part shows the part" {
     == `a conductance can't be negative, in conductor("a", "b", -1/2)`
   expect message(:resistance_not_positive(:resistor("a", "b", Fraction(0))))
     == `a resistance has to be above zero, in resistor("a", "b", 0)`
+  expect message(:cannot_be_gauged(:terminal("a")))
+    == `there's no flow of its own for a gauge to read, in terminal("a")`
 }
