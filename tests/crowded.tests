@@ -55,3 +55,39 @@ test "a crowded network is reduced as it is one junction at a time" (
   expect names.all(name => flows[name].is_zero())
   expect reduced.solve(conditions).flows == Map.of(kept, name => (name, flows[name]))
 }
+
+test "a crowded network's gauges read the same, however its junctions are hidden" (
+  count: Count,
+  chance: Percent,
+  gauged: Percent,
+  seed: u64,
+) {
+  var rng = random.new(seed)
+  plain = mesh(count, chance, edit rng) + [:anchor("n0", Fraction(1), Fraction(2))]
+  var parts = model.with_gauges(plain), names = model.names_in(plain)
+  for at, part in plain {
+    if rng.below(100) >= gauged { parts[at] = part }
+  }
+
+  parts.push(:formula("all", Fraction(1), names.map(name => (name, Fraction(rng.below(3))))))
+  rng.shuffle(edit names)
+  var kept = names.split_off(rng.below(count + 1))
+
+  // A section that would be lost keeps one terminal.
+  kept.extend(model.floating_sections(parts, held: kept).map(section => section[0]))
+  names.retain(name => not kept.has(name))
+
+  whole = Network.of(parts)
+  reduced = whole.keep(kept)
+  var stepwise = copy whole
+  for name in names { stepwise = stepwise.hide([name]) }
+  expect stepwise == reduced and Network.of(reduced.parts()) == reduced
+  expect reduced.remove_all_gauges() == Network.of(plain).keep(kept)
+
+  conditions: List<Condition> = kept.map(name => :level(name, Fraction(rng.below(10))))
+  levels = Network.of(plain).solve(conditions).levels
+  probes = parts.filter_map(model.probe_in)
+  expected = Map.of(probes, ((gauge, probe)) => (gauge, probe.reading(levels)))
+  expect reduced.solve(conditions).readings == expected
+  expect whole.solve(conditions).readings == expected
+}

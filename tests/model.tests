@@ -119,3 +119,67 @@ pub fn renamed(part: Part, new_name: fn(Text) -> Text) -> Part {
     :gauged(gauge, inner) => :gauged(gauge, renamed(inner, new_name))
   }
 }
+
+// What a gauge is attached to, in a network that has nothing hidden.
+pub type Probe =
+  | level(Text)
+  | part(Part)
+  // The parts that met at a terminal when the gauge was put on, and which end of each was there.
+  | intake(List<(Part, Int)>)
+  | formula(Fraction, List<(Text, Fraction)>)
+
+pub fn probe_in(part: Part) -> (Text, Probe)? {
+  match part {
+    :gauged(gauge, inner) => (gauge, :part(inner))
+    :formula(gauge, constant, weights) => (gauge, :formula(constant, weights))
+    else => none
+  }
+}
+
+pub fn intake_at(parts: [Part], at: Text) -> Probe {
+  any_levels = Map.of(names_in(parts), name => (name, Fraction(0)))
+  var ends = List<(Part, Int)>()
+  for part in parts {
+    for end, (name, _) in carried_by(part, any_levels) {
+      if name == at { ends.push((part, end)) }
+    }
+  }
+
+  :intake(ends)
+}
+
+pub fn Probe.reading(self, levels: Map<Text, Fraction>) -> Fraction {
+  match self {
+    :level(at) => levels[at]
+    :part(:source(_, flow)) => flow
+    :part(:battery(minus, plus, rise, resistance)) =>
+      through(resistance, rise.sub(drop(levels, plus, minus)))
+    :part(part) => carried_by(part, levels)[0].1
+    :intake(ends) => sum(ends.map(((part, end)) => carried_by(part, levels)[end].1))
+    :formula(constant, weights) =>
+      constant.add(sum(weights.map(((name, weight)) => weight.mul(levels[name]))))
+  }
+}
+
+fn sum(amounts: [Fraction]) -> Fraction {
+  var total = Fraction(0)
+  for amount in amounts { total = total.add(amount) }
+  total
+}
+
+pub fn Probe.renamed(self, new_name: fn(Text) -> Text) -> Probe {
+  match self {
+    :level(at) => :level(new_name(at))
+    :part(part) => :part(renamed(part, new_name))
+    :intake(ends) => :intake(ends.map(((part, end)) => (renamed(part, new_name), end)))
+    :formula(constant, weights) =>
+      :formula(constant, weights.map(((name, weight)) => (new_name(name), weight)))
+  }
+}
+
+// Gives each part that has a flow a gauge, which is named after its place in the list.
+pub fn with_gauges(parts: [Part]) -> List<Part> {
+  List.filled_by(parts.size, at => {
+    if parts[at] is :terminal(_) { parts[at] } else { :gauged("part {at}", parts[at]) }
+  })
+}

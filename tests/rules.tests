@@ -109,3 +109,32 @@ test "every call leaves the table symmetric" (sketches: List<Sketch>, names: Lis
     for i, row in table { expect row == table.map(other => other[i]) }
   }
 }
+
+test "gauges change no level, flow, resistance or floating section" (
+  sketches: List<Sketch>,
+  settings: List<Setting>,
+  names: List<Name>,
+) {
+  plain = network_of(sketches)
+  ends = terminals_among(plain, names)
+  across: Part = :formula("across", Fraction(1), ends.map(name => (name, Fraction(1))))
+  var gauged = Network.of(model.with_gauges(parts_of(sketches)) + [across])
+  for name in ends {
+    gauged = gauged.add_level_gauge(name, name).add_intake_gauge("into {name}", name)
+  }
+
+  expect gauged.floating() == plain.floating()
+  for a in ends {
+    expect gauged.resistance_to_anchors(a) == plain.resistance_to_anchors(a)
+    for b in ends { expect gauged.resistance(a, b) == plain.resistance(a, b) }
+  }
+
+  conditions = conditions_for(plain.terminals(), settings)
+  expected = plain.solve(conditions) catch refusal {
+    expect gauged.solve(conditions) fails problem and problem == refusal
+    return
+  }
+
+  solution = gauged.solve(conditions)
+  expect (solution.levels, solution.flows) == (expected.levels, expected.flows)
+}
