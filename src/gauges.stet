@@ -12,6 +12,9 @@ type Readers = Map<Text, Set<Text>>
 
 pub fn Gauges.empty() -> Gauges { Gauges { rows: Map(), readers: Map() } }
 
+// Returns how many gauges depend on the level at a terminal.
+pub fn Gauges.reader_count(self, terminal: Str) -> Size { @readers.get(terminal)?.size else 0 }
+
 // The name has to be a new one.
 pub fn Gauges.add(edit self, name: Str, take row: Linear) {
   for terminal, _ in row.terms { add_reader(edit @readers, terminal, name) }

@@ -1,4 +1,5 @@
-// Putting gauges on a network, and taking them off. No flow depends on a gauge.
+// Putting gauges on a network, taking them off, and keeping them true when junctions are hidden. No
+// flow depends on a gauge.
 
 part of networks
 
@@ -51,4 +52,35 @@ fn add_gauge(edit gauges: Gauges, name: Str, take row: Linear) fails Problem {
 // Adds another network's gauges. They're taken in order, so that a failure names the first clash.
 fn add_gauges(edit gauges: Gauges, others: Gauges) fails Problem {
   for name in others.rows.keys().sorted() { add_gauge(edit gauges, name, others.rows[name]) }
+}
+
+// This was found by timing.
+const work_per_reader = 8
+
+// Rewrites the gauges so that they depend on none of the junctions that these steps eliminated.
+//
+// Each gauge could follow the steps as the flows did, which keeps the numbers short. But gauges
+// gather at the last junctions, where they would all repeat the same work. So a step waits until
+// the end if its work is out of proportion to the gauges that read its junction at first. That
+// level is then worked out once, in terms of the terminals that are kept.
+fn hide_from_gauges(edit gauges: Gauges, steps: [Step]) {
+  budgets = steps.map(step => work_per_reader * (gauges.reader_count(step.name) + 1))
+  var waiting = List<Step>(), awaited = Set<Text>()
+  for at, step in steps {
+    work = gauges.reader_count(step.name) * step.level.terms.size
+    if awaited.has(step.name) or work > budgets[at] {
+      awaited.extend(step.level.terms.keys())
+      waiting.push(step)
+    } else {
+      gauges.substitute(step.name, step.level)
+    }
+  }
+
+  // Each level depends only on those that were eliminated after it.
+  var known = Map<Text, Linear>()
+  for step in reverse waiting {
+    level = step.level.with_levels(known)
+    gauges.substitute(step.name, level)
+    known[step.name] = level
+  }
 }

@@ -32,7 +32,7 @@ pub fn Network.hide(take self, names: [Text]) -> Network fails Problem {
   @check_not_floating(names)
   var gauges = replace(edit @gauges, Gauges.empty())
   steps = @eliminate_all(names, keeps_steps: not gauges.rows.is_empty())
-  for step in steps { gauges.substitute(step.name, step.level) }
+  hide_from_gauges(edit gauges, steps)
   @gauges = gauges
   self
 }

@@ -246,6 +246,16 @@ pub fn Linear.substitute(edit self, name: Str, level: Linear) {
   if @terms.swap_remove(name) is some(coefficient) { @add_multiple(coefficient, level) }
 }
 
+// Returns this quantity with each level that's known written in its place.
+pub fn Linear.with_levels(self, known: Map<Text, Linear>) -> Linear {
+  var written = copy self
+  for name, _ in @terms {
+    if known.get(name) is some(level) { written.substitute(name, level) }
+  }
+
+  written
+}
+
 pub fn Linear.shrink_to_fit(edit self) {
   claim @is_same_as(old self)
 

@@ -66,10 +66,25 @@ fn check_grid(side: Size) {
   check("a grid of {side} by {side}", balances)
 }
 
+fn with_gauges(parts: [Part]) -> List<Part> {
+  List.filled_by(parts.size, i => :gauged("pipe {i}", parts[i]))
+}
+
+fn check_gauged_chain(length: Size, keeps_ends: Bool) {
+  start = Clock.monotonic()
+  var chain = Network.of(with_gauges(List.filled_by(length, i => resistor("{i}", "{i + 1}"))))
+  if keeps_ends { chain = chain.keep(["0", "{length}"]) }
+  readings = chain.solve([:level("0", Fraction(length)), :level("{length}", Fraction(0))]).readings
+  what = "a {if keeps_ends { "reduced" } else { "whole" }} chain of {length} gauges"
+  check(what, readings.size == length and readings.all((_, reading) => reading == Fraction(1)))
+  check("{what}, in under 10 seconds", Clock.monotonic() - start < 10s)
+}
+
 fn main() {
   check_chain(100_000)
   check_wheel(20_000)
   for size in [30, 60, 120] { check_clique(size) }
   check_ladder(20_000)
   check_grid(20)
+  for keeps_ends in [false, true] { check_gauged_chain(20_000, keeps_ends) }
 }

@@ -4,6 +4,7 @@ import networks { Fraction, Network, Part }
 import random
 import runtime
 import sim
+import ./model
 
 fn steps_so_far() -> Int {
   runtime.read(:test_steps) else panic("a test counts its steps")
@@ -186,4 +187,68 @@ test "a resistance of zero or none takes no more than a few searches of the netw
   if answer is none or answer == Fraction(0) {
     expect work <= 5 * work_of(() => { _ = network.floating() })
   }
+}
+
+fn work_of_keeping(parts: [Part], kept: [Text]) -> Int {
+  network = Network.of(parts)
+  work_of(() => { _ = network.keep(kept) })
+}
+
+fn even_plate(rows: Size, cuts: Size) -> List<Part> {
+  var parts = List<Part>()
+  for cut in 0..cuts {
+    for row in 0..rows {
+      parts.push(:resistor(point(cut, row), point(cut + 1, row), Fraction(1)))
+      if row > 0 {
+        parts.push(:resistor(point(cut, row - 1), point(cut, row), Fraction(1)))
+      }
+    }
+  }
+
+  parts
+}
+
+test "a gauge on every pipe adds little to the work of reducing a chain or a plate" {
+  (rows, cuts) = each((1, 2000), (14, 14))
+  parts = even_plate(rows, cuts)
+  ends = [point(0, 0), point(cuts, rows - 1)]
+  expect work_of_keeping(model.with_gauges(parts), ends) <= 5 * work_of_keeping(parts, ends)
+}
+
+test "a formula over a whole fin takes about as much work again as the fin does" {
+  var rng = random.new(1)
+  parts = List.filled_by(120, cut => segment(cut, 1, :anchor, edit rng)).flat_map(parts => parts)
+  weights = model.names_in(parts).map(name => (name, Fraction(1)))
+  formulas = List.filled_by(each(1, 12), at => Part.formula("{at}", Fraction(0), weights))
+  expect work_of_keeping(parts + formulas, [point(0, 0)])
+    <= (2 * formulas.size + 1) * work_of_keeping(parts, [point(0, 0)])
+}
+
+// Each call that changes just one place in a network.
+type SmallChange = hide | hold | merge | join | add_gauge | rename_gauge | remove_gauge
+
+fn work_of_changes_along_chain(length: Size, change: SmallChange) -> Int {
+  parts = even_plate(1, length)
+  weights = model.names_in(parts).map(name => (name, Fraction(1)))
+  var chain = Network.of(model.with_gauges(parts) + [:formula("sum", Fraction(0), weights)])
+  before = steps_so_far()
+  for cut in 1..length by 2 {
+    at = point(cut, 0)
+    chain = match change {
+      :hide => chain.hide([at])
+      :hold => chain.hold(at, Fraction(1))
+      :merge => chain.merge(at, into: point(cut + 1, 0))
+      :join => chain.join(Network.of([:gauged(at, :source(at, Fraction(1)))]))
+      :add_gauge => chain.add_intake_gauge(at, at)
+      :rename_gauge => chain.rename_gauges([("part {cut}", at)])
+      :remove_gauge => chain.remove_gauges(["part {cut}"])
+    }
+  }
+
+  steps_so_far() - before
+}
+
+test "a small change doesn't visit the gauges that it leaves alone" {
+  change = each(SmallChange.all)
+  expect work_of_changes_along_chain(1000, change) <= 12 * work_of_changes_along_chain(100, change)
 }
