@@ -15,6 +15,7 @@ import ./src/gauges { Gauges }
 import ./src/linear { Linear }
 import ./src/number as numbers { one, zero }
 import ./src/ratio as ratios
+import ./src/room { is_power_of_three }
 
 pub type Fraction = fraction.Fraction
 

@@ -53,8 +53,7 @@ fn remove_terminal(edit flows: Flows, name: Str, level: Linear) -> Linear {
   flow
 }
 
-// A map keeps the room of the entries that it loses, so a network would stay as large as it ever
-// was. Freeing that room costs up to as much as a copy, so it's only done at powers of three.
+// Without this, a network would stay as large as it ever was.
 fn shrink_to_fit(edit flows: Flows) {
   spec was = old flows
 
@@ -66,15 +65,4 @@ fn shrink_to_fit(edit flows: Flows) {
 
     flow.shrink_to_fit()
   }
-}
-
-fn is_power_of_three(size: Size) -> Bool {
-  var rest = size
-  while rest > 1 and rest % 3 == 0 {
-    decreases rest
-
-    rest /= 3
-  }
-
-  rest == 1
 }

@@ -1,6 +1,7 @@
 // The gauges of a network: for each one, how its reading depends on the levels at the terminals.
 
 import ./linear { Linear }
+import ./room { has_passed_power_of_three, is_power_of_three }
 
 // `readers` has the gauges that depend on each terminal, so that removing a terminal only visits
 // those. It has nothing else, and no empty set, so `==` compares just the rows.
@@ -25,15 +26,18 @@ pub fn Gauges.add(edit self, name: Str, take row: Linear) {
 pub fn Gauges.remove(edit self, name: Str) -> Linear? {
   row = try @rows.swap_remove(name)
   for terminal, _ in row.terms { remove_reader(edit @readers, terminal, name) }
+  if is_power_of_three(@rows.size) { @rows.shrink_to_fit() }
   row
 }
 
 // Writes `level` in place of the level at a terminal, in every row.
 pub fn Gauges.substitute(edit self, terminal: Str, level: Linear) {
-  names = @readers.swap_remove(terminal) else return
+  names = remove_readers(edit @readers, terminal) else return
   for name in names {
     edit row = @rows[name]
+    size = row.terms.size
     row.substitute(terminal, level)
+    if has_passed_power_of_three(size, row.terms.size) { row.shrink_to_fit() }
     for other, _ in level.terms {
       if row.terms.has(other) {
         add_reader(edit @readers, other, name)
@@ -50,8 +54,15 @@ fn add_reader(edit readers: Readers, terminal: Str, name: Str) {
 
 fn remove_reader(edit readers: Readers, terminal: Str, name: Str) {
   edit names = readers.get(terminal) else return
-  names.swap_remove(name)
-  if names.is_empty() { readers.swap_remove(terminal) }
+  if not names.swap_remove(name) { return }
+  if is_power_of_three(names.size) { names.shrink_to_fit() }
+  if names.is_empty() { _ = remove_readers(edit readers, terminal) }
+}
+
+fn remove_readers(edit readers: Readers, terminal: Str) -> Set<Text>? {
+  names = try readers.swap_remove(terminal)
+  if is_power_of_three(readers.size) { readers.shrink_to_fit() }
+  names
 }
 
 // `new_names` has to have a different name for each terminal that a row depends on.

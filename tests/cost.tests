@@ -138,11 +138,13 @@ test "a network is as small as its table, however its terminals were removed" (
   removal: Removal,
   kept: Few,
   removed: Spokes,
+  has_gauge: Bool,
 ) {
   spokes = List.filled_by(kept + removed, at => "{at}")
   var network =
     Network.of(spokes.map(spoke => Part.resistor("hub", spoke, Fraction(1))) + [:terminal("hub")])
 
+  if has_gauge { network = network.add_intake_gauge("all", at: "hub") }
   match removal {
     :keep => network = network.keep(spokes[..kept] + ["hub"])
     :hide_in_turn => for spoke in spokes[kept..] { network = network.hide([spoke]) }
@@ -151,6 +153,19 @@ test "a network is as small as its table, however its terminals were removed" (
   }
 
   expect_no_larger_than_new(network)
+}
+
+test "a network keeps no room for the gauges that it has lost" (kept: Few, removed: Spokes) {
+  pipes = List.filled(kept + removed, Part.resistor("a", "b", Fraction(1)))
+  gauged = Network.of(model.with_gauges(pipes))
+  expect_no_larger_than_new(gauged.remove_gauges(gauged.gauge_names()[kept..]))
+}
+
+// An intake gauge reads nothing once its terminal is hidden, so its whole row goes at once.
+test "a gauge keeps no room for weights that cancel" {
+  star = Network.of(List.filled_by(40, at => Part.resistor("hub", "{at}", Fraction(1))))
+  grounded = star.hold("0", Fraction(0))
+  expect_no_larger_than_new(grounded.add_intake_gauge("in", at: "hub").hide(["hub"]).keep([]))
 }
 
 fn plate(side: Size, edit rng: random.Rng) -> List<Part> {
