@@ -2,7 +2,8 @@
 
 import networks { Fraction, Network, Part }
 
-// Three layers, one after the other. Only the wall's two faces remain as terminals.
+// Three layers, one after the other. Only the wall's two faces remain as terminals, but a gauge
+// still tells how cold it gets behind the insulation.
 fn wall() -> Network {
   layers = Network.of([
     :resistor("inside", "behind plaster", Fraction(1, 200)),
@@ -10,13 +11,14 @@ fn wall() -> Network {
     :resistor("behind wool", "outside", Fraction(1, 50)),
   ])
 
-  layers.keep(["inside", "outside"])
+  layers.add_level_gauge("behind the wool", at: "behind wool").keep(["inside", "outside"])
 }
 
 // A wall and a window, side by side.
 fn room(name: Text) -> Network {
   window = Network.of([:conductor("inside", "outside", Fraction(12))])
-  wall().join(window).rename([("inside", name)])
+  named = wall().rename_gauges([("behind the wool", "behind the {name}'s wool")])
+  named.join(window).rename([("inside", name)])
 }
 
 fn cabin() -> Network {
@@ -38,8 +40,9 @@ fn main() {
   winter = cabin().solve([:level("outside", Fraction(-5))])
   for name, level in winter.levels { Console.print("  {name}: {level.to_fixed(1)} °C") }
   Console.print("{winter.flows["outside"].neg()} watts leave for the outside.")
+  for gauge, level in winter.readings { Console.print("It's {level.to_fixed(1)} °C {gauge}.") }
 
-  bedroom = cabin().hold("outside", Fraction(-5)).keep(["bedroom"])
+  bedroom = cabin().remove_all_gauges().hold("outside", Fraction(-5)).keep(["bedroom"])
   Console.print("Seen from the bedroom, all of it is: {bedroom}")
   for part in bedroom.parts() { Console.print("As a part, that's {part}") }
 }

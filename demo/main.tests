@@ -11,6 +11,8 @@ test "the demo heats the cabin" {
     "  kitchen: 23.6 °C",
     "  outside: -5.0 °C",
     "1000 watts leave for the outside.",
+    "It's -1.6 °C behind the bedroom's wool.",
+    "It's -0.4 °C behind the kitchen's wool.",
     "Seen from the bedroom, all of it is: flow at bedroom = 35 [bedroom] - 575",
     "As a part, that's anchor(\"bedroom\", 35, 115/7)",
   ]
