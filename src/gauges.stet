@@ -1,58 +1,193 @@
 // The gauges of a network: for each one, how its reading depends on the levels at the terminals.
 
+import ./amounts { Amounts }
 import ./linear { Linear }
+import ./number { Number, zero }
 import ./room { has_passed_power_of_three, is_power_of_three }
 
 // `readers` has the gauges that depend on each terminal, so that removing a terminal only visits
 // those. It has nothing else, and no empty set, so `==` compares just the rows.
 pub type Gauges { pub readonly rows: Map<Text, Linear>, readers: Readers }
+  claim every terminal: Text, name: Text {
+    is_reader(@readers, terminal, name) == (@weight(name, terminal) != zero())
+  }
+  claim has_no_empty_set(@readers)
 
 Gauges is Equal
 
 type Readers = Map<Text, Set<Text>>
 
-pub fn Gauges.empty() -> Gauges { Gauges { rows: Map(), readers: Map() } }
+// How a gauge depends on the level at `column`, or its constant if the column is none.
+pub spec fn Gauges.weight(self, name: Text, column: Text?) -> Number {
+  if @rows.get(name) is some(row) { row.entry(column) } else { zero() }
+}
+
+pub spec fn Gauges.reading(self, name: Text, levels: Amounts) -> Number {
+  if @rows.get(name) is some(row) { row.at(levels) } else { zero() }
+}
+
+// Whether no gauge depends on the level at a terminal.
+pub spec fn Gauges.ignore(self, terminal: Text) -> Bool {
+  every name: Text { @weight(name, terminal) == zero() }
+}
+
+spec fn is_reader(readers: Readers, terminal: Text, name: Text) -> Bool {
+  readers.get(terminal) is some(names) and names.has(name)
+}
+
+spec fn has_no_empty_set(readers: Readers) -> Bool {
+  every terminal: Text { not readers.has(terminal) or readers[terminal].size > 0 }
+}
+
+pub fn Gauges.empty() -> Gauges {
+  claim result.rows.is_empty()
+
+  Gauges { rows: Map(), readers: Map() }
+}
 
 // Returns how many gauges depend on the level at a terminal.
 pub fn Gauges.reader_count(self, terminal: Str) -> Size { @readers.get(terminal)?.size else 0 }
 
-// The name has to be a new one.
 pub fn Gauges.add(edit self, name: Str, take row: Linear) {
-  for terminal, _ in row.terms { add_reader(edit @readers, terminal, name) }
+  spec was = old self
+
+  proved require not @rows.has(name)
+
+  claim identical(@rows.get(name), some(old row))
+  claim every other: Text {
+    other == name or identical(@rows.get(other), was.rows.get(other))
+  }
+
+  for terminal, _ in row.terms {
+    invariant has_no_empty_set(@readers)
+    invariant every t: Text, g: Text {
+      is_reader(@readers, t, g)
+        == (is_reader(was.readers, t, g) or (g == name and row.terms.has(t) and not _rest.has(t)))
+    }
+
+    add_reader(edit @readers, terminal, name)
+  }
+
   @rows[name] = row
 }
 
 // Returns the gauge's row, or none if there's no such gauge.
 pub fn Gauges.remove(edit self, name: Str) -> Linear? {
+  spec was = old self
+
+  claim identical(result, was.rows.get(name)) and not @rows.has(name)
+  claim every other: Text {
+    other == name or identical(@rows.get(other), was.rows.get(other))
+  }
+
   row = try @rows.swap_remove(name)
-  for terminal, _ in row.terms { remove_reader(edit @readers, terminal, name) }
+  for terminal, _ in row.terms {
+    invariant has_no_empty_set(@readers)
+    invariant every t: Text, g: Text {
+      is_reader(@readers, t, g) == (is_reader(was.readers, t, g) and (g != name or _rest.has(t)))
+    }
+
+    remove_reader(edit @readers, terminal, name)
+  }
+
   if is_power_of_three(@rows.size) { @rows.shrink_to_fit() }
   row
 }
 
 // Writes `level` in place of the level at a terminal, in every row.
 pub fn Gauges.substitute(edit self, terminal: Str, level: Linear) {
+  spec was = old self
+
+  claim every name: Text { @rows.has(name) == was.rows.has(name) }
+  claim every other: Text {
+    if (other == terminal or was.ignore(other)) and level.entry(other) == zero() { @ignore(other) }
+  }
+
+  claim every name: Text, levels: Amounts {
+    if level.at(levels) == levels.at(terminal) {
+      @reading(name, levels) == was.reading(name, levels)
+    }
+  } by {
+    if @rows.has(name) {
+      linear.substitution_laws(@rows[name], was.rows[name], terminal, level)
+    }
+  }
+
   names = remove_readers(edit @readers, terminal) else return
   for name in names {
-    edit row = @rows[name]
-    size = row.terms.size
-    row.substitute(terminal, level)
-    if has_passed_power_of_three(size, row.terms.size) { row.shrink_to_fit() }
-    for other, _ in level.terms {
-      if row.terms.has(other) {
-        add_reader(edit @readers, other, name)
+    invariant has_no_empty_set(@readers)
+    invariant every g: Text { @rows.has(g) == was.rows.has(g) }
+    invariant every g: Text {
+      if names.has(g) and not _rest.has(g) {
+        @rows.has(g) and @rows[g].is_substituted(was.rows[g], terminal, level)
       } else {
-        remove_reader(edit @readers, other, name)
+        identical(@rows.get(g), was.rows.get(g))
       }
+    }
+
+    invariant every t: Text, g: Text {
+      is_reader(@readers, t, g)
+        == (@rows.get(g) is some(row) and row.terms.has(t) and not (t == terminal and _rest.has(g)))
+    }
+
+    substitute_in_row(edit @rows[name], edit @readers, name, terminal, level)
+  }
+}
+
+// `readers` no longer has this gauge for that terminal.
+fn substitute_in_row(
+  edit row: Linear,
+  edit readers: Readers,
+  name: Str,
+  terminal: Str,
+  level: Linear,
+) {
+  spec was = old readers
+
+  proved require has_no_empty_set(readers)
+  proved require every t: Text {
+    is_reader(readers, t, name) == (t != terminal and row.terms.has(t))
+  }
+
+  claim row.is_substituted(old row, terminal, level) and has_no_empty_set(readers)
+  claim every t: Text, g: Text {
+    is_reader(readers, t, g) == if g == name { row.terms.has(t) } else { is_reader(was, t, g) }
+  }
+
+  size = row.terms.size
+  row.substitute(terminal, level)
+  if has_passed_power_of_three(size, row.terms.size) { row.shrink_to_fit() }
+  prove every t: Text { row.terms.has(t) == (row.entry(t) != zero()) }
+  for other, _ in level.terms {
+    invariant has_no_empty_set(readers)
+    invariant every t: Text, g: Text {
+      is_done = g == name and level.terms.has(t) and not _rest.has(t)
+      is_reader(readers, t, g) == if is_done { row.terms.has(t) } else { is_reader(was, t, g) }
+    }
+
+    if row.terms.has(other) {
+      add_reader(edit readers, other, name)
+    } else {
+      remove_reader(edit readers, other, name)
     }
   }
 }
 
 fn add_reader(edit readers: Readers, terminal: Str, name: Str) {
+  claim if has_no_empty_set(old readers) { has_no_empty_set(readers) }
+  claim every t: Text, g: Text {
+    is_reader(readers, t, g) == (is_reader(old readers, t, g) or (t == terminal and g == name))
+  }
+
   readers.get_or_insert(terminal, Set()).add(name)
 }
 
 fn remove_reader(edit readers: Readers, terminal: Str, name: Str) {
+  claim if has_no_empty_set(old readers) { has_no_empty_set(readers) }
+  claim every t: Text, g: Text {
+    is_reader(readers, t, g) == (is_reader(old readers, t, g) and (t != terminal or g != name))
+  }
+
   edit names = readers.get(terminal) else return
   if not names.swap_remove(name) { return }
   if is_power_of_three(names.size) { names.shrink_to_fit() }
@@ -60,6 +195,11 @@ fn remove_reader(edit readers: Readers, terminal: Str, name: Str) {
 }
 
 fn remove_readers(edit readers: Readers, terminal: Str) -> Set<Text>? {
+  claim identical(result, (old readers).get(terminal)) and not readers.has(terminal)
+  claim every t: Text {
+    t == terminal or identical(readers.get(t), (old readers).get(t))
+  }
+
   names = try readers.swap_remove(terminal)
   if is_power_of_three(readers.size) { readers.shrink_to_fit() }
   names
@@ -71,7 +211,24 @@ pub fn Gauges.with_terminals_renamed(
   new_names: Map<Text, Text>,
   old_names: ProofOnly<Map<Text, Text>>,
 ) -> Gauges {
+  claim every name: Text { result.rows.has(name) == @rows.has(name) }
+  claim every name: Text {
+    if @rows.get(name) is some(row) and row.can_be_renamed(new_names, old_names) {
+      result.rows[name].is_renamed(row, old_names)
+    }
+  }
+
   var renamed = Gauges.empty()
-  for name, row in @rows { renamed.add(name, row.renamed(new_names, old_names)) }
+  for name, row in @rows {
+    invariant every g: Text { renamed.rows.has(g) == (@rows.has(g) and not _rest.has(g)) }
+    invariant every g: Text {
+      if renamed.rows.has(g) and @rows[g].can_be_renamed(new_names, old_names) {
+        renamed.rows[g].is_renamed(@rows[g], old_names)
+      }
+    }
+
+    renamed.add(name, row.renamed(new_names, old_names))
+  }
+
   renamed
 }

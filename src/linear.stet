@@ -76,6 +76,18 @@ pub spec fn Linear.is_substituted(self, was: Linear, name: Text, level: Linear) 
   }
 }
 
+// Whether none of these quantities depends on the level at `name`.
+pub spec fn are_free_of(known: Map<Text, Linear>, name: Text) -> Bool {
+  every other: Text { not known.has(other) or known[other].entry(name) == zero() }
+}
+
+// Whether each quantity comes to the level at its own name.
+pub spec fn are_right(known: Map<Text, Linear>, levels: Amounts) -> Bool {
+  every name: Text {
+    not known.has(name) or known[name].at(levels) == levels.at(name)
+  }
+}
+
 // A quantity that depends on no level.
 pub fn Linear.fixed(take constant: Fraction) -> Linear {
   claim every column: Text? {
@@ -248,9 +260,31 @@ pub fn Linear.substitute(edit self, name: Str, level: Linear) {
 
 // Returns this quantity with each level that's known written in its place.
 pub fn Linear.with_levels(self, known: Map<Text, Linear>) -> Linear {
+  claim every name: Text {
+    if are_free_of(known, name) and (known.has(name) or @entry(name) == zero()) {
+      result.entry(name) == zero()
+    }
+  }
+
+  claim every levels: Amounts {
+    if are_right(known, levels) { result.at(levels) == @at(levels) }
+  }
+
   var written = copy self
   for name, _ in @terms {
-    if known.get(name) is some(level) { written.substitute(name, level) }
+    invariant every other: Text {
+      is_gone = (known.has(other) and not _rest.has(other)) or @entry(other) == zero()
+      if are_free_of(known, other) and is_gone { written.entry(other) == zero() }
+    }
+
+    invariant every levels: Amounts {
+      if are_right(known, levels) { written.at(levels) == @at(levels) }
+    }
+
+    level = known.get(name) else continue
+    spec before = written
+    written.substitute(name, level)
+    proof substitution_laws(written, before, name, level)
   }
 
   written
