@@ -7,7 +7,7 @@ pub module
 
 part src/flows, src/parts, src/floating, src/hiding, src/wiring, src/solving, src/resistance
 part src/gauging, src/meaning, src/physics
-part proofs/passive, proofs/reduction, proofs/floating, proofs/parts
+part proofs/passive, proofs/reduction, proofs/floating, proofs/parts, proofs/gauges
 
 import ./src/amounts { amounts_in }
 import ./src/fraction
@@ -33,6 +33,8 @@ pub type Label = amounts.Label
 pub type Network { flows: Flows, gauges: Gauges = Gauges.empty() }
   // Whatever calls made it, conductors, anchors and sources could have built it.
   claim is_passive(@flows)
+  // A gauge keeps nothing of what was hidden.
+  claim every name: Text { @flows.has(name) or @gauges.ignore(name) }
 
 Network is Equal
 
@@ -121,6 +123,24 @@ fn Network.check_distinct_terminals(self, names: [Text]) fails Problem {
 pub fn Network.join(take self, other: Network) -> Network fails Problem {
   spec was = old self
 
+  claim succeeds == every gauge: Text { not (was.has_gauge(gauge) and other.has_gauge(gauge)) }
+  claim if fails problem {
+    problem is :gauge_name_taken(first)
+      and was.has_gauge(first)
+      and other.has_gauge(first)
+      and every gauge: Text {
+        if was.has_gauge(gauge) and other.has_gauge(gauge) { first <= gauge }
+      }
+  }
+
+  claim if succeeds {
+    every gauge: Text, levels: Amounts {
+      owner = if was.has_gauge(gauge) { was } else { other }
+      result.has_gauge(gauge) == owner.has_gauge(gauge)
+        and result.reading(gauge, levels) == owner.reading(gauge, levels)
+    }
+  }
+
   claim if succeeds {
     every name: Text { result.has(name) == (was.has(name) or other.has(name)) }
   }
@@ -138,6 +158,7 @@ pub fn Network.join(take self, other: Network) -> Network fails Problem {
   }
 
   for name, flow in other.flows {
+    invariant identical(@gauges, was.gauges)
     invariant every row: Text {
       if _rest.has(row) or not other.has(row) {
         identical(@flows.get(row), was.flows.get(row))

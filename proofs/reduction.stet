@@ -17,7 +17,7 @@ proof fn reduces_to_itself(network: Network) { claim network.is_reduction_of(net
 
 proof fn eliminating_reduces(now: Network, was: Network, junction: Text, level: Linear) {
   require was.has(junction), level.is_solved(was.flows[junction], junction)
-  require is_removed(now.flows, was.flows, junction, level)
+  require is_removed(now.flows, was.flows, junction, level), identical(now.gauges, was.gauges)
   claim now.is_reduction_of(was)
 
   removal_laws(now.flows, was.flows, junction, level)
@@ -67,6 +67,16 @@ internal proof fn reductions_agree(a: Network, b: Network, whole: Network) {
       }
     }
   }
+
+  prove every levels: Amounts { a.reads_like(b, levels) } by {
+    prove every inner: Amounts {
+      if a.settles(whole, levels, inner) { a.reads_like(b, levels) }
+    } by {
+      prove a.reads_like(whole, inner) and b.reads_like(whole, inner)
+      gauges_read_only_terminals(a, levels, inner)
+      gauges_read_only_terminals(b, levels, inner)
+    }
+  }
 }
 
 internal proof fn table_is_behavior(a: Network, b: Network) {
@@ -78,11 +88,29 @@ internal proof fn table_is_behavior(a: Network, b: Network) {
     } by {
       if a.has(name) { linear.entries_decide(a.flows[name], b.flows[name], levels) }
     }
+
+    prove every gauge: Text, levels: Amounts {
+      a.reading(gauge, levels) == b.reading(gauge, levels)
+    } by {
+      if a.has_gauge(gauge) {
+        prove every column: Text? { a.weight(gauge, column) == b.weight(gauge, column) }
+        linear.entries_decide(a.gauges.rows[gauge], b.gauges.rows[gauge], levels)
+      }
+    }
   }
 
   if a.behaves_like(b) {
     prove every row: Text, column: Text? { a.entry(row, column) == b.entry(row, column) } by {
       if a.has(row) { linear.values_decide(a.flows[row], b.flows[row], column) }
+    }
+
+    prove every gauge: Text, column: Text? {
+      a.weight(gauge, column) == b.weight(gauge, column)
+    } by {
+      if a.has_gauge(gauge) {
+        prove every levels: Amounts { a.reading(gauge, levels) == b.reading(gauge, levels) }
+        linear.values_decide(a.gauges.rows[gauge], b.gauges.rows[gauge], column)
+      }
     }
   }
 }
@@ -92,6 +120,13 @@ internal spec fn is_join(joined: Network, a: Network, b: Network) -> Bool {
   every name: Text { joined.has(name) == (a.has(name) or b.has(name)) }
     and every name: Text, levels: Amounts {
       joined.flow_at(name, levels) == a.flow_at(name, levels).plus(b.flow_at(name, levels))
+    }
+    and every gauge: Text {
+      joined.has_gauge(gauge) == (a.has_gauge(gauge) or b.has_gauge(gauge))
+    }
+    and every gauge: Text, levels: Amounts {
+      joined.reading(gauge, levels)
+        == if a.has_gauge(gauge) { a.reading(gauge, levels) } else { b.reading(gauge, levels) }
     }
 }
 
@@ -120,6 +155,7 @@ internal proof fn joining_keeps_reduction(
   prove every inner: Amounts {
     if now.is_at_rest(was, inner) {
       every name: Text { now.flow_at(name, inner) == was.flow_at(name, inner) }
+        and now.reads_like(was, inner)
     }
   } by {
     if now.is_at_rest(was, inner) { prove reduced.is_at_rest(whole, inner) }

@@ -31,9 +31,14 @@ pub fn Network.hide(take self, names: [Text]) -> Network fails Problem {
   @check_terminals(names)
   @check_not_floating(names)
   var gauges = replace(edit @gauges, Gauges.empty())
+  spec bare = self
+  proof same_flows_float_alike(bare, was, names)
   steps = @eliminate_all(names, keeps_steps: not gauges.rows.is_empty())
+  spec reduced = self
   hide_from_gauges(edit gauges, steps)
+  prove every name: Text { @has(name) or gauges.ignore(name) }
   @gauges = gauges
+  proof gauges_keep_reduction(self, was, reduced, bare)
   self
 }
 
@@ -87,6 +92,9 @@ fn Network.eliminate_all(edit self, names: [Text], keeps_steps: Bool) -> List<St
   spec was = old self
   spec are_fixed = every name in names { not was.floats(name, names) }
 
+  proved require @gauges.rows.is_empty()
+
+  claim @gauges.rows.is_empty()
   claim before Network.eliminate(now, name) { not are_fixed or now.entry(name, name) != zero() }
   claim every name: Text { @has(name) == (was.has(name) and not names.has(name)) }
   claim @is_reduction_of(was)
@@ -94,6 +102,15 @@ fn Network.eliminate_all(edit self, names: [Text], keeps_steps: Bool) -> List<St
   claim can_be_unwound(result) and every step in result { was.has(step.name) }
   claim every levels: Amounts {
     if keeps_steps and obeys(levels, result) { @is_at_rest(was, levels) }
+  }
+
+  claim every levels: Amounts {
+    if @is_at_rest(was, levels) { obeys(levels, result) }
+  }
+
+  claim every name: Text { was.has(name) or all_ignore(result, name) }
+  claim every name: Text {
+    if keeps_steps and was.has(name) { @has(name) or has_step(result, name) }
   }
 
   junctions = Set.of(names)
@@ -120,7 +137,16 @@ fn Network.eliminate_all(edit self, names: [Text], keeps_steps: Bool) -> List<St
       }
     }
 
-    invariant @is_reduction_of(was)
+    invariant @is_reduction_of(was) and @gauges.rows.is_empty()
+    invariant every levels: Amounts {
+      if @is_at_rest(was, levels) { obeys(levels, steps) }
+    }
+
+    invariant every name: Text { was.has(name) or all_ignore(steps, name) }
+    invariant every name: Text {
+      if keeps_steps and was.has(name) { @has(name) or has_step(steps, name) }
+    }
+
     invariant every name: Text {
       if @has(name) { was.has(name) }
     }
@@ -143,6 +169,15 @@ fn Network.eliminate_all(edit self, names: [Text], keeps_steps: Bool) -> List<St
     proof if are_fixed { junction_conducts(self, was, names, next.name) }
     level = @eliminate(next.name)
     proof reductions_chain(self, before, was)
+    prove every levels: Amounts {
+      if @is_at_rest(was, levels) {
+        before.is_at_rest(was, levels) and level.at(levels) == levels.at(next.name)
+      }
+    } by {
+      prove before.is_at_rest(was, levels)
+      prove before.flow_at(next.name, levels) == was.flow_at(next.name, levels)
+    }
+
     depth = if is_dead_end(level) { next.depth } else { next.depth + 1 }
     for neighbor, _ in level.terms {
       invariant every entry in queue.items() { junctions.has(entry.name) }
@@ -207,7 +242,13 @@ fn is_dead_end(level: Linear) -> Bool {
 fn Network.eliminate(edit self, name: Str) -> Linear {
   spec was = old self
 
-  claim @is_without(name, was) and @is_reduction_of(was)
+  proved require @gauges.rows.is_empty()
+
+  claim @is_without(name, was) and @is_reduction_of(was) and @gauges.rows.is_empty()
+  claim every levels: Amounts {
+    if was.flow_at(name, levels) == zero() { result.at(levels) == levels.at(name) }
+  }
+
   claim every other: Text { @has(other) or result.entry(other) == zero() } by {
     prove was.entry(name, other) == was.entry(other, name)
   }

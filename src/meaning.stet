@@ -14,6 +14,41 @@ pub spec fn Network.flow_at(self, name: Text, levels: Amounts) -> Number {
 // zero for a name that isn't a terminal.
 pub spec fn Network.entry(self, row: Text, column: Text?) -> Number { entry(@flows, row, column) }
 
+pub spec fn Network.has_gauge(self, gauge: Text) -> Bool { @gauges.rows.has(gauge) }
+
+// What a gauge reads at these levels. It's zero for a name that isn't a gauge's.
+pub spec fn Network.reading(self, gauge: Text, levels: Amounts) -> Number {
+  @gauges.reading(gauge, levels)
+}
+
+// How a gauge depends on the level at `column`, or its constant if the column is none.
+pub spec fn Network.weight(self, gauge: Text, column: Text?) -> Number {
+  @gauges.weight(gauge, column)
+}
+
+// Whether this network's terminals and flows are just as they are in another, whatever its gauges
+// are.
+pub spec fn Network.has_flows_of(self, other: Network) -> Bool { identical(@flows, other.flows) }
+
+// Whether two networks have gauges of the same names.
+pub spec fn Network.has_gauges_of(self, other: Network) -> Bool {
+  every gauge: Text { @has_gauge(gauge) == other.has_gauge(gauge) }
+}
+
+// Whether each gauge reads what it does in another network, at these levels.
+pub spec fn Network.reads_like(self, other: Network, levels: Amounts) -> Bool {
+  every gauge: Text { @reading(gauge, levels) == other.reading(gauge, levels) }
+}
+
+// Whether this is another network with one more gauge, and no other change.
+pub spec fn Network.adds_gauge(self, name: Text, was: Network) -> Bool {
+  @has_flows_of(was)
+    and every gauge: Text { @has_gauge(gauge) == (gauge == name or was.has_gauge(gauge)) }
+    and every gauge: Text, levels: Amounts {
+      gauge == name or @reading(gauge, levels) == was.reading(gauge, levels)
+    }
+}
+
 spec fn flow_at(flows: Flows, name: Text, levels: Amounts) -> Number {
   if flows.get(name) is some(flow) { flow.at(levels) } else { zero() }
 }
@@ -40,20 +75,23 @@ spec fn is_passive(flows: Flows) -> Bool {
     and every name: Text { anchor_at(flows, name).sign() >= 0 }
 }
 
-// Whether this is another network with some junctions hidden, which its terminals can't tell.
+// Whether this is another network with some junctions hidden, which its terminals and gauges can't
+// tell.
 pub spec fn Network.is_reduction_of(self, whole: Network) -> Bool {
   opaque
   every name: Text {
     if @has(name) { whole.has(name) }
   }
+    and @has_gauges_of(whole)
     // Whatever the other levels are, the junctions have levels at which nothing enters there.
     and every levels: Amounts {
       any inner: Amounts { @settles(whole, levels, inner) }
     }
-    // At any such levels, the two networks have the same flows.
+    // At any such levels, the two networks have the same flows and readings.
     and every inner: Amounts {
       if @is_at_rest(whole, inner) {
         every name: Text { @flow_at(name, inner) == whole.flow_at(name, inner) }
+          and @reads_like(whole, inner)
       }
     }
 }
@@ -88,16 +126,22 @@ spec fn Network.entry_without(self, junction: Text, row: Text, column: Text?) ->
   @entry(row, column).plus(@entry(row, junction).times(level))
 }
 
-// Whether two networks have the same terminals, and the same number in each place of their tables.
+// Whether two networks have the same terminals and gauges, and the same number in each place of
+// their tables.
 pub spec fn Network.has_same_table(self, other: Network) -> Bool {
   every name: Text { @flows.has(name) == other.flows.has(name) }
     and every row: Text, column: Text? { @entry(row, column) == other.entry(row, column) }
+    and @has_gauges_of(other)
+    and every gauge: Text, column: Text? { @weight(gauge, column) == other.weight(gauge, column) }
 }
 
-// Whether two networks have the same terminals, and take the same flows there at any levels.
+// Whether two networks have the same terminals and gauges, with the same flows and readings at any
+// levels.
 pub spec fn Network.behaves_like(self, other: Network) -> Bool {
   every name: Text { @has(name) == other.has(name) }
     and every name: Text, levels: Amounts { @flow_at(name, levels) == other.flow_at(name, levels) }
+    and @has_gauges_of(other)
+    and every levels: Amounts { @reads_like(other, levels) }
 }
 
 // How much a terminal's flow changes when the levels move by `shift`.
@@ -144,7 +188,7 @@ spec fn Condition.name(self) -> Text {
   }
 }
 
-// Whether the solution has the flows that the network takes at its levels, and meets the
+// Whether the solution has the flows and readings that the network has at its levels, and meets the
 // conditions.
 pub spec fn Network.is_solved_by(self, solution: Solution, conditions: [Condition]) -> Bool {
   levels = amounts_in(solution.levels)
@@ -153,6 +197,10 @@ pub spec fn Network.is_solved_by(self, solution: Solution, conditions: [Conditio
     solution.levels.has(name) == @has(name) and solution.flows.has(name) == @has(name)
   }
     and every name: Text { flows.at(name) == @flow_at(name, levels) }
+    and every gauge: Text { solution.readings.has(gauge) == @has_gauge(gauge) }
+    and every gauge: Text {
+      amounts_in(solution.readings).at(gauge) == @reading(gauge, levels)
+    }
     and every condition in conditions {
       if condition is :level(at, level) { solution.levels.get(at) == level }
     }

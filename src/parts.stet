@@ -27,7 +27,8 @@ pub type Part =
 
 // Builds a network from parts, which are connected wherever they use the same name.
 pub fn Network.of(parts: [Part]) -> Network fails Problem {
-  claim succeeds == every part in parts { part.is_valid() }
+  claim succeeds == (every part in parts { part.is_valid() } and has_distinct_gauges(parts))
+  claim if succeeds { result.has_gauges_in(parts) }
   claim if succeeds {
     every name: Text {
       result.has(name) == any part in parts { part.names(name) }
@@ -41,15 +42,48 @@ pub fn Network.of(parts: [Part]) -> Network fails Problem {
   }
 
   var network = Network.empty()
-  for part in parts {
-    network.add_part(part)
-    if part is :gauged(gauge, inner) { add_gauge(edit network.gauges, gauge, flow_through(inner)) }
-    if part is :formula(gauge, constant, weights) {
-      add_gauge(edit network.gauges, gauge, weighted_sum(constant, weights))
+  for at, part in parts {
+    invariant every earlier in parts[..at] { earlier.is_valid() }
+    invariant has_distinct_gauges(parts[..at]) and network.has_gauges_in(parts[..at])
+    invariant every name: Text {
+      network.has(name) == any earlier in parts[..at] { earlier.names(name) }
     }
+
+    invariant every name: Text, levels: Amounts {
+      network.flow_at(name, levels) == carried_by(parts[..at], levels).at(name)
+    }
+
+    spec before = network
+    network.add_part(part)
+    network.add_gauge_of(part)
+    proof gauge_is_built(network, before, parts[..=at])
   }
 
   network
+}
+
+// Adds the gauge that a part has, if any, once its terminals are there.
+fn Network.add_gauge_of(edit self, part: Part) fails Problem {
+  spec was = old self
+
+  proved require part.is_valid() and every name: Text { @has(name) or not part.names(name) }
+
+  claim fails == (part.gauge_name() is some(gauge) and was.has_gauge(gauge))
+  claim if succeeds {
+    if part.gauge_name() is some(gauge) {
+      @adds_gauge(gauge, was)
+        and every levels: Amounts { @reading(gauge, levels) == part.reading(levels) }
+    } else {
+      identical(self, was)
+    }
+  }
+
+  match part {
+    :gauged(gauge, inner) => add_gauge(edit @gauges, gauge, flow_through(inner))
+    :formula(gauge, constant, weights) =>
+      add_gauge(edit @gauges, gauge, weighted_sum(constant, weights))
+    else => {}
+  }
 }
 
 // Adds a part's terminals and flows, but not its gauge.
@@ -57,6 +91,7 @@ fn Network.add_part(edit self, part: Part) fails Problem {
   spec was = old self
 
   claim succeeds == part.is_valid()
+  claim identical(@gauges, was.gauges)
   claim if succeeds {
     every name: Text { @has(name) == (was.has(name) or part.names(name)) }
   }
@@ -67,22 +102,61 @@ fn Network.add_part(edit self, part: Part) fails Problem {
     }
   }
 
-  bare = if part is :gauged(_, inner) { inner } else { part }
-  match bare {
+  match part {
     :terminal(name) => add_own(edit @flows, name, Linear.zero())
-    :conductor(a, b, _) | :resistor(a, b, _) | :pump(a, b, _) | :battery(a, b, _, _) =>
-      add_branch(edit @flows, a, b, flow_through(bare))
-    :anchor(at, _, _) => add_own(edit @flows, at, flow_through(bare))
-    :source(at, flow) => add_own(edit @flows, at, Linear.fixed(flow.neg()))
-    :formula(_, _, weights) => for (name, _) in weights {
+    :formula(_, _, weights) => for at, (name, _) in weights {
+      invariant is_passive(@flows) and identical(@gauges, was.gauges)
+      invariant every other: Text {
+        @flows.has(other) == (was.has(other) or any weight in weights[..at] { weight.0 == other })
+      }
+
+      invariant every other: Text, levels: Amounts {
+        flow_at(@flows, other, levels) == was.flow_at(other, levels)
+      }
+
       add_own(edit @flows, name, Linear.zero())
     }
-    :gauged(_, _) => fail :cannot_be_gauged(bare)
+    :gauged(_, inner) => add_carrier(edit @flows, inner)
+    else => add_carrier(edit @flows, part)
+  }
+}
+
+// Adds a part that carries a flow.
+fn add_carrier(edit flows: Flows, part: Part) fails Problem {
+  spec was = old flows
+
+  claim succeeds == (part.can_be_gauged() and part.is_valid())
+  claim if is_passive(was) { is_passive(flows) }
+  claim every name: Text {
+    flows.has(name) == (was.has(name) or (succeeds and part.names(name)))
+  }
+
+  claim if succeeds {
+    every name: Text, levels: Amounts {
+      flow_at(flows, name, levels) == flow_at(was, name, levels).plus(part.carried(levels).at(name))
+    }
+  }
+
+  match part {
+    :conductor(a, b, _) | :resistor(a, b, _) | :pump(a, b, _) | :battery(a, b, _, _) =>
+      add_branch(edit flows, a, b, flow_through(part))
+    :anchor(at, _, _) => add_own(edit flows, at, flow_through(part))
+    :source(at, flow) => add_own(edit flows, at, Linear.fixed(flow.neg()))
+    :terminal(_) | :formula(_, _, _) | :gauged(_, _) => fail :cannot_be_gauged(part)
   }
 }
 
 // Returns the flow that a part's gauge would read.
 fn flow_through(part: Part) -> Linear fails Problem {
+  claim succeeds == (part.can_be_gauged() and part.is_valid())
+  claim if succeeds {
+    every name: Text { part.names(name) or result.entry(name) == zero() }
+  }
+
+  claim if succeeds {
+    every levels: Amounts { result.at(levels) == part.reading(levels) }
+  }
+
   match part {
     :conductor(a, b, conductance) => {
       if conductance.sign() < 0 { fail :negative_conductance(part) }
@@ -106,8 +180,27 @@ fn flow_through(part: Part) -> Linear fails Problem {
 }
 
 fn weighted_sum(constant: Fraction, weights: [(Text, Fraction)]) -> Linear {
+  claim every levels: Amounts {
+    result.at(levels) == formula_at(constant.number(), weights, levels)
+  }
+
+  claim every name: Text {
+    result.entry(name) == zero() or any weight in weights { weight.0 == name }
+  }
+
   var sum = Linear.fixed(constant)
-  for (name, weight) in weights { sum.add_multiple(weight, Linear.level(name)) }
+  for at, (name, weight) in weights {
+    invariant every levels: Amounts {
+      sum.at(levels) == formula_at(constant.number(), weights[..at], levels)
+    }
+
+    invariant every other: Text {
+      sum.entry(other) == zero() or any earlier in weights { earlier.0 == other }
+    }
+
+    sum.add_multiple(weight, Linear.level(name))
+  }
+
   sum
 }
 
@@ -177,7 +270,11 @@ fn conductance_of(resistance: Fraction) -> Fraction? {
 // conductor between two terminals, and at most one anchor or source at each. Each gauge follows
 // them as a formula, in order of name. Equal networks give the same list.
 pub fn Network.parts(self) -> List<Part> {
-  claim every part in result { part.is_plain() and part.is_valid() }
+  claim every part in result {
+    (part.is_plain() or part is :formula(_, _, _)) and part.is_valid()
+  }
+
+  claim has_distinct_gauges(result) and @has_gauges_in(result)
   claim every name: Text {
     @has(name) == any part in result { part.names(name) }
   }
@@ -187,12 +284,32 @@ pub fn Network.parts(self) -> List<Part> {
   }
 
   var parts = @carrying_parts()
-  for name in @gauge_names() { parts.push(formula_for(name, @gauges.rows[name])) }
+  names = @gauge_names()
+  for at, name in names {
+    invariant @is_described(parts, names[..at])
+
+    spec before = parts
+    parts.push(formula_for(name, @gauges.rows[name]))
+    prove every terminal: Text { @has(terminal) or @weight(name, terminal) == zero() }
+    proof formula_is_added(self, parts, before, names[..at], name)
+    prove names[..=at] == names[..at] + [name]
+  }
+
   parts
 }
 
 fn formula_for(gauge: Str, row: Linear) -> Part {
-  :formula(gauge, row.constant, row.terms.keys().sorted().map(name => (name, row.terms[name])))
+  claim is_formula_for(result, gauge, row)
+
+  names = row.terms.keys().sorted()
+  weights = names.map(name => (name, row.terms[name]))
+  prove every levels: Amounts {
+    formula_at(row.entry(none), weights, levels) == row.at(levels)
+  } by {
+    formula_is_row(weights, row, levels)
+  }
+
+  :formula(gauge, row.constant, weights)
 }
 
 // Returns the parts that build this network without its gauges.

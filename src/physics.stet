@@ -31,9 +31,9 @@ pub spec fn Part.is_valid(self) -> Bool {
   }
 }
 
-// The kinds of part that a network is turned back into.
+// The kinds of part that a network's flows are turned back into.
 pub spec fn Part.is_plain(self) -> Bool {
-  self is :terminal(_) | :conductor(_, _, _) | :anchor(_, _, _) | :source(_, _) | :formula(_, _, _)
+  self is :terminal(_) | :conductor(_, _, _) | :anchor(_, _, _) | :source(_, _)
 }
 
 // What a part carries away from each of its ends, at these levels.
@@ -53,6 +53,55 @@ pub spec fn Part.carried(self, levels: Amounts) -> Amounts {
       between(minus, plus, drive.times(resistance.number().inverted()))
     }
   }
+}
+
+// The name of the gauge that a part puts on, if it has one.
+pub spec fn Part.gauge_name(self) -> Text? {
+  if self is :gauged(gauge, _) | :formula(gauge, _, _) { gauge } else { none }
+}
+
+// What that gauge reads at these levels.
+pub spec fn Part.reading(self, levels: Amounts) -> Number {
+  match @ungauged() {
+    :conductor(a, b, conductance) => conductance.number().times(levels.at(a).minus(levels.at(b)))
+    :resistor(a, b, resistance) =>
+      levels.at(a).minus(levels.at(b)).times(resistance.number().inverted())
+    :anchor(at, conductance, level) =>
+      conductance.number().times(levels.at(at).minus(level.number()))
+    :source(_, flow) | :pump(_, _, flow) => flow.number()
+    :battery(minus, plus, rise, resistance) => {
+      drive = levels.at(minus).minus(levels.at(plus)).plus(rise.number())
+      drive.times(resistance.number().inverted())
+    }
+    :formula(_, constant, weights) => formula_at(constant.number(), weights, levels)
+    :terminal(_) | :gauged(_, _) => zero()
+  }
+}
+
+spec fn formula_at(constant: Number, weights: [(Text, Fraction)], levels: Amounts) -> Number {
+  (name, weight) = weights.last() else return constant
+  formula_at(constant, weights[..weights.size - 1], levels)
+    .plus(weight.number().times(levels.at(name)))
+}
+
+pub spec fn has_distinct_gauges(parts: [Part]) -> Bool {
+  every j in 0..parts.size {
+    every i in 0..j {
+      parts[j].gauge_name() is none or parts[i].gauge_name() != parts[j].gauge_name()
+    }
+  }
+}
+
+// Whether a network has just these parts' gauges, and each reads what its part says.
+pub spec fn Network.has_gauges_in(self, parts: [Part]) -> Bool {
+  every gauge: Text {
+    @has_gauge(gauge) == any part in parts { part.gauge_name() == gauge }
+  }
+    and every part in parts {
+      if part.gauge_name() is some(gauge) {
+        every levels: Amounts { @reading(gauge, levels) == part.reading(levels) }
+      }
+    }
 }
 
 spec fn between(from: Text, to: Text, flow: Number) -> Amounts {

@@ -59,10 +59,12 @@ fn Network.under(self, conditions: [Condition], edit held: Map<Text, Fraction>) 
   spec is_valid = (old held).is_empty() and @accepts(conditions)
 
   claim if is_valid { succeeds and result.is_under(self, conditions, held) }
+  claim if succeeds { result.gauges.rows.is_empty() }
 
   var rest = Network { flows: @flows }
   for done, condition in conditions {
     invariant if is_valid { rest.is_under(self, conditions[..done], held) }
+    invariant every gauge: Text { not rest.has_gauge(gauge) }
 
     prove if is_valid { not held.has(condition.terminal()) }
     spec (was, before) = (rest, held)
@@ -115,6 +117,13 @@ fn Network.solution_at(self, levels: Map<Text, Fraction>) -> Solution {
     only_terminals_matter(self, amounts_in(levels), amounts_in(result.levels))
   }
 
+  claim every gauge: Text { result.readings.has(gauge) == @has_gauge(gauge) }
+  claim every gauge: Text {
+    amounts_in(result.readings).at(gauge) == @reading(gauge, amounts_in(result.levels))
+  } by {
+    gauges_read_only_terminals(self, amounts_in(levels), amounts_in(result.levels))
+  }
+
   var solution = Solution { levels: Map(), flows: Map(), readings: @readings_at(levels) }
   terminals = @terminals()
   for at, name in terminals {
@@ -141,8 +150,24 @@ fn Network.solution_at(self, levels: Map<Text, Fraction>) -> Solution {
 }
 
 fn Network.readings_at(self, levels: Map<Text, Fraction>) -> Map<Text, Fraction> {
+  claim every gauge: Text { result.has(gauge) == @has_gauge(gauge) }
+  claim every gauge: Text {
+    amounts_in(result).at(gauge) == @reading(gauge, amounts_in(levels))
+  }
+
   var readings = Map<Text, Fraction>()
-  for name in @gauge_names() { readings[name] = @gauges.rows[name].value(levels) }
+  names = @gauge_names()
+  for at, name in names {
+    invariant every gauge: Text { readings.has(gauge) == names[..at].has(gauge) }
+    invariant every gauge: Text {
+      if readings.get(gauge) is some(reading) {
+        reading.number() == @reading(gauge, amounts_in(levels))
+      }
+    }
+
+    readings[name] = @gauges.rows[name].value(levels)
+  }
+
   readings
 }
 
@@ -157,6 +182,8 @@ fn Condition.terminal(self) -> Text {
 // Returns the levels at which nothing enters at any terminal.
 fn Network.resting_levels(take self) -> Map<Text, Fraction> fails Problem {
   spec was = old self
+
+  proved require @gauges.rows.is_empty()
 
   claim before Network.eliminate(now, name) { now.entry(name, name) != zero() }
   claim succeeds == every name: Text { not was.floats(name, was.names()) }

@@ -21,6 +21,14 @@ pub fn Network.rename(self, changes: [(Text, Text)]) -> Network fails Problem {
     }
   }
 
+  claim if succeeds { result.has_gauges_of(self) }
+  claim if succeeds {
+    every gauge: Text, a: Text {
+      result.weight(gauge, none) == @weight(gauge, none)
+        and (not @has(a) or result.weight(gauge, name_after(changes, a)) == @weight(gauge, a))
+    }
+  }
+
   @check_distinct_terminals(changes.map(change => change.0))
   var new_names = Map.of(@flows.keys(), name => (name, name))
   for at, (name, new_name) in changes {
@@ -72,6 +80,12 @@ pub fn Network.rename(self, changes: [(Text, Text)]) -> Network fails Problem {
       }
   }
 
+  prove every gauge: Text {
+    if @gauges.rows.get(gauge) is some(row) { row.can_be_renamed(new_names, old_names) }
+  } by {
+    prove every a: Text { @has(a) or @weight(gauge, a) == zero() }
+  }
+
   Network { flows, gauges: @gauges.with_terminals_renamed(new_names, proof_only(old_names)) }
 }
 
@@ -97,6 +111,13 @@ pub fn Network.merge(take self, name: Str, into: Str) -> Network fails Problem {
         moved = if row == into { was.flow_at(name, levels) } else { zero() }
         result.flow_at(row, levels) == was.flow_at(row, levels).plus(moved)
       }
+    }
+  }
+
+  claim if succeeds { result.has_gauges_of(was) }
+  claim if succeeds {
+    every levels: Amounts {
+      if levels.at(name) == levels.at(into) { result.reads_like(was, levels) }
     }
   }
 
@@ -132,6 +153,13 @@ pub fn Network.hold(take self, name: Str, level: Fraction) -> Network fails Prob
       if row != name and levels.at(name) == level.number() {
         result.flow_at(row, levels) == was.flow_at(row, levels)
       }
+    }
+  }
+
+  claim if succeeds { result.has_gauges_of(was) }
+  claim if succeeds {
+    every levels: Amounts {
+      if levels.at(name) == level.number() { result.reads_like(was, levels) }
     }
   }
 

@@ -1,0 +1,188 @@
+// Why a gauge reads what it would if nothing had been hidden.
+
+part of networks
+
+spec fn has_step(steps: [Step], name: Text) -> Bool {
+  any step in steps { step.name == name }
+}
+
+// Whether no step depends on the level at `name`.
+spec fn all_ignore(steps: [Step], name: Text) -> Bool {
+  every step in steps { step.level.entry(name) == zero() }
+}
+
+// Whether these are the same gauges, and read the same at any levels that obey the steps.
+spec fn reads_the_same(now: Gauges, was: Gauges, steps: [Step]) -> Bool {
+  every gauge: Text { now.rows.has(gauge) == was.rows.has(gauge) }
+    and every gauge: Text, levels: Amounts {
+      if obeys(levels, steps) { now.reading(gauge, levels) == was.reading(gauge, levels) }
+    }
+}
+
+// Whether they also depend on none of the steps' junctions, and on no level that's new to both.
+spec fn is_rewritten(now: Gauges, was: Gauges, steps: [Step]) -> Bool {
+  reads_the_same(now, was, steps) and every name: Text {
+    if has_step(steps, name) or (was.ignore(name) and all_ignore(steps, name)) { now.ignore(name) }
+  }
+}
+
+// A reading depends only on the levels at the network's own terminals.
+internal proof fn gauges_read_only_terminals(network: Network, a: Amounts, b: Amounts) {
+  require every name: Text {
+    if network.has(name) { a.at(name) == b.at(name) }
+  }
+
+  claim every gauge: Text { network.reading(gauge, a) == network.reading(gauge, b) } by {
+    if network.gauges.rows.get(gauge) is some(row) {
+      prove every name: Text { network.has(name) or network.weight(gauge, name) == zero() }
+      linear.ignores_other_levels(row, a, b)
+    }
+  }
+}
+
+internal proof fn same_flows_float_alike(a: Network, b: Network, free: [Text]) {
+  require a.has_flows_of(b)
+  claim every name: Text { a.floats(name, free) == b.floats(name, free) }
+
+  prove every shift: Amounts { a.can_drift(shift, free) == b.can_drift(shift, free) }
+}
+
+// `hide` reduces a network without its gauges, and then puts them back.
+proof fn gauges_keep_reduction(now: Network, was: Network, bare_now: Network, bare_was: Network) {
+  require bare_now.is_reduction_of(bare_was), now.has_flows_of(bare_now), was.has_flows_of(bare_was)
+  require now.has_gauges_of(was)
+  require every inner: Amounts {
+    if bare_now.is_at_rest(bare_was, inner) { now.reads_like(was, inner) }
+  }
+
+  claim now.is_reduction_of(was)
+
+  prove every levels: Amounts {
+    any inner: Amounts { now.settles(was, levels, inner) }
+  } by {
+    prove every inner: Amounts {
+      if bare_now.settles(bare_was, levels, inner) { now.settles(was, levels, inner) }
+    }
+  }
+
+  prove every inner: Amounts {
+    now.is_at_rest(was, inner) == bare_now.is_at_rest(bare_was, inner)
+  }
+}
+
+// `now` is `was` with the last part's gauge, if it has one.
+proof fn gauge_is_built(now: Network, was: Network, parts: [Part]) {
+  spec earlier = parts[..parts.size - 1]
+  spec last = parts[parts.size - 1]
+
+  require parts.size > 0, has_distinct_gauges(earlier), was.has_gauges_in(earlier)
+  require every gauge: Text {
+    now.has_gauge(gauge) == (was.has_gauge(gauge) or last.gauge_name() == gauge)
+  }
+
+  require if last.gauge_name() is some(gauge) { not was.has_gauge(gauge) }
+  require every gauge: Text, levels: Amounts {
+    now.reading(gauge, levels)
+      == if last.gauge_name() == gauge { last.reading(levels) } else { was.reading(gauge, levels) }
+  }
+
+  claim has_distinct_gauges(parts) and now.has_gauges_in(parts)
+}
+
+spec fn is_formula_for(part: Part, gauge: Text, row: Linear) -> Bool {
+  part is :formula(name, _, _)
+    and name == gauge
+    and every terminal: Text { not part.names(terminal) or row.entry(terminal) != zero() }
+    and every levels: Amounts { part.reading(levels) == row.at(levels) }
+}
+
+// Whether the parts have a network's terminals and flows, and a formula for each of these gauges.
+spec fn Network.is_described(self, parts: [Part], gauges: [Text]) -> Bool {
+  every part in parts {
+    (part.is_plain() or part is :formula(_, _, _)) and part.is_valid()
+  }
+    and every name: Text {
+      @has(name) == any part in parts { part.names(name) }
+    }
+    and every name: Text, levels: Amounts {
+      carried_by(parts, levels).at(name) == @flow_at(name, levels)
+    }
+    and has_distinct_gauges(parts)
+    and every gauge: Text {
+      gauges.has(gauge) == any part in parts { part.gauge_name() == gauge }
+    }
+    and every part in parts {
+      if part.gauge_name() is some(gauge) {
+        every levels: Amounts { @reading(gauge, levels) == part.reading(levels) }
+      }
+    }
+}
+
+proof fn formula_is_added(network: Network, now: [Part], was: [Part], done: [Text], gauge: Text) {
+  spec last = now[now.size - 1]
+
+  require network.is_described(was, done), network.has_gauge(gauge), not done.has(gauge)
+  require now.size > 0, now == was + [last], is_formula_for(last, gauge, network.gauges.rows[gauge])
+
+  claim network.is_described(now, done + [gauge])
+
+  prove now[..now.size - 1] == was
+  prove every name: Text { network.has(name) or network.weight(gauge, name) == zero() }
+  prove every name: Text { is_named(now, name) == is_named(was, name) }
+  prove every levels: Amounts { carried_by(now, levels) == carried_by(was, levels) }
+  prove has_distinct_gauges(now)
+}
+
+spec fn weights_in(weights: [(Text, Fraction)]) -> Amounts {
+  (name, weight) = weights.last() else return :nothing
+  weights_in(weights[..weights.size - 1]).adding(name, weight.number())
+}
+
+spec fn are_distinct(weights: [(Text, Fraction)]) -> Bool {
+  every j in 0..weights.size {
+    every i in 0..j { weights[i].0 != weights[j].0 }
+  }
+}
+
+proof fn weights_at(weights: [(Text, Fraction)], name: Text) {
+  require are_distinct(weights)
+  claim every weight in weights {
+    if weight.0 == name { weights_in(weights).at(name) == weight.1.number() }
+  }
+
+  claim if every weight in weights { weight.0 != name } { weights_in(weights).at(name) == zero() }
+
+  if weights.size > 0 { weights_at(weights[..weights.size - 1], name) }
+}
+
+proof fn formula_is_dot(constant: Number, weights: [(Text, Fraction)], levels: Amounts) {
+  claim formula_at(constant, weights, levels) == constant.plus(weights_in(weights).dot(levels))
+
+  if weights.last() is some((name, weight)) {
+    before = weights[..weights.size - 1]
+    formula_is_dot(constant, before, levels)
+    numbers.plus_associates(
+      constant,
+      weights_in(before).dot(levels),
+      weight.number().times(levels.at(name)),
+    )
+  }
+}
+
+// A formula that lists each of a row's terms once reads what the row does.
+proof fn formula_is_row(weights: [(Text, Fraction)], row: Linear, levels: Amounts) {
+  require are_distinct(weights),
+    every weight in weights { weight.1.number() == row.entry(weight.0) }
+  require every name: Text {
+    row.entry(name) == zero() or any weight in weights { weight.0 == name }
+  }
+
+  claim formula_at(row.entry(none), weights, levels) == row.at(levels)
+
+  prove every name: Text { weights_in(weights).at(name) == row.entry(name) } by {
+    weights_at(weights, name)
+  }
+
+  formula_is_dot(row.entry(none), weights, levels)
+  amounts.same_dot(weights_in(weights), levels, row.coefficients(), levels)
+}
