@@ -1,6 +1,8 @@
 // Laws about several calls.
 
-import ./networks { Amounts, Condition, Network, Part, carried_by, is_among, lost_by, supplied_by }
+import ./networks {
+  Amounts, Condition, Fraction, Label, Network, Part, carried_by, is_among, lost_by, supplied_by,
+}
 import ./src/amounts { amounts_in }
 import ./src/number { one }
 
@@ -64,6 +66,131 @@ pub fn joining_shows_nothing_hidden(
   proof networks.reductions_agree(hidden_first, joined_first, joined)
   proof tables_show_behavior(hidden_first, joined_first)
   proof_only(hidden_first.has_same_table(joined_first))
+}
+
+// So does holding a terminal, before or after the junctions are hidden.
+pub fn holding_shows_nothing_hidden(
+  whole: Network,
+  names: [Text],
+  name: Text,
+  level: Fraction,
+) -> ProofOnly<Bool> {
+  claim if succeeds { result }
+
+  reduced = whole.hide(names)
+  hidden_first = (copy reduced).hold(name, level)
+  held = whole.hold(name, level)
+  held_first = (copy held).hide(names)
+  proof networks.wiring_keeps_reduction(
+    reduced,
+    whole,
+    hidden_first,
+    held,
+    Label { text: name },
+    :to_level(level.number()),
+  )
+  proof networks.reductions_agree(hidden_first, held_first, held)
+  proof tables_show_behavior(hidden_first, held_first)
+  proof_only(hidden_first.has_same_table(held_first))
+}
+
+// And so does merging two terminals.
+pub fn merging_shows_nothing_hidden(
+  whole: Network,
+  names: [Text],
+  name: Text,
+  into: Text,
+) -> ProofOnly<Bool> {
+  claim if succeeds { result }
+
+  reduced = whole.hide(names)
+  hidden_first = (copy reduced).merge(name, into)
+  merged = whole.merge(name, into)
+  merged_first = (copy merged).hide(names)
+  proof if name != into {
+    networks.wiring_keeps_reduction(
+      reduced,
+      whole,
+      hidden_first,
+      merged,
+      Label { text: name },
+      :to_terminal(Label { text: into }),
+    )
+  }
+
+  proof networks.reductions_agree(hidden_first, merged_first, merged)
+  proof tables_show_behavior(hidden_first, merged_first)
+  proof_only(hidden_first.has_same_table(merged_first))
+}
+
+// Hide any junctions and solve what's left. The junctions then have levels at which nothing enters
+// there, and at any such levels, each reading is the one that the whole network's gauge has.
+pub fn gauges_read_as_if_nothing_were_hidden(
+  whole: Network,
+  junctions: [Text],
+  conditions: [Condition],
+) -> ProofOnly<Bool> {
+  claim if succeeds { result }
+
+  reduced = whole.hide(junctions)
+  solution = reduced.solve(conditions)
+  spec levels = amounts_in(solution.levels)
+  spec readings = amounts_in(solution.readings)
+  prove every inner: Amounts {
+    if reduced.settles(whole, levels, inner) {
+      every gauge: Text { readings.at(gauge) == whole.reading(gauge, inner) }
+    }
+  } by {
+    prove reduced.reads_like(whole, inner)
+    networks.gauges_read_only_terminals(reduced, levels, inner)
+  }
+
+  proof_only(
+    every gauge: Text { solution.readings.has(gauge) == whole.has_gauge(gauge) }
+      and any inner: Amounts { reduced.settles(whole, levels, inner) }
+      and every inner: Amounts {
+        if reduced.settles(whole, levels, inner) {
+          every gauge: Text { readings.at(gauge) == whole.reading(gauge, inner) }
+        }
+      }
+  )
+}
+
+// With or without its gauges, the same terminals of a network float.
+pub fn gauges_change_no_floating(network: Network, free: [Text]) -> ProofOnly<Bool> {
+  claim result
+
+  bare = network.remove_all_gauges()
+  proof networks.same_flows_float_alike(bare, network, free)
+  proof_only(every name: Text { bare.floats(name, free) == network.floats(name, free) })
+}
+
+// With or without its gauges, a network's solution has the same levels and flows.
+pub fn gauges_change_no_solution(network: Network, conditions: [Condition]) -> ProofOnly<Bool> {
+  claim if succeeds { result }
+
+  gauged = network.solve(conditions)
+  stripped = network.remove_all_gauges()
+  bare = stripped.solve(conditions)
+  spec (a, b) = (amounts_in(gauged.levels), amounts_in(bare.levels))
+  spec free = network.unheld(conditions)
+  prove every name: Text {
+    free.has(name) == (network.has(name) and not networks.is_held(conditions, name))
+  }
+
+  prove every name: Text { free.has(name) or a.at(name) == b.at(name) }
+  prove every name: Text {
+    not free.has(name) or network.flow_at(name, a) == network.flow_at(name, b)
+  }
+
+  proof fixed_levels_are_certain(network, free, a, b)
+  proof networks.only_terminals_matter(network, a, b)
+  proof_only(
+    every name: Text {
+      a.at(name) == b.at(name)
+        and amounts_in(gauged.flows).at(name) == amounts_in(bare.flows).at(name)
+    }
+  )
 }
 
 // Build a network, hide any junctions and solve it. The junctions then have levels at which nothing

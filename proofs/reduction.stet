@@ -3,7 +3,7 @@
 part of networks
 
 // A flow depends only on the levels at the network's own terminals.
-proof fn only_terminals_matter(network: Network, a: Amounts, b: Amounts) {
+internal proof fn only_terminals_matter(network: Network, a: Amounts, b: Amounts) {
   require every name: Text {
     if network.has(name) { a.at(name) == b.at(name) }
   }
