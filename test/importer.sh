@@ -27,9 +27,9 @@ fn at_rest(network: Network) -> Solution {
 
 fn main() {
   halves = Network.of([:resistor("left", "middle", Fraction(1)), :resistor("middle", "right", Fraction(2))])
-  rod = ends_of(halves).hold("left", Fraction(7))
-  Console.print("{at_rest(rod).levels["right"]}")
+  rod = ends_of(halves.add_level_gauge("core", at: "middle")).hold("left", Fraction(7))
+  Console.print("{at_rest(rod).levels["right"]} {at_rest(rod).readings["core"]}")
 }
 END
 stet prove
-test "$(stet run src/main.stet)" = 7
+test "$(stet run src/main.stet)" = "7 7"
