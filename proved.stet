@@ -141,7 +141,6 @@ pub fn gauges_read_as_if_nothing_were_hidden(
       every gauge: Text { readings.at(gauge) == whole.reading(gauge, inner) }
     }
   } by {
-    prove reduced.reads_like(whole, inner)
     networks.gauges_read_only_terminals(reduced, levels, inner)
   }
 
@@ -161,7 +160,6 @@ pub fn gauges_change_no_floating(network: Network, free: [Text]) -> ProofOnly<Bo
   claim result
 
   bare = network.remove_all_gauges()
-  proof networks.same_flows_float_alike(bare, network, free)
   proof_only(every name: Text { bare.floats(name, free) == network.floats(name, free) })
 }
 
@@ -176,11 +174,6 @@ pub fn gauges_change_no_solution(network: Network, conditions: [Condition]) -> P
   spec free = network.unheld(conditions)
   prove every name: Text {
     free.has(name) == (network.has(name) and not networks.is_held(conditions, name))
-  }
-
-  prove every name: Text { free.has(name) or a.at(name) == b.at(name) }
-  prove every name: Text {
-    not free.has(name) or network.flow_at(name, a) == network.flow_at(name, b)
   }
 
   proof fixed_levels_are_certain(network, free, a, b)

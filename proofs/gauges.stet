@@ -33,41 +33,13 @@ internal proof fn gauges_read_only_terminals(network: Network, a: Amounts, b: Am
   }
 
   claim every gauge: Text { network.reading(gauge, a) == network.reading(gauge, b) } by {
-    if network.gauges.rows.get(gauge) is some(row) {
-      prove every name: Text { network.has(name) or network.weight(gauge, name) == zero() }
-      linear.ignores_other_levels(row, a, b)
-    }
+    if network.gauges.rows.get(gauge) is some(row) { linear.ignores_other_levels(row, a, b) }
   }
 }
 
 internal proof fn same_flows_float_alike(a: Network, b: Network, free: [Text]) {
   require a.has_flows_of(b)
   claim every name: Text { a.floats(name, free) == b.floats(name, free) }
-
-  prove every shift: Amounts { a.can_drift(shift, free) == b.can_drift(shift, free) }
-}
-
-// `hide` reduces a network without its gauges, and then puts them back.
-proof fn gauges_keep_reduction(now: Network, was: Network, bare_now: Network, bare_was: Network) {
-  require bare_now.is_reduction_of(bare_was), now.has_flows_of(bare_now), was.has_flows_of(bare_was)
-  require now.has_gauges_of(was)
-  require every inner: Amounts {
-    if bare_now.is_at_rest(bare_was, inner) { now.reads_like(was, inner) }
-  }
-
-  claim now.is_reduction_of(was)
-
-  prove every levels: Amounts {
-    any inner: Amounts { now.settles(was, levels, inner) }
-  } by {
-    prove every inner: Amounts {
-      if bare_now.settles(bare_was, levels, inner) { now.settles(was, levels, inner) }
-    }
-  }
-
-  prove every inner: Amounts {
-    now.is_at_rest(was, inner) == bare_now.is_at_rest(bare_was, inner)
-  }
 }
 
 // `now` is `was` with the last part's gauge, if it has one.
@@ -126,11 +98,8 @@ proof fn formula_is_added(network: Network, now: [Part], was: [Part], done: [Tex
 
   claim network.is_described(now, done + [gauge])
 
-  prove now[..now.size - 1] == was
-  prove every name: Text { network.has(name) or network.weight(gauge, name) == zero() }
   prove every name: Text { is_named(now, name) == is_named(was, name) }
   prove every levels: Amounts { carried_by(now, levels) == carried_by(was, levels) }
-  prove has_distinct_gauges(now)
 }
 
 spec fn weights_in(weights: [(Text, Fraction)]) -> Amounts {
@@ -247,12 +216,9 @@ internal proof fn wiring_keeps_reduction(
         now.settles(was, levels, with_level(inner, name, levels.at(name.text)))
       }
     } by {
-      prove inner.at(name.text) == wire.level(inner)
       prove now.is_at_rest(was, inner)
       only_terminals_matter(was, inner, with_level(inner, name, levels.at(name.text)))
     }
-
-    prove any inner: Amounts { reduced.settles(whole, wired, inner) }
   }
 
   prove every inner: Amounts {

@@ -72,7 +72,6 @@ internal proof fn reductions_agree(a: Network, b: Network, whole: Network) {
     prove every inner: Amounts {
       if a.settles(whole, levels, inner) { a.reads_like(b, levels) }
     } by {
-      prove a.reads_like(whole, inner) and b.reads_like(whole, inner)
       gauges_read_only_terminals(a, levels, inner)
       gauges_read_only_terminals(b, levels, inner)
     }

@@ -159,7 +159,6 @@ fn substitute_in_row(
   if has_passed_power_of_three(size, row.terms.size) { row.shrink_to_fit() }
   prove every t: Text { row.terms.has(t) == (row.entry(t) != zero()) }
   for other, _ in level.terms {
-    invariant has_no_empty_set(readers)
     invariant every t: Text, g: Text {
       is_done = g == name and level.terms.has(t) and not _rest.has(t)
       is_reader(readers, t, g) == if is_done { row.terms.has(t) } else { is_reader(was, t, g) }

@@ -40,7 +40,6 @@ pub fn Network.add_intake_gauge(take self, name: Str, at: Str) -> Network fails 
   }
 
   @check_terminal(at)
-  prove every other: Text { @entry(at, other) == @entry(other, at) }
   add_gauge(edit @gauges, name, @flows[at])
   self
 }

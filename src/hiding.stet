@@ -34,11 +34,9 @@ pub fn Network.hide(take self, names: [Text]) -> Network fails Problem {
   spec bare = self
   proof same_flows_float_alike(bare, was, names)
   steps = @eliminate_all(names, keeps_steps: not gauges.rows.is_empty())
-  spec reduced = self
   hide_from_gauges(edit gauges, steps)
   prove every name: Text { @has(name) or gauges.ignore(name) }
   @gauges = gauges
-  proof gauges_keep_reduction(self, was, reduced, bare)
   self
 }
 

@@ -277,10 +277,6 @@ pub fn Linear.with_levels(self, known: Map<Text, Linear>) -> Linear {
       if are_free_of(known, other) and is_gone { written.entry(other) == zero() }
     }
 
-    invariant every levels: Amounts {
-      if are_right(known, levels) { written.at(levels) == @at(levels) }
-    }
-
     level = known.get(name) else continue
     spec before = written
     written.substitute(name, level)

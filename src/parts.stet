@@ -45,13 +45,6 @@ pub fn Network.of(parts: [Part]) -> Network fails Problem {
   for at, part in parts {
     invariant every earlier in parts[..at] { earlier.is_valid() }
     invariant has_distinct_gauges(parts[..at]) and network.has_gauges_in(parts[..at])
-    invariant every name: Text {
-      network.has(name) == any earlier in parts[..at] { earlier.names(name) }
-    }
-
-    invariant every name: Text, levels: Amounts {
-      network.flow_at(name, levels) == carried_by(parts[..at], levels).at(name)
-    }
 
     spec before = network
     network.add_part(part)
@@ -104,15 +97,8 @@ fn Network.add_part(edit self, part: Part) fails Problem {
 
   match part {
     :terminal(name) => add_own(edit @flows, name, Linear.zero())
-    :formula(_, _, weights) => for at, (name, _) in weights {
+    :formula(_, _, weights) => for (name, _) in weights {
       invariant is_passive(@flows) and identical(@gauges, was.gauges)
-      invariant every other: Text {
-        @flows.has(other) == (was.has(other) or any weight in weights[..at] { weight.0 == other })
-      }
-
-      invariant every other: Text, levels: Amounts {
-        flow_at(@flows, other, levels) == was.flow_at(other, levels)
-      }
 
       add_own(edit @flows, name, Linear.zero())
     }
@@ -189,17 +175,7 @@ fn weighted_sum(constant: Fraction, weights: [(Text, Fraction)]) -> Linear {
   }
 
   var sum = Linear.fixed(constant)
-  for at, (name, weight) in weights {
-    invariant every levels: Amounts {
-      sum.at(levels) == formula_at(constant.number(), weights[..at], levels)
-    }
-
-    invariant every other: Text {
-      sum.entry(other) == zero() or any earlier in weights { earlier.0 == other }
-    }
-
-    sum.add_multiple(weight, Linear.level(name))
-  }
+  for (name, weight) in weights { sum.add_multiple(weight, Linear.level(name)) }
 
   sum
 }
@@ -290,9 +266,7 @@ pub fn Network.parts(self) -> List<Part> {
 
     spec before = parts
     parts.push(formula_for(name, @gauges.rows[name]))
-    prove every terminal: Text { @has(terminal) or @weight(name, terminal) == zero() }
     proof formula_is_added(self, parts, before, names[..at], name)
-    prove names[..=at] == names[..at] + [name]
   }
 
   parts

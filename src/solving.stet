@@ -208,10 +208,6 @@ fn Network.resting_levels(take self) -> Map<Text, Fraction> fails Problem {
   // Each level depends only on those that were eliminated after it.
   var levels = Map<Text, Fraction>()
   for at, step in reverse steps {
-    invariant every name: Text {
-      if levels.has(name) { was.has(name) }
-    }
-
     invariant every j in at..steps.size {
       steps[j].level.at(amounts_in(levels)) == amounts_in(levels).at(steps[j].name)
     }
