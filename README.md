@@ -1,5 +1,5 @@
 # networks
-Heat through a wall, slow flow through pipes and current through resistors obey the same linear rules. This package lets you build such networks with named terminals, join them, and hide the junctions that no longer matter. A `Network` keeps only an exact table of how the *flow* that enters at each terminal depends on the *levels* (temperatures, pressures or voltages), so two are `==` when they behave the same.
+Heat through a wall, slow flow through pipes and current through resistors obey the same linear rules. This package lets you build such networks with named terminals, join them, and hide the junctions that no longer matter. A `Network` keeps only an exact table of how the *flow* that enters at each terminal depends on the *levels* (temperatures, pressures or voltages), and a row for each *gauge* that you put on it, so two are `==` when they behave the same.
 
 Add it with `stet add DIR scope/networks`, where DIR is this folder.
 
@@ -26,21 +26,55 @@ demo/main.stet is a longer example, which heats a cabin.
 
 | Call | What it does |
 |-|-|
-| `Network.of(parts)` | Builds a network from `conductor`, `resistor`, `anchor`, `source`, `pump`, `battery` and `terminal` parts, which src/parts.stet describes. An *anchor* is a conductor to a fixed level. |
-| `join(other)` | Connects two networks at the names that they share. |
+| `Network.of(parts)` | Builds a network from `conductor`, `resistor`, `anchor`, `source`, `pump`, `battery`, `terminal`, `gauged` and `formula` parts, which src/parts.stet describes. An *anchor* is a conductor to a fixed level. |
+| `join(other)` | Connects two networks at the names that they share. It fails if both have a gauge of the same name. |
 | `hide(names)`, `keep(names)` | Hides these terminals, or all the others. |
 | `rename(pairs)` | Renames terminals, so that one network can be used in several places. |
 | `merge(name, into)` | Connects two terminals with no resistance between them. |
 | `hold(name, level)` | Holds a terminal at a level for good, and hides it. |
-| `solve(conditions)` | Finds every level and flow, given a `level` or a `flow` at any of the terminals. |
+| `solve(conditions)` | Finds every level, flow and gauge's reading, given a `level` or a `flow` at any of the terminals. |
 | `resistance(a, b)`, `resistance_to_anchors(a)` | Returns the resistance, or none if there's no path. |
 | `floating()` | Lists the sections whose level nothing fixes. |
-| `parts()` | Turns the value back into parts, with no interior junctions. |
+| `parts()` | Turns the value back into parts, with no interior junctions. Each gauge comes last, as a `formula`. |
 | `terminals()`, `table()` | Returns the names, or the whole table. A network also prints as its table. |
+| `add_level_gauge(name, at)`, `add_intake_gauge(name, at)` | Puts on a gauge that reads the level at a terminal, or the flow that enters this network there. |
+| `gauge_names()`, `rename_gauges(pairs)` | Lists the gauges, or renames them. |
+| `remove_gauges(names)`, `remove_all_gauges()` | Takes gauges off. |
 
 A call that can't be answered fails with a `Problem`, such as `unknown_terminal` or `floating`. Numbers are fractions of any size: `Fraction(13, 100)` and `Fraction.parse("0.13")` make one, and `to_fixed(places)` and `to_float()` round one for display.
 
 Exact numbers grow with the network, and they set the cost. Reducing a ladder of 20,000 rungs takes under a second, a chain of a million equal resistors about 9, a grid of 40 by 40 junctions 5, and one of 60 by 60 about 45. Values with more digits take longer. `solve` works out a long number for every terminal, which takes 16 seconds for a cooling fin of 3,000 segments, so first `keep` the terminals that you need.
+
+## Gauges
+A gauge still reads after what it was put on is hidden, merged or held, even when no terminal is left. It changes nothing else, and its name is separate from the terminals'.
+
+```stet
+import scope/networks { Fraction, Network }
+
+fn main() {
+  layers = Network.of([
+    :resistor("inside", "plaster", Fraction(1, 200)),
+    :gauged("loss", :resistor("plaster", "wool", Fraction(1, 10))),
+    :resistor("wool", "outside", Fraction(1, 50)),
+    :formula("across the wool", Fraction(0), [("plaster", Fraction(1)), ("wool", Fraction(-1))]),
+  ])
+
+  wall = layers.add_level_gauge("dew", at: "wool").keep(["inside", "outside"])
+  winter = wall.solve([:level("inside", Fraction(20)), :level("outside", Fraction(-5))])
+  for gauge, reading in winter.readings {
+    Console.print("{gauge}: {reading}")  // across the wool: 20, then dew: -1, then loss: 200
+  }
+}
+```
+
+| Gauge | What it reads |
+|-|-|
+| Level | The level at a terminal. |
+| Intake | The flow that enters the network at a terminal. What's joined or merged there later isn't counted. |
+| `gauged(name, part)` | The flow through that part alone, from its first terminal to its second. An anchor's reads what leaves through it, and a source's what it feeds in. |
+| `formula(name, constant, weights)` | The constant, plus each weight times the level at its terminal. |
+
+With a gauge on every pipe, a chain of 20,000 is built and reduced to its ends in under half a second, and a grid of 40 by 40 takes about as long as with none. But each gauge has an exact number for each terminal that's kept, so keeping a whole edge of that grid takes 24 seconds in place of 7. On a long fin those numbers are long too, and 2,000 segments take 25 seconds.
 
 ## What's proved
 These hold for any names, numbers and size, and for every network that the calls can make. They cover each call that returns or fails. src/physics.stet says what each part does, src/meaning.stet defines the other terms, and proved.stet has the laws about several calls.
@@ -48,10 +82,10 @@ These hold for any names, numbers and size, and for every network that the calls
 **Hiding**
 - `hide` and `keep` remove just the names that they should, however many there are.
 - The terminals see no change. Whatever their levels are, the hidden junctions have levels at which nothing enters there, and at those the whole network takes the same flows as the reduced one.
-- Hiding the same junctions in any order, in one call or many, gives the same table. So does hiding them before or after a join with a network that doesn't use their names. That compares two ways that both succeed.
+- Hiding the same junctions in any order, in one call or many, gives the same table. So does hiding them before or after a join with a network that doesn't use their names. So does hiding them before or after a `merge` or a `hold`. That compares two ways that both succeed. Here and below, a table includes its gauges' rows.
 
 **Flows**
-- A network that's built from parts takes just the flows that those parts carry. It's refused exactly when a conductance is negative or a resistance isn't above zero.
+- A network that's built from parts takes just the flows that those parts carry. It's refused exactly when a conductance is negative, a resistance isn't above zero, two gauges share a name, or `gauged` is given a bare terminal, a formula or another `gauged`.
 - A solution has the flows that the network takes at its levels. It meets each condition, and nothing enters at a terminal that has none. No other levels would do.
 - Flows balance: what enters at the terminals and the sources is what leaves through the anchors. That holds for the parts that a network was built from, even after `hide` has removed any of its junctions, and for any network's own `parts()`. After `hold`, only the second holds, since flow can also leave where the level is held.
 
@@ -59,22 +93,29 @@ These hold for any names, numbers and size, and for every network that the calls
 - `floating()` lists a terminal exactly when nothing fixes its level, which means that the level could move with no change in any flow.
 - Given valid names, `hide`, `keep` and `solve` fail exactly when a level that they need isn't fixed, and report just those terminals as floating. They never have to divide by zero.
 
+**Gauges**
+- Each of the four kinds reads what the table above says, at any levels. A solution has just the network's gauges, and what they read at its levels.
+- After `hide` or `keep`, every gauge is still there, and reads what it does in the whole network once nothing enters at the hidden junctions. It depends on no level but the remaining terminals'.
+- `join` keeps both networks' gauges as they are. It's refused exactly when they share a gauge's name, and reports the first in order. After `merge` and `hold`, each gauge reads what it did with those two at one level, or that terminal at its level. `rename` moves each weight to its terminal's new name.
+- Putting a gauge on is refused exactly when the terminal isn't there or the name is taken, and `remove_gauges` exactly when a name isn't a gauge's. Those calls, and a `rename_gauges` that succeeds, change no flow and no other gauge, and a renamed gauge reads what it did.
+- With or without its gauges, a network has the same floating terminals, and its solution has the same levels and flows.
+
 **The other calls**
 - `join` adds two networks' flows, `merge` gives one terminal the flows of both, `hold` leaves the flows as they were at that level, and a `rename` that succeeds changes nothing but names.
 - `parts()` names just the terminals, is never refused by `Network.of`, and builds the same table again.
-- Two networks have the same table exactly when they have the same terminals and behave the same there.
+- Two networks have the same table exactly when they have the same terminals and gauges, and the same flows and readings at any levels.
 - Every table is symmetric, and has no negative conductance or anchor. That's a claim on the type, so a new call has to keep it too.
 - Adding, subtracting, multiplying, dividing and comparing fractions is exact, and only a division by zero has no answer. That canceling leaves no remainder is checked on every call.
 
 ## What's only tested
 - **That networks with the same table are `==`.** The proofs compare what the numbers are worth. `==` also needs them to be in lowest terms, which rests on the library's gcd.
-- `resistance` and `resistance_to_anchors`, including that hiding doesn't change them.
+- `resistance` and `resistance_to_anchors`, including that hiding and gauges don't change them.
 - That one order of hiding fails exactly when another does.
-- How floating terminals are grouped into sections, and the order of those, of `parts()` and of a solution.
-- That `parts()` gives equal networks the same list, with one conductor at most between two terminals.
-- When `rename` fails, which problem a bad part or a bad name gives (except in `hide` and `keep`), and the messages.
+- How floating terminals are grouped into sections, and the order of those, of `parts()` and of a solution and its readings.
+- That `parts()` gives equal networks the same list, with one conductor at most between two terminals and no zero weight in a formula.
+- When `rename` and `rename_gauges` fail, which problem a bad part or a bad name gives (except in `hide`, `keep` and `join`), and the messages.
 - `table()`, printing a network, and reading, printing and rounding fractions.
 - That calls end, and don't panic in some other way.
-- What calls cost (tests/cost.tests): that a long, thin network is reduced with little more work than it takes by halves, that a reduced network frees what was hidden, and that finding no path is cheap.
+- What calls cost (tests/cost.tests): that a long, thin network is reduced with little more work than it takes by halves, that a reduced network frees what was hidden, that finding no path is cheap, that a gauge on every pipe adds little to reducing a chain or a plate, and that a small change doesn't visit the other gauges.
 
-The tests check generated networks against a plain model of their parts (tests/model.tests), against each other, and beside well-known circuits. They use names that look alike, numbers from 1e-25 to 1e20, runs of up to 24 mixed calls (tests/runs.tests), and crowded networks of up to 20 terminals. test/large.stet reduces networks of up to 100,000 junctions, and test/importer.sh checks that another program can prove claims from these.
+The tests check generated networks against a plain model of their parts (tests/model.tests), against each other, and beside well-known circuits. They use names that look alike, numbers from 1e-25 to 1e20, runs of up to 24 mixed calls with and without gauges (tests/runs.tests), and crowded networks of up to 20 terminals. test/large.stet reduces networks of up to 100,000 junctions and a chain of 20,000 gauges, and test/importer.sh checks that another program can prove claims from these.
