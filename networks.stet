@@ -6,7 +6,7 @@
 pub module
 
 part src/flows, src/parts, src/floating, src/hiding, src/wiring, src/solving, src/resistance
-part src/gauging, src/meaning, src/physics
+part src/gauging, src/reading, src/meaning, src/physics
 part proofs/passive, proofs/reduction, proofs/floating, proofs/parts, proofs/gauges
 
 import ./src/amounts { amounts_in }
@@ -49,6 +49,7 @@ pub type Problem =
   | unknown_gauge(Text)
   | gauge_repeated(Text)
   | gauge_name_taken(Text)
+  | unbalanced(List<Section>)
 
 pub Problem is Shown {
   fn text(self) -> Text {
@@ -58,17 +59,17 @@ pub Problem is Shown {
       :unknown_terminal(name) => "there's no terminal named {name}"
       :repeated(name) => "the terminal {name} is given twice"
       :name_taken(name) => "two terminals would be named {name}"
-      :floating(sections) => {
-        names = sections.map(section => section.join(", ")).join("; ")
-        "floating, with nothing to fix the level: {names}"
-      }
+      :floating(sections) => "floating, with nothing to fix the level: {listed(sections)}"
       :cannot_be_gauged(part) => "there's no flow of its own for a gauge to read, in {part}"
       :unknown_gauge(name) => "there's no gauge named {name}"
       :gauge_repeated(name) => "the gauge {name} is given twice"
       :gauge_name_taken(name) => "two gauges would be named {name}"
+      :unbalanced(sections) => "floating, with flows that don't balance: {listed(sections)}"
     }
   }
 }
+
+fn listed(sections: [Section]) -> Text { sections.map(section => section.join(", ")).join("; ") }
 
 // The network with no terminals, which changes nothing that it's joined to.
 pub fn Network.empty() -> Network { Network { flows: Map() } }

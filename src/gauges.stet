@@ -1,6 +1,7 @@
 // The gauges of a network: for each one, how its reading depends on the levels at the terminals.
 
 import ./amounts { Amounts }
+import ./fraction { Fraction }
 import ./linear { Linear }
 import ./number { Number, zero }
 import ./room { has_passed_power_of_three, is_power_of_three }
@@ -47,6 +48,20 @@ pub fn Gauges.empty() -> Gauges {
 
 // Returns how many gauges depend on the level at a terminal.
 pub fn Gauges.reader_count(self, terminal: Str) -> Size { @readers.get(terminal)?.size else 0 }
+
+// Whether any reading changes when the levels at these terminals all rise together. It only visits
+// the gauges that depend on them.
+pub fn Gauges.notice_rise(self, terminals: [Text]) -> Bool {
+  var changes = Map<Text, Fraction>()
+  for terminal in Set.of(terminals) {
+    names = @readers.get(terminal) else continue
+    for name in names {
+      changes[name] = @rows[name].coefficient(terminal).add(changes.get(name) else Fraction.zero())
+    }
+  }
+
+  changes.any((_, change) => not change.is_zero())
+}
 
 pub fn Gauges.add(edit self, name: Str, take row: Linear) {
   spec was = old self

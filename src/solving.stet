@@ -33,24 +33,29 @@ pub fn Network.solve(self, conditions: [Condition]) -> Solution fails Problem {
   spec (open, held) = (rest, levels)
   proof conditions_float_alike(open, self, conditions, held)
   resting = rest.resting_levels()
-  for name, level in resting {
+  add_levels(edit levels, resting)
+  proof only_terminals_matter(open, amounts_in(levels), amounts_in(resting))
+  prove includes(amounts_in(levels), held)
+  @solution_at(levels)
+}
+
+fn add_levels(edit levels: Map<Text, Fraction>, more: Map<Text, Fraction>) {
+  spec was = old levels
+
+  claim every name: Text {
+    identical(levels.get(name), if more.has(name) { more.get(name) } else { was.get(name) })
+  }
+
+  for name, level in more {
     invariant every other: Text {
       identical(
         levels.get(other),
-        if resting.has(other) and not _rest.has(other) {
-          resting.get(other)
-        } else {
-          held.get(other)
-        },
+        if more.has(other) and not _rest.has(other) { more.get(other) } else { was.get(other) },
       )
     }
 
     levels[name] = level
   }
-
-  proof only_terminals_matter(open, amounts_in(levels), amounts_in(resting))
-  prove includes(amounts_in(levels), held)
-  @solution_at(levels)
 }
 
 // Returns the network with the conditions built in and no gauges, and notes each level that's held.

@@ -3,13 +3,14 @@ import networks { Fraction, Problem }
 fn message(problem: Problem) -> Text { "{problem}" }
 
 test message {
-  :unknown_terminal("tap")       => "there's no terminal named tap"
-  :repeated("tap")               => "the terminal tap is given twice"
-  :name_taken("tap")             => "two terminals would be named tap"
-  :floating([["a", "b"], ["c"]]) => "floating, with nothing to fix the level: a, b; c"
-  :unknown_gauge("dew")          => "there's no gauge named dew"
-  :gauge_repeated("dew")         => "the gauge dew is given twice"
-  :gauge_name_taken("dew")       => "two gauges would be named dew"
+  :unknown_terminal("tap")         => "there's no terminal named tap"
+  :repeated("tap")                 => "the terminal tap is given twice"
+  :name_taken("tap")               => "two terminals would be named tap"
+  :floating([["a", "b"], ["c"]])   => "floating, with nothing to fix the level: a, b; c"
+  :unknown_gauge("dew")            => "there's no gauge named dew"
+  :gauge_repeated("dew")           => "the gauge dew is given twice"
+  :gauge_name_taken("dew")         => "two gauges would be named dew"
+  :unbalanced([["a", "b"], ["c"]]) => "floating, with flows that don't balance: a, b; c"
 }
 
 test "a message about a part shows the part" {
