@@ -21,10 +21,16 @@ pub fn Network.read_gauges(self, conditions: [Condition]) -> Map<Text, Fraction>
 // Returns levels at which nothing enters at any terminal, with one in each floating section at
 // zero.
 fn Network.grounded_levels(self, sections: [Section]) -> Map<Text, Fraction> fails Problem {
-  solution = @solve(sections.map(section => Condition.level(section[0], Fraction.zero())))
+  solution = @solve(sections.map(section => Condition.level(@ground_of(section), Fraction.zero())))
 
   // Whatever a section has left over can only leave by its ground.
-  unbalanced = sections.filter(section => not solution.flows[section[0]].is_zero())
+  unbalanced = sections.filter(section => section.any(name => not solution.flows[name].is_zero()))
   if not unbalanced.is_empty() { fail :unbalanced(unbalanced) }
   solution.levels
+}
+
+// Any terminal gives the same readings. But holding the one with the most neighbors, such as the
+// rail of a ladder, leaves the least to work out.
+fn Network.ground_of(self, section: Section) -> Text {
+  section.max_by(name => @flows[name].terms.size) else panic("a section has a terminal")
 }

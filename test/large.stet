@@ -80,6 +80,16 @@ fn check_gauged_chain(length: Size, keeps_ends: Bool) {
   check("{what}, in under 10 seconds", Clock.monotonic() - start < 10s)
 }
 
+fn check_ring(length: Size) {
+  start = Clock.monotonic()
+  chain = with_gauges(List.filled_by(length, i => resistor("{i}", "{i + 1}")))
+  battery = Part.battery("{length}", "0", rise: Fraction(length + 1), resistance: Fraction(1))
+  readings = Network.of(chain + [battery]).read_gauges([])
+  what = "a ring of {length} gauges"
+  check(what, readings.size == length and readings.all((_, reading) => reading == Fraction(1)))
+  check("{what}, in under 10 seconds", Clock.monotonic() - start < 10s)
+}
+
 fn main() {
   check_chain(100_000)
   check_wheel(20_000)
@@ -87,4 +97,5 @@ fn main() {
   check_ladder(20_000)
   check_grid(20)
   for keeps_ends in [false, true] { check_gauged_chain(20_000, keeps_ends) }
+  check_ring(20_000)
 }

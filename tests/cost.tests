@@ -1,6 +1,6 @@
 // What calls cost. Work is counted in the test runner's steps, which are the same on every machine.
 
-import networks { Fraction, Network, Part }
+import networks { Condition, Fraction, Network, Part }
 import random
 import runtime
 import sim
@@ -266,4 +266,43 @@ fn work_of_changes_along_chain(length: Size, change: SmallChange) -> Int {
 test "a small change doesn't visit the gauges that it leaves alone" {
   change = each(SmallChange.all)
   expect work_of_changes_along_chain(1000, change) <= 12 * work_of_changes_along_chain(100, change)
+}
+
+type Circuit = ring | ladder | plate | many_loops | loops_under_one_formula
+
+fn cell(minus: Text, plus: Text) -> Part { :battery(minus, plus, Fraction(3), Fraction(1)) }
+
+// Returns a closed circuit, and the terminals that its user would hold at zero to solve it.
+fn closed(circuit: Circuit) -> (List<Part>, List<Text>) {
+  var rng = random.new(1)
+  match circuit {
+    :ring => (model.with_gauges(even_plate(1, 1000) + [cell("1000.0", "0.0")]), ["0.0"])
+    :plate => (model.with_gauges(even_plate(8, 8) + [cell("8.7", "0.0")]), ["0.0"])
+    :ladder => {
+      rungs = List.filled_by(60, cut => segment(cut, 1, :rung_to_ground, edit rng))
+      (rungs.flat_map(parts => parts) + [:gauged("cell", cell("ground", "0.0"))], ["ground"])
+    }
+    :many_loops | :loops_under_one_formula => {
+      var parts = List<Part>(), weights = List<(Text, Fraction)>()
+      for at in 0..500 {
+        (minus, plus) = (point(at, 0), point(at, 1))
+        parts.extend([cell(minus, plus), :gauged("{at}", :resistor(plus, minus, Fraction(2)))])
+        weights.extend([(plus, Fraction(1)), (minus, Fraction(-1))])
+      }
+
+      if circuit == :loops_under_one_formula { parts.push(:formula("all", Fraction(0), weights)) }
+      (parts, List.filled_by(500, at => point(at, 0)))
+    }
+  }
+}
+
+test "reading a closed circuit takes little more work than solving it with levels given" {
+  (parts, grounds) = closed(each(Circuit.all))
+  network = Network.of(parts)
+  conditions = grounds.map(name => Condition.level(name, Fraction(0)))
+  var solved = Map<Text, Fraction>(), readings = Map<Text, Fraction>()
+  enough = work_of(() => { solved = network.solve(conditions).readings })
+  work = work_of(() => { readings = network.read_gauges([]) })
+  expect readings == solved
+  expect work <= 2 * enough
 }
