@@ -161,7 +161,7 @@ pub fn Probe.reading(self, levels: Map<Text, Fraction>) -> Fraction {
   }
 }
 
-fn sum(amounts: [Fraction]) -> Fraction {
+pub fn sum(amounts: [Fraction]) -> Fraction {
   var total = Fraction(0)
   for amount in amounts { total = total.add(amount) }
   total
