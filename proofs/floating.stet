@@ -23,6 +23,32 @@ spec fn Network.are_all_loose_ones(self, sections: [Section], free: Set<Text>) -
     }
 }
 
+// Whether a loose group that has any of a section has all of it.
+spec fn Network.is_in_one_piece(self, section: [Text], free: Set<Text>) -> Bool {
+  every group: Section, a: Text, b: Text {
+    if @is_loose(group, free) and section.has(a) and section.has(b) and group.has(a) {
+      group.has(b)
+    }
+  }
+}
+
+spec fn share_no_name(sections: [Section]) -> Bool {
+  every j in 0..sections.size {
+    every i in 0..j {
+      every name: Text { not (sections[i].has(name) and sections[j].has(name)) }
+    }
+  }
+}
+
+// Whether the loose terminals are split into these sections, and couldn't be split any further.
+spec fn Network.is_split_into(self, sections: [Section], free: Set<Text>) -> Bool {
+  @are_all_loose_ones(sections, free)
+    and share_no_name(sections)
+    and every section in sections { @is_in_one_piece(section, free) }
+}
+
+spec fn Network.terminal_set(self) -> Set<Text> { Set.of(@flows.keys()) }
+
 proof fn loose_is_floating(network: Network, sections: [Section], free: Set<Text>, names: [Text]) {
   require network.are_all_loose_ones(sections, free)
   require every name: Text { free.has(name) == names.has(name) }

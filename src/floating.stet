@@ -9,6 +9,7 @@ pub type Section = List<Text>
 // with no change in any flow. A pump isn't a path, since its flow doesn't depend on any level.
 pub fn Network.floating(self) -> List<Section> {
   claim @is_reported(result, @names())
+  claim @is_split_into(result, @terminal_set())
 
   terminals = Set.of(@flows.keys())
   sections = @floating_among(terminals)
@@ -31,13 +32,18 @@ fn Network.check_not_floating(self, names: [Text]) fails Problem {
 
 // Returns the sections of `free` that float when every other terminal's level is fixed.
 fn Network.floating_among(self, free: Set<Text>) -> List<Section> {
-  claim @are_all_loose_ones(result, free)
+  claim @is_split_into(result, free)
 
   var sections = List<Section>(), seen = Set<Text>()
   starts = free.keys().sorted()
   for at, start in starts {
     invariant every name in starts[..at] { seen.has(name) }
     invariant every section in sections { section.size > 0 and @is_loose(section, free) }
+    invariant every section in sections { @is_in_one_piece(section, free) }
+    invariant share_no_name(sections)
+    invariant every section in sections {
+      every name: Text { seen.has(name) or not section.has(name) }
+    }
 
     invariant every group: Section, name: Text {
       if @is_loose(group, free) and group.has(name) and seen.has(name) { is_among(name, sections) }
