@@ -155,6 +155,53 @@ pub fn gauges_read_as_if_nothing_were_hidden(
   )
 }
 
+// Wherever `solve` gives readings, `read_gauges` gives the same ones.
+pub fn reading_agrees_with_solving(network: Network, conditions: [Condition]) -> ProofOnly<Bool> {
+  claim succeeds and result
+
+  solution = network.solve(conditions) catch _ { return proof_only(true) }
+  prove network.is_steady(amounts_in(solution.levels), conditions)
+  proof networks.fixed_levels_fix_readings(network, conditions)
+  readings = network.read_gauges(conditions)
+  proof_only(
+    every gauge: Text {
+      readings.has(gauge) == solution.readings.has(gauge)
+        and amounts_in(readings).at(gauge) == amounts_in(solution.readings).at(gauge)
+    }
+  )
+}
+
+// Hide any junctions that have no condition. `read_gauges` then answers exactly when it did before,
+// and with the same readings.
+pub fn hiding_changes_no_reading(
+  whole: Network,
+  junctions: [Text],
+  conditions: [Condition],
+) -> ProofOnly<Bool> {
+  claim succeeds and result
+
+  reduced = whole.hide(junctions) catch _ { return proof_only(true) }
+  proof if reduced.accepts(conditions) {
+    networks.reduction_reads_alike(reduced, whole, conditions)
+  }
+
+  before = whole.read_gauges(conditions) catch _ {
+    _ = reduced.read_gauges(conditions) catch _ { return proof_only(true) }
+    return proof_only(false)
+  }
+
+  after = reduced.read_gauges(conditions) catch _ {
+    return proof_only(not reduced.accepts(conditions))
+  }
+
+  proof_only(
+    every gauge: Text {
+      after.has(gauge) == before.has(gauge)
+        and amounts_in(after).at(gauge) == amounts_in(before).at(gauge)
+    }
+  )
+}
+
 // With or without its gauges, the same terminals of a network float.
 pub fn gauges_change_no_floating(network: Network, free: [Text]) -> ProofOnly<Bool> {
   claim result

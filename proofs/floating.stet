@@ -6,7 +6,7 @@
 
 part of networks
 
-spec fn Network.is_loose(self, group: [Text], free: Set<Text>) -> Bool {
+spec fn Network.is_loose(self, group: [Text], free: [Text]) -> Bool {
   every a: Text {
     if group.has(a) { free.has(a) and anchor_at(@flows, a) == zero() }
   }
@@ -16,7 +16,7 @@ spec fn Network.is_loose(self, group: [Text], free: Set<Text>) -> Bool {
 }
 
 // Whether each section is loose, and they have every member of every loose group.
-spec fn Network.are_all_loose_ones(self, sections: [Section], free: Set<Text>) -> Bool {
+spec fn Network.are_all_loose_ones(self, sections: [Section], free: [Text]) -> Bool {
   every section in sections { section.size > 0 and @is_loose(section, free) }
     and every group: Section, name: Text {
       if @is_loose(group, free) and group.has(name) { is_among(name, sections) }
@@ -24,7 +24,7 @@ spec fn Network.are_all_loose_ones(self, sections: [Section], free: Set<Text>) -
 }
 
 // Whether a loose group that has any of a section has all of it.
-spec fn Network.is_in_one_piece(self, section: [Text], free: Set<Text>) -> Bool {
+spec fn Network.is_in_one_piece(self, section: [Text], free: [Text]) -> Bool {
   every group: Section, a: Text, b: Text {
     if @is_loose(group, free) and section.has(a) and section.has(b) and group.has(a) {
       group.has(b)
@@ -41,22 +41,27 @@ spec fn share_no_name(sections: [Section]) -> Bool {
 }
 
 // Whether the loose terminals are split into these sections, and couldn't be split any further.
-spec fn Network.is_split_into(self, sections: [Section], free: Set<Text>) -> Bool {
+spec fn Network.is_split_into(self, sections: [Section], free: [Text]) -> Bool {
   @are_all_loose_ones(sections, free)
     and share_no_name(sections)
     and every section in sections { @is_in_one_piece(section, free) }
 }
 
-spec fn Network.terminal_set(self) -> Set<Text> { Set.of(@flows.keys()) }
+proof fn same_names_split_alike(network: Network, sections: [Section], a: [Text], b: [Text]) {
+  require network.is_split_into(sections, a), every name: Text { a.has(name) == b.has(name) }
+  claim network.is_split_into(sections, b)
 
-proof fn loose_is_floating(network: Network, sections: [Section], free: Set<Text>, names: [Text]) {
+  prove every group: Section { network.is_loose(group, a) == network.is_loose(group, b) }
+}
+
+proof fn loose_is_floating(network: Network, sections: [Section], free: List<Text>, names: [Text]) {
   require network.are_all_loose_ones(sections, free)
   require every name: Text { free.has(name) == names.has(name) }
   claim network.is_reported(sections, names)
 
   prove every name: Text { not is_among(name, sections) or network.floats(name, names) } by {
     if sections.first_where(section => section.has(name)) is some(section) {
-      loose_can_rise(network, section, free, names)
+      loose_can_rise(network, section, names)
     }
   }
 
@@ -95,10 +100,10 @@ proof fn no_shift(network: Network, name: Text) {
   }
 }
 
-proof fn loose_can_rise(network: Network, group: [Text], free: Set<Text>, names: [Text]) {
+proof fn loose_can_rise(network: Network, group: [Text], free: [Text]) {
   require network.is_loose(group, free)
-  require every name: Text { free.has(name) == names.has(name) }
-  claim every name: Text { not group.has(name) or network.floats(name, names) }
+  claim every name: Text { not group.has(name) or network.floats(name, free) }
+  claim every row: Text { network.change_at(row, amounts.ones_at(group)) == zero() }
 
   rise = amounts.ones_at(group)
   prove every row: Text { network.change_at(row, rise) == zero() } by {
@@ -117,7 +122,7 @@ proof fn loose_can_rise(network: Network, group: [Text], free: Set<Text>, names:
   }
 
   // So the whole group can rise by one.
-  prove network.can_drift(rise, names)
+  prove network.can_drift(rise, free)
 }
 
 // The name whose amount is the greatest.
@@ -149,7 +154,7 @@ proof fn highest_laws(levels: Amounts, names: [Text], name: Text) {
 proof fn only_loose_can_rise(
   network: Network,
   sections: [Section],
-  free: Set<Text>,
+  free: List<Text>,
   names: [Text],
   shift: Amounts,
   name: Text,
@@ -160,7 +165,7 @@ proof fn only_loose_can_rise(
   claim shift.at(name).sign() <= 0
 
   if shift.at(name).sign() > 0 {
-    others = free.keys().filter(other => not is_among(other, sections))
+    others = free.filter(other => not is_among(other, sections))
 
     // Only a free level can move, so there's a highest one.
     prove free.has(name)

@@ -9,11 +9,12 @@ pub type Section = List<Text>
 // with no change in any flow. A pump isn't a path, since its flow doesn't depend on any level.
 pub fn Network.floating(self) -> List<Section> {
   claim @is_reported(result, @names())
-  claim @is_split_into(result, @terminal_set())
+  claim @is_split_into(result, @names())
 
   terminals = Set.of(@flows.keys())
   sections = @floating_among(terminals)
-  proof loose_is_floating(self, sections, terminals, @names())
+  proof loose_is_floating(self, sections, terminals.keys(), @names())
+  proof same_names_split_alike(self, sections, terminals.keys(), @names())
   sections
 }
 
@@ -25,33 +26,42 @@ fn Network.check_not_floating(self, names: [Text]) fails Problem {
 
   free = Set.of(names)
   sections = @floating_among(free)
-  proof loose_is_floating(self, sections, free, names)
+  proof loose_is_floating(self, sections, free.keys(), names)
   prove if sections.size > 0 { is_among(sections[0][0], sections) }
   if not sections.is_empty() { fail :floating(sections) }
 }
 
 // Returns the sections of `free` that float when every other terminal's level is fixed.
 fn Network.floating_among(self, free: Set<Text>) -> List<Section> {
-  claim @is_split_into(result, free)
+  claim @is_split_into(result, free.keys())
 
+  prove every name: Text { free.keys().has(name) == free.has(name) }
   var sections = List<Section>(), seen = Set<Text>()
   starts = free.keys().sorted()
   for at, start in starts {
     invariant every name in starts[..at] { seen.has(name) }
-    invariant every section in sections { section.size > 0 and @is_loose(section, free) }
-    invariant every section in sections { @is_in_one_piece(section, free) }
+    invariant every section in sections { section.size > 0 and @is_loose(section, free.keys()) }
+    invariant every section in sections { @is_in_one_piece(section, free.keys()) }
     invariant share_no_name(sections)
     invariant every section in sections {
       every name: Text { seen.has(name) or not section.has(name) }
     }
 
     invariant every group: Section, name: Text {
-      if @is_loose(group, free) and group.has(name) and seen.has(name) { is_among(name, sections) }
+      if @is_loose(group, free.keys()) and group.has(name) and seen.has(name) {
+        is_among(name, sections)
+      }
     }
 
     if seen.has(start) { continue }
     section = @section_of(start, free)
     seen.extend(section)
+    prove every group: Section, name: Text {
+      if @is_loose(group, free.keys()) and group.has(name) and section.has(name) {
+        every other in section { group.has(other) }
+      }
+    }
+
     if not section.any(name => @is_tied(name, free)) { sections.push(section) }
   }
 
@@ -62,7 +72,7 @@ fn Network.floating_among(self, free: Set<Text>) -> List<Section> {
 fn Network.section_of(self, start: Str, free: Set<Text>) -> Section {
   claim every name in result { name == start or free.has(name) }
   claim every group: Section, name: Text {
-    if @is_loose(group, free) and result.has(name) { group.has(name) == group.has(start) }
+    if @is_loose(group, free.keys()) and result.has(name) { group.has(name) == group.has(start) }
   }
 
   claim result.has(start)
@@ -78,7 +88,7 @@ fn Network.section_of(self, start: Str, free: Set<Text>) -> Section {
     }
 
     invariant every group: Section, a: Text {
-      if @is_loose(group, free) and (reached.has(a) or waiting.has(a)) {
+      if @is_loose(group, free.keys()) and (reached.has(a) or waiting.has(a)) {
         group.has(a) == group.has(start)
       }
     }

@@ -1,9 +1,9 @@
 // The gauges of a network: for each one, how its reading depends on the levels at the terminals.
 
-import ./amounts { Amounts }
+import ./amounts { Amounts, amounts_in, ones_at }
 import ./fraction { Fraction }
 import ./linear { Linear }
-import ./number { Number, zero }
+import ./number { Number, one, zero }
 import ./room { has_passed_power_of_three, is_power_of_three }
 
 // `readers` has the gauges that depend on each terminal, so that removing a terminal only visits
@@ -25,6 +25,11 @@ pub spec fn Gauges.weight(self, name: Text, column: Text?) -> Number {
 
 pub spec fn Gauges.reading(self, name: Text, levels: Amounts) -> Number {
   if @rows.get(name) is some(row) { row.at(levels) } else { zero() }
+}
+
+// How much a reading changes when the levels move by `shift`.
+pub spec fn Gauges.change(self, name: Text, shift: Amounts) -> Number {
+  if @rows.get(name) is some(row) { row.coefficients().dot(shift) } else { zero() }
 }
 
 // Whether no gauge depends on the level at a terminal.
@@ -52,15 +57,56 @@ pub fn Gauges.reader_count(self, terminal: Str) -> Size { @readers.get(terminal)
 // Whether any reading changes when the levels at these terminals all rise together. It only visits
 // the gauges that depend on them.
 pub fn Gauges.notice_rise(self, terminals: [Text]) -> Bool {
+  claim result == any name: Text { @change(name, ones_at(terminals)) != zero() }
+
   var changes = Map<Text, Fraction>()
-  for terminal in Set.of(terminals) {
-    names = @readers.get(terminal) else continue
-    for name in names {
-      changes[name] = @rows[name].coefficient(terminal).add(changes.get(name) else Fraction.zero())
+  spec var done: Amounts = :nothing
+  distinct = Set.of(terminals)
+  for terminal in distinct {
+    invariant every t: Text {
+      done.at(t) == if distinct.has(t) and not _rest.has(t) { one() } else { zero() }
+    }
+
+    invariant every name: Text { amounts_in(changes).at(name) == @weighed(name, done) }
+
+    @add_weights(edit changes, terminal)
+    spec done = done.adding(terminal, one())
+  }
+
+  prove every name: Text {
+    amounts_in(changes).at(name) == @change(name, ones_at(terminals))
+  } by {
+    if @rows.get(name) is some(row) {
+      amounts.same_dot(done, row.coefficients(), row.coefficients(), ones_at(terminals))
     }
   }
 
+  prove every name, change in changes { change.number() == @change(name, ones_at(terminals)) }
   changes.any((_, change) => not change.is_zero())
+}
+
+// The same as `change`, but summed in the order of the shift.
+spec fn Gauges.weighed(self, name: Text, shift: Amounts) -> Number {
+  if @rows.get(name) is some(row) { shift.dot(row.coefficients()) } else { zero() }
+}
+
+// Adds each gauge's weight at a terminal to its sum.
+fn Gauges.add_weights(self, edit sums: Map<Text, Fraction>, terminal: Str) {
+  spec was = amounts_in(old sums)
+
+  claim every name: Text {
+    amounts_in(sums).at(name) == was.at(name).plus(@weight(name, terminal))
+  }
+
+  names = @readers.get(terminal) else return
+  for name in names {
+    invariant every g: Text {
+      added = if _rest.has(g) { zero() } else { @weight(g, terminal) }
+      amounts_in(sums).at(g) == was.at(g).plus(added)
+    }
+
+    sums[name] = @rows[name].coefficient(terminal).add(sums.get(name) else Fraction.zero())
+  }
 }
 
 pub fn Gauges.add(edit self, name: Str, take row: Linear) {

@@ -97,6 +97,17 @@ pub proof fn solution_laws(level: Linear, was: Linear, name: Text) {
   }
 }
 
+pub proof fn shift_laws(linear: Linear, levels: Amounts, factor: Number, shift: Amounts) {
+  spec change = factor.times(linear.coefficients().dot(shift))
+  spec moved = linear.at(levels.plus_multiple(factor, shift))
+
+  claim (moved == linear.at(levels)) == (change == zero())
+
+  amounts.weights_combine(linear.coefficients(), levels, factor, shift)
+  numbers.plus_associates(linear.entry(none), linear.coefficients().dot(levels), change)
+  numbers.minus_undoes_plus(change, linear.at(levels))
+}
+
 // A level that has no coefficient doesn't matter.
 pub proof fn ignores_other_levels(linear: Linear, a: Amounts, b: Amounts) {
   require every name: Text { linear.entry(name) == zero() or a.at(name) == b.at(name) }

@@ -211,6 +211,45 @@ pub spec fn Network.is_solved_by(self, solution: Solution, conditions: [Conditio
     }
 }
 
+// Whether these levels meet the conditions, with nothing entering at a terminal that has none.
+pub spec fn Network.is_steady(self, levels: Amounts, conditions: [Condition]) -> Bool {
+  every condition in conditions {
+    if condition is :level(at, level) { levels.at(at) == level.number() }
+  }
+    and every name: Text {
+      if @has(name) and not is_held(conditions, name) {
+        @flow_at(name, levels) == fed_by(conditions).at(name)
+      }
+    }
+}
+
+pub spec fn Network.can_be_steady(self, conditions: [Condition]) -> Bool {
+  any levels: Amounts { @is_steady(levels, conditions) }
+}
+
+// Whether each gauge reads the same at all the levels at which the network is steady.
+pub spec fn Network.fixes_readings(self, conditions: [Condition]) -> Bool {
+  every a: Amounts, b: Amounts, gauge: Text {
+    if @is_steady(a, conditions) and @is_steady(b, conditions) {
+      @reading(gauge, a) == @reading(gauge, b)
+    }
+  }
+}
+
+// Whether these are just the network's gauges, and what they read wherever it's steady.
+pub spec fn Network.is_read_as(
+  self,
+  readings: Map<Text, Fraction>,
+  conditions: [Condition],
+) -> Bool {
+  every gauge: Text { readings.has(gauge) == @has_gauge(gauge) }
+    and every levels: Amounts, gauge: Text {
+      if @is_steady(levels, conditions) {
+        amounts_in(readings).at(gauge) == @reading(gauge, levels)
+      }
+    }
+}
+
 pub spec fn is_held(conditions: [Condition], name: Text) -> Bool {
   any condition in conditions { condition is :level(at, _) and at == name }
 }
