@@ -47,13 +47,6 @@ spec fn Network.is_split_into(self, sections: [Section], free: [Text]) -> Bool {
     and every section in sections { @is_in_one_piece(section, free) }
 }
 
-proof fn same_names_split_alike(network: Network, sections: [Section], a: [Text], b: [Text]) {
-  require network.is_split_into(sections, a), every name: Text { a.has(name) == b.has(name) }
-  claim network.is_split_into(sections, b)
-
-  prove every group: Section { network.is_loose(group, a) == network.is_loose(group, b) }
-}
-
 proof fn loose_is_floating(network: Network, sections: [Section], free: List<Text>, names: [Text]) {
   require network.are_all_loose_ones(sections, free)
   require every name: Text { free.has(name) == names.has(name) }

@@ -25,10 +25,6 @@ proof fn steady_is_resting(
   claim every levels: Amounts {
     whole.is_steady(levels, conditions) == (includes(levels, held) and rest.rests_at(levels))
   } by {
-    prove includes(levels, held) == every condition in conditions {
-      if condition is :level(at, level) { levels.at(at) == level.number() }
-    }
-
     prove every name: Text {
       if rest.has(name) and includes(levels, held) {
         (rest.flow_at(name, levels) == zero())
@@ -143,11 +139,6 @@ proof fn terminals_agree(network: Network, free: [Text], a: Amounts, b: Amounts)
   only_terminals_matter(network, a, a.weighted(inside))
   only_terminals_matter(network, b, b.weighted(inside))
   difference_drifts(network, free, a.weighted(inside), b.weighted(inside))
-  prove every name: Text {
-    if network.has(name) {
-      a.weighted(inside).at(name) == a.at(name) and b.weighted(inside).at(name) == b.at(name)
-    }
-  }
 }
 
 // The levels, with each of the first `count` sections lowered until its ground is at zero.
@@ -265,7 +256,6 @@ proof fn unnoticed_rises_fix(
 
   steady_is_resting(rest, whole, conditions, held)
   grounds = sections.map(section => section.first() else "")
-  prove are_grounds(grounds, sections)
   prove every a: Amounts, b: Amounts, gauge: Text {
     if whole.is_steady(a, conditions) and whole.is_steady(b, conditions) {
       whole.reading(gauge, a) == whole.reading(gauge, b)
@@ -273,7 +263,6 @@ proof fn unnoticed_rises_fix(
   } by {
     low_a = lowered(a, sections, grounds, sections.size)
     low_b = lowered(b, sections, grounds, sections.size)
-    prove includes(a, held) and includes(b, held) and rest.rests_at(a) and rest.rests_at(b)
     lowering_laws(rest, sections, grounds, a)
     lowering_laws(rest, sections, grounds, b)
     grounds_fix_levels(rest, sections, grounds, low_a, low_b)
@@ -284,6 +273,8 @@ proof fn unnoticed_rises_fix(
       }
 
       lowering_is_unnoticed(row, a, sections, grounds, sections.size)
+
+      // Both are lowered to the same levels, and the gauge notices neither move.
       lowering_is_unnoticed(row, b, sections, grounds, sections.size)
     }
   }
@@ -315,6 +306,8 @@ proof fn noticed_rise_unfixes(
   }
 
   prove includes(risen, held)
+
+  // So these are a second steady state.
   prove whole.is_steady(risen, conditions)
   prove every gauge: Text {
     (whole.reading(gauge, risen) == whole.reading(gauge, levels))
@@ -340,10 +333,6 @@ internal proof fn fixed_levels_fix_readings(network: Network, conditions: [Condi
       network.reading(gauge, a) == network.reading(gauge, b)
     }
   } by {
-    prove every name: Text {
-      if is_held(conditions, name) { a.at(name) == b.at(name) }
-    }
-
     terminals_agree(network, free, a, b)
     gauges_read_only_terminals(network, a, b)
   }
@@ -367,8 +356,6 @@ proof fn reduction_is_steady_alike(reduced: Network, whole: Network, conditions:
     if whole.is_steady(levels, conditions) {
       reduced.is_steady(levels, conditions) and reduced.reads_like(whole, levels)
     }
-  } by {
-    prove reduced.is_at_rest(whole, levels)
   }
 
   claim every levels: Amounts, inner: Amounts {

@@ -14,7 +14,6 @@ pub fn Network.floating(self) -> List<Section> {
   terminals = Set.of(@flows.keys())
   sections = @floating_among(terminals)
   proof loose_is_floating(self, sections, terminals.keys(), @names())
-  proof same_names_split_alike(self, sections, terminals.keys(), @names())
   sections
 }
 

@@ -27,7 +27,6 @@ pub fn Network.read_gauges(self, conditions: [Condition]) -> Map<Text, Fraction>
   resting = rest.grounded_levels(sections)
   add_levels(edit levels, resting)
   proof only_terminals_matter(rest, amounts_in(levels), amounts_in(resting))
-  prove includes(amounts_in(levels), held)
   prove @is_steady(amounts_in(levels), conditions)
 
   // The grounds were made up, so no reading may depend on one.
@@ -54,13 +53,9 @@ fn Network.grounded_levels(self, sections: [Section]) -> Map<Text, Fraction> fai
 
   grounds = sections.map(section => @ground_of(section))
   conditions = grounds.map(ground => Condition.level(ground, Fraction.zero()))
-  prove are_grounds(grounds, sections)
   proof grounds_can_be_held(self, sections, grounds, conditions)
   solution = @solve(conditions)
   spec found = amounts_in(solution.levels)
-  prove every name: Text {
-    if grounds.has(name) { found.at(name) == zero() } else { @flow_at(name, found) == zero() }
-  }
 
   prove every levels: Amounts {
     if @rests_at(levels) { @rests_at(found) }
@@ -82,7 +77,6 @@ fn Network.grounded_levels(self, sections: [Section]) -> Map<Text, Fraction> fai
 
   if not unbalanced.is_empty() { fail :unbalanced(unbalanced) }
   prove every i in 0..sections.size { @flow_at(grounds[i], found) == zero() }
-  prove @rests_at(found)
   solution.levels
 }
 

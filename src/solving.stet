@@ -46,16 +46,7 @@ fn add_levels(edit levels: Map<Text, Fraction>, more: Map<Text, Fraction>) {
     identical(levels.get(name), if more.has(name) { more.get(name) } else { was.get(name) })
   }
 
-  for name, level in more {
-    invariant every other: Text {
-      identical(
-        levels.get(other),
-        if more.has(other) and not _rest.has(other) { more.get(other) } else { was.get(other) },
-      )
-    }
-
-    levels[name] = level
-  }
+  for name, level in more { levels[name] = level }
 }
 
 // Returns the network with the conditions built in and no gauges, and notes each level that's held.
