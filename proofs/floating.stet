@@ -15,6 +15,12 @@ spec fn Network.is_loose(self, group: [Text], free: [Text]) -> Bool {
     }
 }
 
+// Whether a program could hold these names. A lemma's lists have no limit, but `every` only ranges
+// over those that do.
+spec fn fit_in_code(names: [Text]) -> Bool {
+  names.size <= Size.max_items() and every name in names { name.size <= Size.max_items() }
+}
+
 // Whether each section is loose, and they have every member of every loose group.
 spec fn Network.are_all_loose_ones(self, sections: [Section], free: [Text]) -> Bool {
   every section in sections { section.size > 0 and @is_loose(section, free) }
@@ -44,11 +50,11 @@ spec fn share_no_name(sections: [Section]) -> Bool {
 spec fn Network.is_split_into(self, sections: [Section], free: [Text]) -> Bool {
   @are_all_loose_ones(sections, free)
     and share_no_name(sections)
-    and every section in sections { @is_in_one_piece(section, free) }
+    and every section in sections { fit_in_code(section) and @is_in_one_piece(section, free) }
 }
 
-proof fn loose_is_floating(network: Network, sections: [Section], free: List<Text>, names: [Text]) {
-  require network.are_all_loose_ones(sections, free)
+proof fn loose_is_floating(network: Network, sections: [Section], free: [Text], names: [Text]) {
+  require network.are_all_loose_ones(sections, free), fit_in_code(free)
   require every name: Text { free.has(name) == names.has(name) }
   claim network.is_reported(sections, names)
 
@@ -147,13 +153,13 @@ proof fn highest_laws(levels: Amounts, names: [Text], name: Text) {
 proof fn only_loose_can_rise(
   network: Network,
   sections: [Section],
-  free: List<Text>,
+  free: [Text],
   names: [Text],
   shift: Amounts,
   name: Text,
 ) {
   require network.are_all_loose_ones(sections, free), network.can_drift(shift, names)
-  require every other: Text { free.has(other) == names.has(other) }
+  require fit_in_code(free), every other: Text { free.has(other) == names.has(other) }
   require name.size <= Size.max_items(), not is_among(name, sections)
   claim shift.at(name).sign() <= 0
 

@@ -41,11 +41,12 @@ proof fn grounds_leave_nothing_floating(
   network: Network,
   sections: [Section],
   grounds: [Text],
-  free: List<Text>,
+  free: [Text],
 ) {
   spec all = network.names()
 
   require network.is_split_into(sections, all), are_grounds(grounds, sections)
+  require fit_in_code(free)
   require every name: Text {
     free.has(name) == (network.has(name) and not grounds.has(name))
   }
@@ -154,6 +155,7 @@ proof fn lowered_at(levels: Amounts, sections: [Section], grounds: [Text], count
   spec level = lowered(levels, sections, grounds, count).at(name)
 
   require are_grounds(grounds, sections), share_no_name(sections), 0 <= count <= sections.size
+  require name.size <= Size.max_items()
   decreases count
 
   claim if every i in 0..count { not sections[i].has(name) } { level == levels.at(name) }

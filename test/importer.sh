@@ -25,11 +25,17 @@ fn at_rest(network: Network) -> Solution {
   network.solve([])
 }
 
+fn readings_of(network: Network) -> Map<Text, Fraction> {
+  claim if succeeds { network.is_read_as(result, []) }
+
+  network.read_gauges([])
+}
+
 fn main() {
   halves = Network.of([:resistor("left", "middle", Fraction(1)), :resistor("middle", "right", Fraction(2))])
   rod = ends_of(halves.add_level_gauge("core", at: "middle")).hold("left", Fraction(7))
-  Console.print("{at_rest(rod).levels["right"]} {at_rest(rod).readings["core"]}")
+  Console.print("{at_rest(rod).levels["right"]} {at_rest(rod).readings["core"]} {readings_of(rod)["core"]}")
 }
 END
 stet prove
-test "$(stet run src/main.stet)" = "7 7"
+test "$(stet run src/main.stet)" = "7 7 7"
