@@ -33,6 +33,7 @@ demo/main.stet is a longer example, which heats a cabin.
 | `merge(name, into)` | Connects two terminals with no resistance between them. |
 | `hold(name, level)` | Holds a terminal at a level for good, and hides it. |
 | `solve(conditions)` | Finds every level, flow and gauge's reading, given a `level` or a `flow` at any of the terminals. |
+| `read_gauges(conditions)` | Gives just the gauges' readings, under the same conditions. A closed loop needs no level. |
 | `resistance(a, b)`, `resistance_to_anchors(a)` | Returns the resistance, or none if there's no path. |
 | `floating()` | Lists the sections whose level nothing fixes. |
 | `parts()` | Turns the value back into parts, with no interior junctions. Each gauge comes last, as a `formula`. |
@@ -76,6 +77,31 @@ fn main() {
 
 With a gauge on every pipe, a chain of 20,000 is built and reduced to its ends in under half a second, and a grid of 40 by 40 takes about as long as with none. But each gauge has an exact number for each terminal that's kept, so keeping a whole edge of that grid takes 24 seconds in place of 7. On a long fin those numbers are long too, and 2,000 segments take 25 seconds.
 
+### Closed loops
+`solve` refuses a section whose level nothing fixes. `read_gauges` takes the same conditions, and returns just the readings, in order of name. So it can read a closed loop, or a run of pipes that's only given the flows in and out. A network may have any number of those, beside sections that do have a level.
+
+```stet
+import scope/networks { Fraction, Network }
+
+fn main() {
+  torch = Network.of([
+    :gauged("cell", :battery("minus", "plus", rise: Fraction(12), resistance: Fraction(1))),
+    :gauged("lamp", :resistor("plus", "minus", Fraction(5))),
+    :formula("volts", Fraction(0), [("plus", Fraction(1)), ("minus", Fraction(-1))]),
+  ])
+
+  for gauge, reading in torch.read_gauges([]) {
+    Console.print("{gauge}: {reading}")  // cell: 2, then lamp: 2, then volts: 10
+  }
+}
+```
+
+It refuses bad conditions as `solve` does. Otherwise it fails in two ways, and each lists the sections at fault:
+- `unbalanced`: what's fed into a floating section isn't what's drawn out, so there's no steady state. That's refused even if no gauge is on the section.
+- `floating`: a reading depends on a level that nothing fixes, as a level gauge on the torch would. Give that section a level, or remove the gauge.
+
+It usually takes one to two times as long as solving with the levels given. A ring of 20,000 gauges is read in 0.3 seconds, and 100,000 separate loops in 2.
+
 ## What's proved
 These hold for any names, numbers and size, and for every network that the calls can make. They cover each call that returns or fails. src/physics.stet says what each part does, src/meaning.stet defines the other terms, and proved.stet has the laws about several calls.
 
@@ -100,6 +126,12 @@ These hold for any names, numbers and size, and for every network that the calls
 - Putting a gauge on is refused exactly when the terminal isn't there or the name is taken, and `remove_gauges` exactly when a name isn't a gauge's. Those calls, and a `rename_gauges` that succeeds, change no flow and no other gauge, and a renamed gauge reads what it did.
 - With or without its gauges, a network has the same floating terminals, and its solution has the same levels and flows.
 
+**Reading gauges**
+- A network is *steady* at levels that meet the conditions, with nothing entering at the other terminals. `read_gauges` gives just the network's gauges, and what each reads at all such levels.
+- It answers exactly when the conditions' names are valid, the network can be steady, and no gauge reads differently in two steady states. Given valid names, it fails with `unbalanced` if there's no steady state, and otherwise only with `floating`.
+- Wherever `solve` gives readings, it answers too, with the same ones.
+- After hiding junctions that have no condition, it answers exactly when it did before, with the same readings.
+
 **The other calls**
 - `join` adds two networks' flows, `merge` gives one terminal the flows of both, `hold` leaves the flows as they were at that level, and a `rename` that succeeds changes nothing but names.
 - `parts()` names just the terminals, is never refused by `Network.of`, and builds the same table again.
@@ -111,11 +143,12 @@ These hold for any names, numbers and size, and for every network that the calls
 - **That networks with the same table are `==`.** The proofs compare what the numbers are worth. `==` also needs them to be in lowest terms, which rests on the library's gcd.
 - `resistance` and `resistance_to_anchors`, including that hiding and gauges don't change them.
 - That one order of hiding fails exactly when another does.
-- How floating terminals are grouped into sections, and the order of those, of `parts()` and of a solution and its readings.
+- How floating terminals are grouped into sections, and the order of those, of `parts()`, of a solution and of any readings.
+- Which sections `read_gauges` lists when it fails.
 - That `parts()` gives equal networks the same list, with one conductor at most between two terminals and no zero weight in a formula.
 - When `rename` and `rename_gauges` fail, which problem a bad part or a bad name gives (except in `hide`, `keep` and `join`), and the messages.
 - `table()`, printing a network, and reading, printing and rounding fractions.
 - That calls end, and don't panic in some other way.
-- What calls cost (tests/cost.tests): that a long, thin network is reduced with little more work than it takes by halves, that a reduced network frees what was hidden, that finding no path is cheap, that a gauge on every pipe adds little to reducing a chain or a plate, and that a small change doesn't visit the other gauges.
+- What calls cost (tests/cost.tests): that a long, thin network is reduced with little more work than it takes by halves, that a reduced network frees what was hidden, that finding no path is cheap, that a gauge on every pipe adds little to reducing a chain or a plate, that a small change doesn't visit the other gauges, and that reading a closed circuit takes little more work than solving it.
 
-The tests check generated networks against a plain model of their parts (tests/model.tests), against each other, and beside well-known circuits. They use names that look alike, numbers from 1e-25 to 1e20, runs of up to 24 mixed calls with and without gauges (tests/runs.tests), and crowded networks of up to 20 terminals. test/large.stet reduces networks of up to 100,000 junctions and a chain of 20,000 gauges, and test/importer.sh checks that another program can prove claims from these.
+The tests check generated networks against a plain model of their parts (tests/model.tests), against each other, and beside well-known circuits. They use names that look alike, numbers from 1e-25 to 1e20, runs of up to 24 mixed calls with and without gauges (tests/runs.tests), loops with no level (tests/loops.tests), and crowded networks of up to 20 terminals. test/large.stet reduces networks of up to 100,000 junctions and a chain of 20,000 gauges, and reads a ring of as many. test/importer.sh checks that another program can prove claims from these.
