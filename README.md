@@ -103,41 +103,43 @@ It refuses bad conditions as `solve` does. Otherwise it fails in two ways, and e
 It usually takes one to two times as long as solving with the levels given. A ring of 20,000 gauges is read in 0.3 seconds, and 100,000 separate loops in 2.
 
 ## What's proved
-These hold for any names, numbers and size, and for every network that the calls can make. They cover each call that returns or fails. src/physics.stet says what each part does, src/meaning.stet defines the other terms, and proved.stet has the laws about several calls.
+These hold for any names, numbers and size, and for every network that the calls can make. They don't say how long a call takes, or that it can't panic. Networks have *the same table* when they have the same terminals and gauges, and equal numbers in each row. That they're then `==` is only tested.
+
+src/physics.stet says what each part does, src/meaning.stet defines the other terms, and proved.stet has the laws about several calls.
 
 **Hiding**
 - `hide` and `keep` remove just the names that they should, however many there are.
 - The terminals see no change. Whatever their levels are, the hidden junctions have levels at which nothing enters there, and at those the whole network takes the same flows as the reduced one.
-- Hiding the same junctions in any order, in one call or many, gives the same table. So does hiding them before or after a join with a network that doesn't use their names. So does hiding them before or after a `merge` or a `hold`. That compares two ways that both succeed. Here and below, a table includes its gauges' rows.
+- Any two ways of hiding the same junctions give the same table, if both succeed. They may be hidden in any order, and in one call or many. They may also be hidden before or after a `merge`, a `hold`, or a join with a network that doesn't use their names.
 
 **Flows**
 - A network that's built from parts takes just the flows that those parts carry. It's refused exactly when a conductance is negative, a resistance isn't above zero, two gauges share a name, or `gauged` is given a bare terminal, a formula or another `gauged`.
 - A solution has the flows that the network takes at its levels. It meets each condition, and nothing enters at a terminal that has none. No other levels would do.
-- Flows balance: what enters at the terminals and the sources is what leaves through the anchors. That holds for the parts that a network was built from, even after `hide` has removed any of its junctions, and for any network's own `parts()`. After `hold`, only the second holds, since flow can also leave where the level is held.
+- Flows balance: what enters at the terminals and the sources is what leaves through the anchors. That's proved for the sources and anchors in any network's `parts()`. It's also proved for those that were given to `Network.of`, if the only change since is hiding. After `hold`, those may not balance, since flow can also leave where the level is held.
 
 **Floating**
 - `floating()` lists a terminal exactly when nothing fixes its level, which means that the level could move with no change in any flow.
-- Given valid names, `hide`, `keep` and `solve` fail exactly when a level that they need isn't fixed, and report just those terminals as floating. They never have to divide by zero.
+- Given valid names, `hide` and `keep` fail exactly when they would hide the whole of a floating section, such as a closed loop. `solve` fails exactly when a floating section is given no level. Each reports just those sections' terminals, and never has to divide by zero.
 
 **Gauges**
 - Each of the four kinds reads what the table above says, at any levels. A solution has just the network's gauges, and what they read at its levels.
 - After `hide` or `keep`, every gauge is still there, and reads what it does in the whole network once nothing enters at the hidden junctions. It depends on no level but the remaining terminals'.
 - `join` keeps both networks' gauges as they are. It's refused exactly when they share a gauge's name, and reports the first in order. After `merge` and `hold`, each gauge reads what it did with those two at one level, or that terminal at its level. `rename` moves each weight to its terminal's new name.
 - Putting a gauge on is refused exactly when the terminal isn't there or the name is taken, and `remove_gauges` exactly when a name isn't a gauge's. Those calls, and a `rename_gauges` that succeeds, change no flow and no other gauge, and a renamed gauge reads what it did.
-- With or without its gauges, a network has the same floating terminals, and its solution has the same levels and flows.
+- Removing a network's gauges changes neither what floats nor a solution's levels and flows. But each name in a `formula` becomes a terminal, which stays when the gauge is removed, and floats if nothing fixes its level.
 
 **Reading gauges**
 - A network is *steady* at levels that meet the conditions, with nothing entering at the other terminals. `read_gauges` gives just the network's gauges, and what each reads at all such levels.
 - It answers exactly when the conditions' names are valid, the network can be steady, and no gauge reads differently in two steady states. Given valid names, it fails with `unbalanced` if there's no steady state, and otherwise only with `floating`.
 - Wherever `solve` gives readings, it answers too, with the same ones.
-- After hiding junctions that have no condition, it answers exactly when it did before, with the same readings.
+- After hiding junctions that have no condition, it answers exactly when it did before, with the same readings. A floating section has to keep at least one terminal, or the hiding itself is refused.
 
 **The other calls**
 - `join` adds two networks' flows, `merge` gives one terminal the flows of both, `hold` leaves the flows as they were at that level, and a `rename` that succeeds changes nothing but names.
 - `parts()` names just the terminals, is never refused by `Network.of`, and builds the same table again.
 - Two networks have the same table exactly when they have the same terminals and gauges, and the same flows and readings at any levels.
-- Every table is symmetric, and has no negative conductance or anchor. That's a claim on the type, so a new call has to keep it too.
-- Adding, subtracting, multiplying, dividing and comparing fractions is exact, and only a division by zero has no answer. That canceling leaves no remainder is checked on every call.
+- Every table is symmetric, and has no negative conductance or anchor.
+- Adding, subtracting, multiplying, dividing and comparing fractions is exact, and only a division by zero has no answer. One step is checked on every call instead: that a common factor divides out with no remainder.
 
 ## What's only tested
 - **That networks with the same table are `==`.** The proofs compare what the numbers are worth. `==` also needs them to be in lowest terms, which rests on the library's gcd.
