@@ -1,7 +1,7 @@
 # Notes
 
 ## Open questions about the spec
-- Should `read_gauges` overlook a floating section whose flows don't balance, if no gauge is on it? The ticket says that with no gauges there are no readings. But that network has no steady state, and answering would silently drop the section's sources, against rules 3 and 4. So it's refused, even if the network has no gauges at all.
+None.
 
 ## Rules that must always hold
 1. Hiding junctions in any order, together or one by one, gives exactly the same value, gauges included.
@@ -26,7 +26,7 @@
 - A pump, a source, a gauge and a conductance of zero aren't paths: they don't stop a section from floating.
 - `solve` fails if any section floats, even one that has no condition or whose flows balance. `resistance` doesn't need a fixed level, and ignores the sections that it can't reach.
 - `read_gauges` needs no level for a floating section, and gives it none. It fails with `floating` if a reading would change when one such section's levels all rose together, as a level gauge's would, or that of a formula across two sections that only pumps connect. It reports just those sections.
-- `read_gauges` fails with `unbalanced` if what the sources, pumps and conditions feed into a floating section isn't what they draw out of it. Each section has to balance by itself, and all that don't are reported. It checks the conditions' names first, then the balance, and then the gauges.
+- `read_gauges` fails with `unbalanced` if what the sources, pumps and conditions feed into a floating section isn't what they draw out of it. Each section has to balance by itself, even if there's no gauge on it or on the network, and all that don't are reported. It checks the conditions' names first, then the balance, and then the gauges.
 - All anchors lead to one outside, so the resistance between two anchored terminals includes the way round through it. Sources don't affect a resistance, and a terminal's resistance to itself is zero.
 - `hide` and `keep` accept a name twice. `solve` and `rename` fail with `repeated`, since the two could disagree.
 - `rename` changes all of its names at once, and never connects two terminals.
