@@ -1,0 +1,34 @@
+// Large uses that each have to take well under 10 seconds, building included.
+
+import networks { Fraction, Network, Part, Problem }
+
+fn check(what: Str, is_right: fn() -> Bool fails Problem) {
+  start = Clock.monotonic()
+  if not is_right() { panic("wrong answer: {what}") }
+  taken = Clock.monotonic() - start
+  if taken >= 10s { panic("took {taken}: {what}") }
+  Console.print("ok in {taken.ms()} ms: {what}")
+}
+
+fn resistor(a: Text, b: Text) -> Part { :resistor(a, b, Fraction(1)) }
+
+fn chain(length: Size, prefix: Str = "") -> List<Part> {
+  List.filled_by(length, i => resistor("{prefix}{i}", "{prefix}{i + 1}"))
+}
+
+fn with_gauges(parts: [Part], prefix: Str = "pipe") -> List<Part> {
+  List.filled_by(parts.size, i => :gauged("{prefix} {i}", parts[i]))
+}
+
+fn is_built_with_each_piece_first(parts: [Part]) -> Bool {
+  var total = Network.empty()
+  for part in parts { total = Network.of([part]).join(total) }
+  total == Network.of(parts) and total.resistance("0", "{parts.size}") == Fraction(parts.size)
+}
+
+fn main() {
+  check("a chain of 20,000 pieces", () => is_built_with_each_piece_first(chain(20_000)))
+  check("a chain of 20,000 gauged pieces", () => {
+    is_built_with_each_piece_first(with_gauges(chain(20_000)))
+  })
+}
