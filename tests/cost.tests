@@ -268,6 +268,45 @@ test "a small change doesn't visit the gauges that it leaves alone" {
   expect work_of_changes_along_chain(1000, change) <= 12 * work_of_changes_along_chain(100, change)
 }
 
+// Each way for a network to be large. The last two have fewer terminals or gauges than a piece.
+type Bulk = chain | gauged_chain | star | long_formula | clique | gauges_on_one_pipe
+
+fn bulky(bulk: Bulk, size: Size) -> Network {
+  ends = List.filled_by(size, cut => point(cut, 0))
+  few = ends[..size.isqrt()]
+  Network.of(match bulk {
+    :chain => even_plate(1, size)
+    :gauged_chain => model.with_gauges(even_plate(1, size))
+    :star => ends.map(end => Part.resistor(ends[0], end, Fraction(1)))
+    :long_formula => [:formula("sum", Fraction(0), ends.map(end => (end, Fraction(1))))]
+    :clique => few.flat_map(a => few.map(b => Part.resistor(a, b, Fraction(1))))
+    :gauges_on_one_pipe => model.with_gauges(List.filled(size, even_plate(1, 1)[0]))
+  })
+}
+
+// The piece's junctions and gauges are removed each time, so the network stays the size it was.
+fn work_of_joining_pieces(bulk: Bulk, size: Size, is_piece_first: Bool) -> Int {
+  junctions = List.filled_by(40, at => "junction {at}")
+  probes = ["a", "b"].map(gauge => Part.gauged(gauge, :source(point(0, 0), Fraction(1))))
+  piece = Network.of(junctions.map(name => Part.terminal(name)) + probes)
+  var total = bulky(bulk, size), work = 0
+  for _ in 0..10 {
+    before = steps_so_far()
+    total = if is_piece_first { (copy piece).join(total) } else { total.join(copy piece) }
+    work += steps_so_far() - before
+    for name in junctions { total = total.hold(name, Fraction(0)) }
+    total = total.remove_gauges(["a", "b"])
+  }
+
+  work
+}
+
+test "a join doesn't visit the larger network, whichever is written first" {
+  (bulk, is_piece_first) = (each(Bulk.all), each(false, true))
+  expect work_of_joining_pieces(bulk, 1500, is_piece_first)
+    <= 2 * work_of_joining_pieces(bulk, 300, is_piece_first: false)
+}
+
 type Circuit = ring | ladder | plate | many_loops | loops_under_one_formula
 
 fn cell(minus: Text, plus: Text) -> Part { :battery(minus, plus, Fraction(3), Fraction(1)) }
