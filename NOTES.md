@@ -1,7 +1,7 @@
 # Notes
 
 ## Open questions about the spec
-None.
+- Which name should `rename` report if it would give two or more different names to two terminals each? It's always refused with `name_taken` and one of those names, but which one depends on the order that the terminals are stored in. That order is different now that a join adds the smaller network to the larger. So after `small.join(large)`, where the larger has over 64 entries, such a `rename` may report another of its clashes than it used to, although every refusal was to stay as it was. A fixed rule, such as the first in order, would change more refusals, so none was added.
 
 ## Rules that must always hold
 1. Hiding junctions in any order, together or one by one, gives exactly the same value, gauges included.

@@ -12,7 +12,7 @@ part proofs/passive, proofs/reduction, proofs/floating, proofs/parts, proofs/gau
 import ./src/amounts { amounts_in }
 import ./src/fraction
 import ./src/gauges { Gauges }
-import ./src/linear { Linear }
+import ./src/linear { Linear, count_entries }
 import ./src/number as numbers { one, zero }
 import ./src/ratio as ratios
 import ./src/room { is_power_of_three }
@@ -121,7 +121,7 @@ fn Network.check_distinct_terminals(self, names: [Text]) fails Problem {
 
 // Connects two networks at the terminals whose names they share. Those remain terminals. It fails
 // with `gauge_name_taken` if both have a gauge of the same name.
-pub fn Network.join(take self, other: Network) -> Network fails Problem {
+pub fn Network.join(take self, take other: Network) -> Network fails Problem {
   spec was = old self
 
   claim succeeds == every gauge: Text { not (was.has_gauge(gauge) and other.has_gauge(gauge)) }
@@ -158,6 +158,13 @@ pub fn Network.join(take self, other: Network) -> Network fails Problem {
     }
   }
 
+  // The work is in proportion to the network that's added, so that has to be the smaller one.
+  if other.is_larger_than(self) { other.plus(self) } else { @plus(other) }
+}
+
+fn Network.plus(take self, other: Network) -> Network fails Problem {
+  spec was = old self
+
   for name, flow in other.flows {
     invariant identical(@gauges, was.gauges)
     invariant every row: Text {
@@ -173,6 +180,22 @@ pub fn Network.join(take self, other: Network) -> Network fails Problem {
 
   add_gauges(edit @gauges, other.gauges)
   self
+}
+
+// Compares two networks' sizes roughly, with work in proportion to the smaller. Those of up to 64
+// entries all count as the same size.
+fn Network.is_larger_than(self, other: Network) -> Bool {
+  for doublings in 6..62 {
+    limit = 1 << doublings
+    if not @has_more_entries_than(limit) { break }
+    if not other.has_more_entries_than(limit) { return true }
+  }
+
+  false
+}
+
+fn Network.has_more_entries_than(self, limit: Int) -> Bool {
+  count_entries(@flows, limit) + count_entries(@gauges.rows, limit) > limit
 }
 
 // The flow at terminal i is offsets[i], plus coefficients[i][j] times the level at each terminal j.

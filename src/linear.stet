@@ -292,6 +292,17 @@ pub fn Linear.shrink_to_fit(edit self) {
   @terms.shrink_to_fit()
 }
 
+// Counts the terms and constants in a table, but stops once there are more than `limit`.
+pub fn count_entries(rows: Map<Text, Linear>, limit: Int = Int.max_value()) -> Int {
+  var count = 0
+  for _, row in rows {
+    count += row.terms.size + 1
+    if count > limit { break }
+  }
+
+  count
+}
+
 // `new_names` has to have a different name for each level that the quantity depends on.
 pub fn Linear.renamed(
   self,

@@ -63,9 +63,12 @@ test "joining is the same as building from all the parts" (
   left: List<Sketch>,
   right: List<Sketch>,
 ) {
-  whole = network_of(left + right)
-  expect network_of(left).join(network_of(right)) == whole
-  expect network_of(right).join(network_of(left)) == whole
+  // A join adds a small network to a much larger one, whichever is written first.
+  padding = List.filled_by(each(0, 200), at => Part.terminal("spare {at}"))
+  padded = Network.of(parts_of(right) + padding)
+  whole = Network.of(parts_of(left + right) + padding)
+  expect network_of(left).join(padded) == whole
+  expect padded.join(network_of(left)) == whole
 }
 
 test "a network's parts build it again" (sketches: List<Sketch>) {

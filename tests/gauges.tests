@@ -64,8 +64,9 @@ fn with_level_gauges(names: [Text]) -> Network {
 test "a join is refused if two gauges would share a name, and reports the first in order" {
   expect wall().join(wall()) fails :gauge_name_taken("dew")
   expect wall().join(wall().rename([("inside", "bedroom")])) fails :gauge_name_taken("dew")
-  (left, right) =
-    (with_level_gauges(["z", "n2", "n10", "a"]), with_level_gauges(["n2", "z", "n10"]))
+  padding = List.filled_by(each(0, 200), at => "spare {at}")
+  left = with_level_gauges(["z", "n2", "n10", "a"])
+  right = with_level_gauges(padding + ["n2", "z", "n10"])
   expect left.join(right) fails :gauge_name_taken("n10")
   expect right.join(left) fails :gauge_name_taken("n10")
 }
