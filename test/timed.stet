@@ -26,9 +26,41 @@ fn is_built_with_each_piece_first(parts: [Part]) -> Bool {
   total == Network.of(parts) and total.resistance("0", "{parts.size}") == Fraction(parts.size)
 }
 
+// A ladder that's reduced to two terminals, between which the resistance has thousands of digits.
+fn ladder(rungs: Size) -> Network {
+  var parts = List<Part>()
+  for i in 0..rungs {
+    parts.push(:resistor("{i}", "{i + 1}", Fraction(13, 1000)))
+    parts.push(:resistor("{i + 1}", "rail", Fraction(2707, 10)))
+  }
+
+  Network.of(parts).keep(["0", "rail"])
+}
+
+fn is_pumped_ring_read(inlet: Text, drain: Text) -> Bool {
+  load = ladder(5_000).rename([("0", inlet), ("rail", drain)])
+  pipes = Network.of(with_gauges(chain(20_000, "p")))
+  fittings = Network.of([
+    resistor("p20000", inlet),
+    resistor(drain, "sump"),
+    :pump("sump", "p0", Fraction(1)),
+  ])
+
+  readings = load.join(pipes).join(fittings).read_gauges([])
+  readings.size == 20_000 and readings.all((_, reading) => reading == Fraction(1))
+}
+
 fn main() {
   check("a chain of 20,000 pieces", () => is_built_with_each_piece_first(chain(20_000)))
   check("a chain of 20,000 gauged pieces", () => {
     is_built_with_each_piece_first(with_gauges(chain(20_000)))
   })
+
+  for drain in ["drain", "outlet", "a", "z"] {
+    check("a ring that ends at {drain}", () => is_pumped_ring_read("inlet", drain))
+  }
+
+  for inlet in ["a", "z"] {
+    check("a ring through {inlet}", () => is_pumped_ring_read(inlet, "drain"))
+  }
 }
