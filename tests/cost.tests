@@ -345,3 +345,59 @@ test "reading a closed circuit takes little more work than solving it with level
   expect readings == solved
   expect work <= 2 * enough
 }
+
+// Many gauged pipes, whose levels differ by short numbers.
+type Pipework = run | loop_of_pipes | run_reduced_to_its_ends
+
+fn pipework(kind: Pipework) -> Network {
+  bypass: List<Part> = if kind == :loop_of_pipes { [cell("0.0", "400.0")] } else { [] }
+  pipes = Network.of(model.with_gauges(even_plate(1, 400)) + bypass)
+  if kind == :run_reduced_to_its_ends { pipes.keep(["0.0", "400.0"]) } else { pipes }
+}
+
+// Something between "400.0" and "far", across which a pump's flow makes a long difference in level.
+type Gap = reduced_ladder | whole_ladder | long_rise | two_ladders
+
+fn ladder(rungs: Size, from: Text, to: Text) -> Network {
+  var rng = random.new(1)
+  parts = List.filled_by(rungs, cut => segment(cut, 1, :rung_to_ground, edit rng))
+  whole = Network.of(parts.flat_map(rung => rung))
+  inner = whole.terminals().filter(name => name != "0.0" and name != "ground")
+  whole.rename(inner.map(name => (name, "{to} {name}")) + [("0.0", from), ("ground", to)])
+}
+
+fn reduced_ladder(rungs: Size, from: Text, to: Text) -> Network {
+  ladder(rungs, from, to).keep([from, to])
+}
+
+fn gap(kind: Gap) -> Network {
+  match kind {
+    :reduced_ladder => reduced_ladder(30, "400.0", "far")
+    :whole_ladder => ladder(15, "400.0", "far")
+    :long_rise => {
+      rise = reduced_ladder(30, "a", "b").resistance("a", "b") else panic("a ladder conducts")
+      Network.of([:battery("far", "400.0", rise, Fraction(1))])
+    }
+    :two_ladders => reduced_ladder(10, "400.0", "mid").join(reduced_ladder(60, "mid", "far"))
+  }
+}
+
+test "a circuit is read as quickly as it's solved from its pipes, whatever lies beyond them" {
+  set_time_limit(120s)
+  (pipes, beyond) = (pipework(each(Pipework.all)), gap(each(Gap.all)))
+
+  // The far side may come first or last in order of name, and may have the most neighbors.
+  (far, stub_count) = each(("!", 1), ("~", 1), ("~", 4))
+  stubs = List.filled_by(stub_count, at => Part.resistor(far, "stub {at}", Fraction(1)))
+  fittings = Network.of(stubs + [:pump("stub 0", "0.0", Fraction(1))])
+  network = pipes.join(beyond.rename([("far", far)])).join(fittings)
+
+  var solved = Map<Text, Fraction>(), readings = Map<Text, Fraction>()
+  enough = work_of(() => {
+    solved = network.solve([:level("0.0", Fraction(0))]).readings
+  })
+
+  work = work_of(() => { readings = network.read_gauges([]) })
+  expect readings == solved
+  expect work <= 2 * enough
+}
