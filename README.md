@@ -100,7 +100,9 @@ It refuses bad conditions as `solve` does. Otherwise it fails in two ways, and e
 - `unbalanced`: what's fed into a floating section isn't what's drawn out, so there's no steady state. That's refused even if no gauge is on the section.
 - `floating`: a reading depends on a level that nothing fixes, as a level gauge on the torch would. Give that section a level, or remove the gauge.
 
-It usually takes one to two times as long as solving with the levels given. A ring of 20,000 gauges is read in 0.3 seconds, and 100,000 separate loops in 2.
+It usually takes no more than twice as long as solving from the best terminal, whatever the terminals are called. A ring of 20,000 gauges is read in 0.3 seconds, and 100,000 separate loops in 1.
+
+Some networks with very long numbers stay slower to read, since each floating section is reduced with its best-connected terminal held, which isn't always the best one. If a ladder of 5,000 rungs, reduced to its ends, lies between that terminal and a loop of 20,000 pipes, reading takes a second and solving from a pipe 0.2. A hub with thousands of different resistances also takes several times as long.
 
 ## What's proved
 These hold for any names, numbers and size, and for every network that the calls can make. They don't say how long a call takes, or that it can't panic. Networks have *the same table* when they have the same terminals and gauges, and equal numbers in each row. That they're then `==` is only tested.
@@ -151,6 +153,6 @@ src/physics.stet says what each part does, src/meaning.stet defines the other te
 - When `rename` and `rename_gauges` fail, which problem a bad part or a bad name gives (except in `hide`, `keep` and `join`), and the messages.
 - `table()`, printing a network, and reading, printing and rounding fractions.
 - That calls end, and don't panic in some other way.
-- What calls cost (tests/cost.tests): that a long, thin network is reduced with little more work than it takes by halves, that a reduced network frees what was hidden, that finding no path is cheap, that a gauge on every pipe adds little to reducing a chain or a plate, that a small change doesn't visit the other gauges, that a join doesn't visit the larger network, and that reading a closed circuit takes little more work than solving it.
+- What calls cost (tests/cost.tests): that a long, thin network is reduced with little more work than it takes by halves, that a reduced network frees what was hidden, that finding no path is cheap, that a gauge on every pipe adds little to reducing a chain or a plate, that a small change doesn't visit the other gauges, that a join doesn't visit the larger network, and that reading a closed circuit takes little more work than solving it, even beside long numbers.
 
 The tests check generated networks against a plain model of their parts (tests/model.tests), against each other, and beside well-known circuits. They use names that look alike, numbers from 1e-25 to 1e20, runs of up to 24 mixed calls with and without gauges (tests/runs.tests), loops with no level (tests/loops.tests), and crowded networks of up to 20 terminals. test/large.stet reduces networks of up to 100,000 junctions and a chain of 20,000 gauges, and reads a ring of as many. test/timed.stet has large uses that each have to take under 10 seconds. test/importer.sh checks that another program can prove claims from these.

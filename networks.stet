@@ -16,6 +16,7 @@ import ./src/linear { Linear, count_entries }
 import ./src/number as numbers { one, zero }
 import ./src/ratio as ratios
 import ./src/room { is_power_of_three }
+import ./src/survey { Survey }
 
 pub type Fraction = fraction.Fraction
 

@@ -11,6 +11,13 @@ spec fn Network.rests_at(self, levels: Amounts) -> Bool {
   every name: Text { @flow_at(name, levels) == zero() }
 }
 
+// Whether the grounds are at zero, and nothing enters at the other terminals.
+spec fn Network.is_grounded(self, levels: Amounts, grounds: [Text]) -> Bool {
+  every name: Text {
+    if grounds.has(name) { levels.at(name) == zero() } else { @flow_at(name, levels) == zero() }
+  }
+}
+
 spec fn are_grounds(grounds: [Text], sections: [Section]) -> Bool {
   grounds.size == sections.size and every i in 0..sections.size { sections[i].has(grounds[i]) }
 }
@@ -224,13 +231,7 @@ proof fn grounds_take_nothing(
 ) {
   require network.is_split_into(sections, network.names()), are_grounds(grounds, sections)
   require network.rests_at(resting)
-  require every name: Text {
-    if grounds.has(name) {
-      found.at(name) == zero()
-    } else {
-      network.flow_at(name, found) == zero()
-    }
-  }
+  require network.is_grounded(found, grounds)
 
   claim network.rests_at(found)
 

@@ -130,6 +130,7 @@ pub fn Linear.coefficient(self, name: Str) -> Fraction {
 // Works the quantity out. `levels` has to have every level that it depends on.
 pub fn Linear.value(self, levels: Map<Text, Fraction>) -> Fraction {
   claim result.number() == @at(amounts_in(levels))
+  claim every name: Text { levels.has(name) or @entry(name) == zero() }
 
   var sum = @constant
   spec var done: Amounts = :nothing
