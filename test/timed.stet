@@ -50,6 +50,22 @@ fn is_pumped_ring_read(inlet: Text, drain: Text) -> Bool {
   readings.size == 20_000 and readings.all((_, reading) => reading == Fraction(1))
 }
 
+fn are_torches_measured(count: Size) -> Bool {
+  var parts = List<Part>()
+  for i in 0..count {
+    parts.push(:battery("m{i}", "p{i}", rise: Fraction(12), resistance: Fraction(1)))
+    parts.push(:gauged("lamp {i}", :resistor("p{i}", "m{i}", Fraction(5))))
+  }
+
+  torches = Network.of(parts)
+  for i in 0..count {
+    if torches.resistance("m{i}", "p{i}") != Fraction(5, 6) { return false }
+    if torches.resistance_to_anchors("m{i}") is not none { return false }
+  }
+
+  torches.resistance("m0", "p1") is none
+}
+
 fn main() {
   check("a chain of 20,000 pieces", () => is_built_with_each_piece_first(chain(20_000)))
   check("a chain of 20,000 gauged pieces", () => {
@@ -63,4 +79,6 @@ fn main() {
   for inlet in ["a", "z"] {
     check("a ring through {inlet}", () => is_pumped_ring_read(inlet, "drain"))
   }
+
+  check("the resistances of 50,000 torches", () => are_torches_measured(50_000))
 }
