@@ -190,15 +190,7 @@ test "a resistance of zero or none takes no more than a few searches of the netw
   network = Network.of(parts)
   names = [point(0, 0), point(6, 5), "x"]
   (from, to) = (names[each(0..3)], names.get(each(0..4)))
-  var answer: Fraction? = none
-  work = work_of(() => {
-    answer = if to is some(other) {
-      network.resistance(from, other)
-    } else {
-      network.resistance_to_anchors(from)
-    }
-  })
-
+  (answer, work) = measure(network, from, to)
   if answer is none or answer == Fraction(0) {
     expect work <= 5 * work_of(() => { _ = network.floating() })
   }
@@ -305,6 +297,44 @@ test "a join doesn't visit the larger network, whichever is written first" {
   (bulk, is_piece_first) = (each(Bulk.all), each(false, true))
   expect work_of_joining_pieces(bulk, 1500, is_piece_first)
     <= 2 * work_of_joining_pieces(bulk, 300, is_piece_first: false)
+}
+
+// Returns a resistance, to the anchors if there's no other terminal, and the work that it took.
+fn measure(network: Network, from: Text, to: Text?) -> (Fraction?, Int) {
+  before = steps_so_far()
+  answer = if to is some(other) {
+    network.resistance(from, other)
+  } else {
+    network.resistance_to_anchors(from)
+  }
+
+  (answer, steps_so_far() - before)
+}
+
+test "a resistance takes no more work for the sections that it doesn't reach" {
+  asked = Network.of([
+    :gauged("cell", cell("minus", "plus")),
+    :resistor("plus", "switch", Fraction(2)),
+    :resistor("wall", "room", Fraction(3)),
+    :anchor("wall", Fraction(1), Fraction(20)),
+    :anchor("cellar", Fraction(1), Fraction(5)),
+  ])
+
+  // A pump isn't a path, and nor is a gauge.
+  ties = Network.of([
+    :pump("plus", point(0, 0), Fraction(1)),
+    :formula("tie", Fraction(0), [("room", Fraction(1)), (point(0, 0), Fraction(1))]),
+  ])
+
+  whole = bulky(each(Bulk.all), 1000).join(ties).join(copy asked)
+  for from in asked.terminals() {
+    for to in asked.terminals().map(name => some(name)) + [none] {
+      (alone, enough) = measure(asked, from, to)
+      (answer, work) = measure(whole, from, to)
+      expect answer == alone
+      expect work <= 2 * enough
+    }
+  }
 }
 
 type Circuit = ring | ladder | plate | many_loops | loops_under_one_formula
