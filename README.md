@@ -34,7 +34,7 @@ demo/main.stet is a longer example, which heats a cabin.
 | `hold(name, level)` | Holds a terminal at a level for good, and hides it. |
 | `solve(conditions)` | Finds every level, flow and gauge's reading, given a `level` or a `flow` at any of the terminals. |
 | `read_gauges(conditions)` | Gives just the gauges' readings, under the same conditions. A closed loop needs no level. |
-| `resistance(a, b)`, `resistance_to_anchors(a)` | Returns the resistance, or none if there's no path. |
+| `resistance(a, b)`, `resistance_to_anchors(a)` | Returns the resistance, or none if there's no path. It only visits the sections that those terminals are in. |
 | `floating()` | Lists the sections whose level nothing fixes. |
 | `parts()` | Turns the value back into parts, with no interior junctions. Each gauge comes last, as a `formula`. |
 | `terminals()`, `table()` | Returns the names, or the whole table. A network also prints as its table. |
@@ -153,6 +153,6 @@ src/physics.stet says what each part does, src/meaning.stet defines the other te
 - When `rename` and `rename_gauges` fail, which problem a bad part or a bad name gives (except in `hide`, `keep` and `join`), and the messages.
 - `table()`, printing a network, and reading, printing and rounding fractions.
 - That calls end, and don't panic in some other way.
-- What calls cost (tests/cost.tests): that a long, thin network is reduced with little more work than it takes by halves, that a reduced network frees what was hidden, that finding no path is cheap, that a gauge on every pipe adds little to reducing a chain or a plate, that a small change doesn't visit the other gauges, that a join doesn't visit the larger network, and that reading a closed circuit takes little more work than solving it, even beside long numbers.
+- What calls cost (tests/cost.tests): that a long, thin network is reduced with little more work than it takes by halves, that a reduced network frees what was hidden, that finding no path is cheap, that a resistance doesn't visit other sections, that a gauge on every pipe adds little to reducing a chain or a plate, that a small change doesn't visit the other gauges, that a join doesn't visit the larger network, and that reading a closed circuit takes little more work than solving it, even beside long numbers.
 
 The tests check generated networks against a plain model of their parts (tests/model.tests), against each other, and beside well-known circuits. They use names that look alike, numbers from 1e-25 to 1e20, runs of up to 24 mixed calls with and without gauges (tests/runs.tests), loops with no level (tests/loops.tests), and crowded networks of up to 20 terminals. test/large.stet reduces networks of up to 100,000 junctions and a chain of 20,000 gauges, and reads a ring of as many. test/timed.stet has large uses that each have to take under 10 seconds. test/importer.sh checks that another program can prove claims from these.

@@ -9,10 +9,14 @@ part of networks
 spec fn Network.is_loose(self, group: [Text], free: [Text]) -> Bool {
   every a: Text {
     if group.has(a) { free.has(a) and anchor_at(@flows, a) == zero() }
+  } and @is_closed(group)
+}
+
+// Whether no conductor leads out of a group.
+spec fn Network.is_closed(self, group: [Text]) -> Bool {
+  every a: Text, b: Text {
+    if group.has(a) and @entry(a, b) != zero() { group.has(b) }
   }
-    and every a: Text, b: Text {
-      if group.has(a) and @entry(a, b) != zero() { group.has(b) }
-    }
 }
 
 // Whether a program could hold these names. A lemma's lists have no limit, but `every` only ranges

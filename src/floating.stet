@@ -53,7 +53,7 @@ fn Network.floating_among(self, free: Set<Text>) -> List<Section> {
     }
 
     if seen.has(start) { continue }
-    section = @section_of(start, free)
+    section = @section_of(start, name => free.has(name))
     seen.extend(section)
     prove every group: Section, name: Text {
       if @is_loose(group, free.keys()) and group.has(name) and section.has(name) {
@@ -67,33 +67,33 @@ fn Network.floating_among(self, free: Set<Text>) -> List<Section> {
   sections
 }
 
-// Returns the terminals that `start` reaches by conductors without leaving `free`.
-fn Network.section_of(self, start: Str, free: Set<Text>) -> Section {
-  claim every name in result { name == start or free.has(name) }
+// Returns the terminals that `start` reaches by conductors, going only through free ones.
+fn Network.section_of(self, start: Str, is_free: pure fn(Text) -> Bool) -> Section {
+  claim every name in result { name == start or is_free(name) }
   claim every group: Section, name: Text {
-    if @is_loose(group, free.keys()) and result.has(name) { group.has(name) == group.has(start) }
+    if @is_closed(group) and result.has(name) { group.has(name) == group.has(start) }
   }
 
   claim result.has(start)
   claim every a: Text, b: Text {
-    if result.has(a) and free.has(b) and @entry(a, b) != zero() { result.has(b) }
+    if result.has(a) and is_free(b) and @entry(a, b) != zero() { result.has(b) }
   }
 
   var reached = Set<Text>(), waiting: List<Text> = [start]
   while waiting.pop() is some(name) {
     invariant reached.has(start) or waiting.has(start)
     invariant every a: Text {
-      if reached.has(a) or waiting.has(a) { a == start or free.has(a) }
+      if reached.has(a) or waiting.has(a) { a == start or is_free(a) }
     }
 
     invariant every group: Section, a: Text {
-      if @is_loose(group, free.keys()) and (reached.has(a) or waiting.has(a)) {
+      if @is_closed(group) and (reached.has(a) or waiting.has(a)) {
         group.has(a) == group.has(start)
       }
     }
 
     invariant every a: Text, b: Text {
-      if reached.has(a) and free.has(b) and @entry(a, b) != zero() {
+      if reached.has(a) and is_free(b) and @entry(a, b) != zero() {
         reached.has(b) or waiting.has(b)
       }
     }
@@ -108,17 +108,17 @@ fn Network.section_of(self, start: Str, free: Set<Text>) -> Section {
 
       invariant every b: Text {
         if waiting.has(b) {
-          before.has(b) or (free.has(b) and @entry(name, b) != zero() and @entry(b, name) != zero())
+          before.has(b) or (is_free(b) and @entry(name, b) != zero() and @entry(b, name) != zero())
         }
       }
 
       invariant every b: Text {
-        if not _rest.has(b) and free.has(b) and @entry(name, b) != zero() {
+        if not _rest.has(b) and is_free(b) and @entry(name, b) != zero() {
           reached.has(b) or waiting.has(b)
         }
       }
 
-      if free.has(neighbor) and not reached.has(neighbor) { waiting.push(neighbor) }
+      if is_free(neighbor) and not reached.has(neighbor) { waiting.push(neighbor) }
     }
 
     reached.add(name)

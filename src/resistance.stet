@@ -25,7 +25,6 @@ pub fn Network.resistance_to_anchors(self, name: Str) -> Fraction? fails Problem
 
 // Returns just the sections that these terminals are in, so it doesn't matter whether others float.
 fn Network.reached_from(self, names: [Text]) -> Network fails Problem {
-  terminals = Set.of(@flows.keys())
   var reached = Flows()
   for name in names {
     invariant every a: Text, b: Text {
@@ -34,7 +33,7 @@ fn Network.reached_from(self, names: [Text]) -> Network fails Problem {
 
     @check_terminal(name)
     if reached.has(name) { continue }
-    section = @section_of(name, terminals)
+    section = @section_of(name, is_free: _ => true)
     spec before = reached
     for at, member in section {
       invariant every row: Text {
