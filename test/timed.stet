@@ -66,6 +66,30 @@ fn are_torches_measured(count: Size) -> Bool {
   torches.resistance("m0", "p1") is none
 }
 
+fn is_plate_filmed(side: Size) -> Bool {
+  var parts = List<Part>()
+  for i in 0..side {
+    for j in 1..side {
+      parts.extend([resistor("{i},{j - 1}", "{i},{j}"), resistor("{j - 1},{i}", "{j},{i}")])
+    }
+  }
+
+  var plate = Network.of(parts)
+  for at in plate.terminals() {
+    film = Network.of([resistor(at, "film"), :anchor("film", Fraction(1), Fraction(20))])
+    plate = plate.join(film).hide(["film"])
+    parts.push(:anchor(at, Fraction(1, 2), Fraction(20)))
+  }
+
+  plate == Network.of(parts)
+}
+
+fn are_gauges_renamed_in_turn(count: Size) -> Bool {
+  var network = Network.of(with_gauges(chain(count), "old"))
+  for i in 0..count { network = network.rename_gauges([("old {i}", "new {i}")]) }
+  network == Network.of(with_gauges(chain(count), "new"))
+}
+
 fn main() {
   check("a chain of 20,000 pieces", () => is_built_with_each_piece_first(chain(20_000)))
   check("a chain of 20,000 gauged pieces", () => {
@@ -81,4 +105,6 @@ fn main() {
   }
 
   check("the resistances of 50,000 torches", () => are_torches_measured(50_000))
+  check("renaming 59,050 gauges", () => are_gauges_renamed_in_turn(59_050))
+  check("a film on a plate of 243 by 243", () => is_plate_filmed(243))
 }
