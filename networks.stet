@@ -12,10 +12,10 @@ part proofs/passive, proofs/reduction, proofs/floating, proofs/parts, proofs/gau
 import ./src/amounts { amounts_in }
 import ./src/fraction
 import ./src/gauges { Gauges }
-import ./src/linear { Linear, count_entries }
+import ./src/linear { Linear, count_entries, shrink_table }
 import ./src/number as numbers { one, zero }
 import ./src/ratio as ratios
-import ./src/room { is_power_of_three }
+import ./src/room { Room }
 import ./src/survey { Survey }
 
 pub type Fraction = fraction.Fraction
@@ -31,7 +31,7 @@ pub type Label = amounts.Label
 // A network keeps how the flow at each terminal and the reading of each gauge depend on the levels,
 // and nothing else. So two networks are `==` exactly when they have the same terminals and gauges,
 // and those behave the same.
-pub type Network { flows: Flows, gauges: Gauges = Gauges.empty() }
+pub type Network { flows: Flows, gauges: Gauges = Gauges.empty(), room: Room = Room() }
   // Whatever calls made it, conductors, anchors and sources could have built it.
   claim is_passive(@flows)
   // A gauge keeps nothing of what was hidden.
@@ -136,10 +136,15 @@ pub fn Network.join(take self, take other: Network) -> Network fails Problem {
   }
 
   claim if succeeds {
+    every gauge: Text {
+      result.has_gauge(gauge) == (was.has_gauge(gauge) or other.has_gauge(gauge))
+    }
+  }
+
+  claim if succeeds {
     every gauge: Text, levels: Amounts {
       owner = if was.has_gauge(gauge) { was } else { other }
-      result.has_gauge(gauge) == owner.has_gauge(gauge)
-        and result.reading(gauge, levels) == owner.reading(gauge, levels)
+      result.reading(gauge, levels) == owner.reading(gauge, levels)
     }
   }
 

@@ -15,6 +15,15 @@ internal proof fn only_terminals_matter(network: Network, a: Amounts, b: Amounts
 
 proof fn reduces_to_itself(network: Network) { claim network.is_reduction_of(network) }
 
+proof fn room_changes_no_reduction(now: Network, reduced: Network, whole: Network) {
+  require reduced.is_reduction_of(whole), now.behaves_like(reduced)
+  claim now.is_reduction_of(whole)
+
+  prove every levels: Amounts, inner: Amounts {
+    now.settles(whole, levels, inner) == reduced.settles(whole, levels, inner)
+  }
+}
+
 proof fn eliminating_reduces(now: Network, was: Network, junction: Text, level: Linear) {
   require was.has(junction), level.is_solved(was.flows[junction], junction)
   require is_removed(now.flows, was.flows, junction, level), identical(now.gauges, was.gauges)

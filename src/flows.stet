@@ -16,13 +16,13 @@ fn add_flow(edit flows: Flows, name: Str, flow: Linear) {
 }
 
 // Removes a terminal whose level is known in terms of the others, and returns the flow it had.
-fn remove_terminal(edit flows: Flows, name: Str, level: Linear) -> Linear {
+fn remove_terminal(edit flows: Flows, edit room: Room, name: Str, level: Linear) -> Linear {
   spec was = old flows
 
   claim identical(was.get(name), some(result))
   claim if is_reciprocal(was) { is_removed(flows, was, name, level) }
   claim every row: Text {
-    row == name or result.terms.has(row) or is_unchanged(flows, was, row)
+    row == name or result.terms.has(row) or identical(flows.get(row), was.get(row))
   }
 
   flow = flows.swap_remove(name) else panic("only a terminal is removed")
@@ -49,20 +49,18 @@ fn remove_terminal(edit flows: Flows, name: Str, level: Linear) -> Linear {
     prove if is_reciprocal(was) { entry(was, row, name) == entry(was, name, row) }
   }
 
-  if is_power_of_three(flows.size) { shrink_to_fit(edit flows) }
+  // Its own row is gone, and a term from each neighbor's.
+  room.note_loss(2 * flow.terms.size + 1)
   flow
 }
 
-// Without this, a network would stay as large as it ever was.
-fn shrink_to_fit(edit flows: Flows) {
-  spec was = old flows
+// Each call that removes terminals ends with this, or a network would stay as large as it ever was.
+fn Network.free_spare_room(edit self) {
+  claim linear.are_same_rows(@flows, old @flows)
+  claim linear.are_same_rows(@gauges.rows, (old self).gauges.rows)
 
-  claim every row: Text { is_unchanged(flows, was, row) }
-
-  flows.shrink_to_fit()
-  for _, edit flow in flows {
-    invariant every row: Text { is_unchanged(flows, was, row) }
-
-    flow.shrink_to_fit()
-  }
+  @gauges.free_spare_room()
+  if not @room.is_worth_freeing(@flows.size) { return }
+  shrink_table(edit @flows)
+  @room = Room(count_entries(@flows))
 }

@@ -2,13 +2,13 @@
 
 import ./amounts { Amounts, amounts_in, ones_at }
 import ./fraction { Fraction }
-import ./linear { Linear }
+import ./linear { Linear, count_entries, shrink_table }
 import ./number { Number, one, zero }
-import ./room { has_passed_power_of_three, is_power_of_three }
+import ./room { Room }
 
 // `readers` has the gauges that depend on each terminal, so that removing a terminal only visits
 // those. It has nothing else, and no empty set, so `==` compares just the rows.
-pub type Gauges { pub readonly rows: Map<Text, Linear>, readers: Readers }
+pub type Gauges { pub readonly rows: Map<Text, Linear>, readers: Readers, room: Room }
   claim every terminal: Text, name: Text {
     is_reader(@readers, terminal, name) == (@weight(name, terminal) != zero())
   }
@@ -48,7 +48,7 @@ spec fn has_no_empty_set(readers: Readers) -> Bool {
 pub fn Gauges.empty() -> Gauges {
   claim result.rows.is_empty()
 
-  Gauges { rows: Map(), readers: Map() }
+  Gauges { rows: Map(), readers: Map(), room: Room() }
 }
 
 // Returns how many gauges depend on the level at a terminal.
@@ -151,7 +151,7 @@ pub fn Gauges.remove(edit self, name: Str) -> Linear? {
     remove_reader(edit @readers, terminal, name)
   }
 
-  if is_power_of_three(@rows.size) { @rows.shrink_to_fit() }
+  @room.note_loss(row.terms.size + 1)
   row
 }
 
@@ -174,7 +174,7 @@ pub fn Gauges.substitute(edit self, terminal: Str, level: Linear) {
     }
   }
 
-  names = remove_readers(edit @readers, terminal) else return
+  names = @readers.swap_remove(terminal) else return
   for name in names {
     invariant has_no_empty_set(@readers)
     invariant every g: Text { @rows.has(g) == was.rows.has(g) }
@@ -191,14 +191,33 @@ pub fn Gauges.substitute(edit self, terminal: Str, level: Linear) {
         == (@rows.get(g) is some(row) and row.terms.has(t) and not (t == terminal and _rest.has(g)))
     }
 
-    substitute_in_row(edit @rows[name], edit @readers, name, terminal, level)
+    substitute_in_row(edit @rows[name], edit @readers, edit @room, name, terminal, level)
   }
+}
+
+// Frees the room that's left by removing and substituting, if there's enough of it.
+pub fn Gauges.free_spare_room(edit self) {
+  claim linear.are_same_rows(@rows, old @rows)
+
+  if not @room.is_worth_freeing(@rows.size) { return }
+  shrink_table(edit @rows)
+  @readers.shrink_to_fit()
+  spec (rows, readers) = (@rows, @readers)
+  for _, edit names in @readers {
+    invariant identical(@rows, rows) and has_no_empty_set(@readers)
+    invariant every t: Text, g: Text { is_reader(@readers, t, g) == is_reader(readers, t, g) }
+
+    names.shrink_to_fit()
+  }
+
+  @room = Room(count_entries(@rows))
 }
 
 // `readers` no longer has this gauge for that terminal.
 fn substitute_in_row(
   edit row: Linear,
   edit readers: Readers,
+  edit room: Room,
   name: Str,
   terminal: Str,
   level: Linear,
@@ -215,9 +234,8 @@ fn substitute_in_row(
     is_reader(readers, t, g) == if g == name { row.terms.has(t) } else { is_reader(was, t, g) }
   }
 
-  size = row.terms.size
   row.substitute(terminal, level)
-  if has_passed_power_of_three(size, row.terms.size) { row.shrink_to_fit() }
+  room.note_loss(1)
   prove every t: Text { row.terms.has(t) == (row.entry(t) != zero()) }
   for other, _ in level.terms {
     invariant every t: Text, g: Text {
@@ -229,6 +247,7 @@ fn substitute_in_row(
       add_reader(edit readers, other, name)
     } else {
       remove_reader(edit readers, other, name)
+      room.note_loss(1)
     }
   }
 }
@@ -249,20 +268,8 @@ fn remove_reader(edit readers: Readers, terminal: Str, name: Str) {
   }
 
   edit names = readers.get(terminal) else return
-  if not names.swap_remove(name) { return }
-  if is_power_of_three(names.size) { names.shrink_to_fit() }
-  if names.is_empty() { _ = remove_readers(edit readers, terminal) }
-}
-
-fn remove_readers(edit readers: Readers, terminal: Str) -> Set<Text>? {
-  claim identical(result, (old readers).get(terminal)) and not readers.has(terminal)
-  claim every t: Text {
-    t == terminal or identical(readers.get(t), (old readers).get(t))
-  }
-
-  names = try readers.swap_remove(terminal)
-  if is_power_of_three(readers.size) { readers.shrink_to_fit() }
-  names
+  names.swap_remove(name)
+  if names.is_empty() { readers.swap_remove(terminal) }
 }
 
 // `new_names` has to have a different name for each terminal that a row depends on.

@@ -105,6 +105,7 @@ pub fn Network.rename_gauges(take self, changes: [(Text, Text)]) -> Network fail
     add_gauge(edit @gauges, new_name, moved[name])
   }
 
+  @gauges.free_spare_room()
   self
 }
 
@@ -142,13 +143,14 @@ pub fn Network.remove_gauges(take self, names: [Text]) -> Network fails Problem 
     _ = @gauges.remove(name)
   }
 
+  @gauges.free_spare_room()
   self
 }
 
 pub fn Network.remove_all_gauges(take self) -> Network {
   claim result.has_flows_of(old self) and every gauge: Text { not result.has_gauge(gauge) }
 
-  Network { flows: @flows }
+  Network { flows: @flows, room: @room }
 }
 
 fn add_gauge(edit gauges: Gauges, name: Str, take row: Linear) fails Problem {

@@ -37,6 +37,9 @@ pub fn Network.hide(take self, names: [Text]) -> Network fails Problem {
   hide_from_gauges(edit gauges, steps)
   prove every name: Text { @has(name) or gauges.ignore(name) }
   @gauges = gauges
+  spec reduced = self
+  @free_spare_room()
+  proof room_changes_no_reduction(self, reduced, was)
   self
 }
 
@@ -256,11 +259,11 @@ fn Network.eliminate(edit self, name: Str) -> Linear {
   }
 
   claim every row: Text {
-    row == name or result.terms.has(row) or is_unchanged(@flows, was.flows, row)
+    row == name or result.terms.has(row) or identical(@flows.get(row), was.flows.get(row))
   }
 
   level = @flows[name].solved_for(name) else panic("a junction that doesn't float conducts")
-  _ = remove_terminal(edit @flows, name, level)
+  _ = remove_terminal(edit @flows, edit @room, name, level)
   proof eliminating_keeps_passive(@flows, was.flows, name, level)
   proof removal_laws(@flows, was.flows, name, level)
   proof linear.solution_laws(level, was.flows[name], name)

@@ -34,9 +34,17 @@ pub spec fn Linear.at(self, levels: Amounts) -> Number {
 // How much the quantity changes when every level rises by one.
 pub spec fn Linear.slope(self) -> Number { @coefficients().total() }
 
-// Whether two quantities have the same terms, whatever room their maps have.
+// Whether two quantities are the same, whatever room their maps have.
 pub spec fn Linear.is_same_as(self, other: Linear) -> Bool {
-  @terms.size == other.terms.size and every column: Text? { @entry(column) == other.entry(column) }
+  every column: Text? { @entry(column) == other.entry(column) }
+    and @slope() == other.slope()
+    and every levels: Amounts { @at(levels) == other.at(levels) }
+}
+
+pub spec fn are_same_rows(now: Map<Text, Linear>, was: Map<Text, Linear>) -> Bool {
+  every name: Text {
+    now.has(name) == was.has(name) and (not now.has(name) or now[name].is_same_as(was[name]))
+  }
 }
 
 // Whether this is the level at `name` that makes another quantity zero.
@@ -287,10 +295,28 @@ pub fn Linear.with_levels(self, known: Map<Text, Linear>) -> Linear {
   written
 }
 
-pub fn Linear.shrink_to_fit(edit self) {
-  claim @is_same_as(old self)
+// Frees the spare room in a table and in each of its rows.
+pub fn shrink_table(edit rows: Map<Text, Linear>) {
+  claim are_same_rows(rows, old rows)
+
+  rows.shrink_to_fit()
+  for _, edit row in rows {
+    invariant are_same_rows(rows, old rows)
+
+    row.shrink_to_fit()
+  }
+}
+
+fn Linear.shrink_to_fit(edit self) {
+  spec was = old self
+
+  claim @is_same_as(was)
 
   @terms.shrink_to_fit()
+  proof amounts.same_total(@coefficients(), was.coefficients())
+  prove every levels: Amounts { @at(levels) == was.at(levels) } by {
+    entries_decide(self, was, levels)
+  }
 }
 
 // Counts the terms and constants in a table, but stops once there are more than `limit`.

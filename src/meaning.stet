@@ -291,14 +291,6 @@ spec fn includes(levels: Amounts, held: Map<Text, Fraction>) -> Bool {
   }
 }
 
-spec fn is_unchanged(now: Flows, was: Flows, row: Text) -> Bool {
-  if now.get(row) is some(flow) {
-    was.has(row) and flow.is_same_as(was[row])
-  } else {
-    not was.has(row)
-  }
-}
-
 // Whether a row is what it was before, plus `flow`.
 spec fn is_added(now: Flows, was: Flows, row: Text, flow: Linear) -> Bool {
   every column: Text? {

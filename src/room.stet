@@ -1,22 +1,20 @@
-// When to free a map's spare room. A map keeps the room of the entries that it loses, and freeing
-// it costs up to as much as a copy, so that's only done as its size falls to a power of three.
+// When to free a table's spare room. A map keeps the room of the entries that it loses, and freeing
+// it costs up to as much as a copy. So that waits until the table has lost enough to pay for it.
+// Going by its size alone would free it on every call, for a table that goes up and down by one.
 
-pub fn is_power_of_three(size: Size) -> Bool {
-  var rest = size
-  while rest > 1 and rest % 3 == 0 {
-    decreases rest
+// What a table has lost since its room was last freed, and how many entries it had then.
+pub type Room { lost: Int = 0, entries_when_freed: Int = 0 }
 
-    rest /= 3
-  }
-
-  rest == 1
+// Room is no part of a network's value.
+Room is Equal {
+  fn equals(self, _other: Self) -> Bool { true }
 }
 
-// For a map that may have lost several entries at once.
-pub fn has_passed_power_of_three(before: Size, after: Size) -> Bool {
-  for size in after..before {
-    if is_power_of_three(size) { return true }
-  }
+pub fn Room.new(entries: Int = 0) -> Room { Room { entries_when_freed: entries } }
 
-  false
+pub fn Room.note_loss(edit self, entries: Int) { @lost += entries }
+
+// Whether a table that now has this many rows should free its room.
+pub fn Room.is_worth_freeing(self, rows: Size) -> Bool {
+  @lost > max(@entries_when_freed, rows) / 4
 }

@@ -126,7 +126,7 @@ pub fn Network.merge(take self, name: Str, into: Str) -> Network fails Problem {
   if name == into { return self }
 
   level = Linear.level(into)
-  var flow = remove_terminal(edit @flows, name, level)
+  var flow = remove_terminal(edit @flows, edit @room, name, level)
   flow.substitute(name, level)
   spec removed = @flows
   add_flow(edit @flows, into, flow)
@@ -134,6 +134,7 @@ pub fn Network.merge(take self, name: Str, into: Str) -> Network fails Problem {
   proof merging_laws(@flows, removed, was.flows, name, into, level, flow)
   proof removal_laws(removed, was.flows, name, level)
   proof linear.substitution_laws(flow, was.flows[name], name, level)
+  @free_spare_room()
   self
 }
 
@@ -165,8 +166,9 @@ pub fn Network.hold(take self, name: Str, level: Fraction) -> Network fails Prob
 
   @check_terminal(name)
   fixed = Linear.fixed(level)
-  _ = remove_terminal(edit @flows, name, fixed)
+  _ = remove_terminal(edit @flows, edit @room, name, fixed)
   @gauges.substitute(name, fixed)
   proof removal_laws(@flows, was.flows, name, fixed)
+  @free_spare_room()
   self
 }

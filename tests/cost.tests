@@ -128,7 +128,7 @@ test "a long chain that's reduced to its ends is as small as one resistor" {
 }
 
 // Each call that removes terminals.
-type Removal = keep | hide_in_turn | hold_in_turn | merge_in_turn
+type Removal = keep | hide_in_turn | hold_in_turn | merge_in_turn | hide_between_other_calls
 
 type Spokes = Int where 0 <= it <= 600
 type Few = Int where 0 <= it <= 8
@@ -150,6 +150,9 @@ test "a network is as small as its table, however its terminals were removed" (
     :hide_in_turn => for spoke in spokes[kept..] { network = network.hide([spoke]) }
     :hold_in_turn => for spoke in spokes[kept..] { network = network.hold(spoke, Fraction(1)) }
     :merge_in_turn => for spoke in spokes[kept..] { network = network.merge(spoke, into: "hub") }
+    :hide_between_other_calls => for spoke in spokes[kept..] {
+      network = Network.empty().join(network.hide([spoke]).remove_all_gauges())
+    }
   }
 
   expect_no_larger_than_new(network)
