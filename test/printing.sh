@@ -11,6 +11,21 @@ cd "$folder/app"
 stet add "$package" scope/networks
 rm -f src/*.tests
 
+# Every public type prints, including any that's added later. Those left out are only for claims.
+cat > src/main.stet <<'END'
+import scope/networks
+
+fn main() {}
+END
+files=$(cd "$package" && grep -l -e '^pub module' -e '^part of networks' ./*.stet src/*.stet)
+types=$(cd "$package" && sed -n -E 's/^pub (type|data) ([A-Za-z]+).*/\2/p' $files)
+echo "$types" | grep -q -x Part
+for type in $(echo "$types" | grep -v -x -e Amounts -e Label -e Number -e Ratio); do
+  name=$(echo "$type" | tr A-Z a-z)
+  echo "pub fn show_$name(value: networks.$type) -> Text { \"{value}\" }" >> src/main.stet
+done
+stet check
+
 cat > src/main.stet <<'END'
 import scope/networks { Condition, Fraction, Network, Part }
 
