@@ -40,4 +40,4 @@
 - `rename_gauges` changes all of its names at once, and refuses an old name that's given twice. `remove_gauges` accepts a name twice. Both refuse a name that isn't a gauge's.
 - `Fraction.parse` returns none for a number of more than 5,000 digits, unless it's given a larger `max_digits`. A large network's numbers can print longer than that.
 - `Fraction(n, 0)` panics, while `Fraction.of`, `parse` and `div` return none for a zero divisor.
-- Printing and messages show names as they are, without quotes, so they're for people to read. `table()` and a `Problem` have the exact names.
+- A printed network and a message show names as they are, without quotes, so they're for people to read. `table()` and a `Problem` have the exact names. A part, a condition, a solution and a table print with their names quoted and escaped, even in a message.

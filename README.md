@@ -22,7 +22,7 @@ fn main() {
 }
 ```
 
-demo/main.stet is a longer example, which heats a cabin.
+demo/main.stet is a longer example, which heats a cabin. To copy it, change its import to `scope/networks`.
 
 | Call | What it does |
 |-|-|
@@ -41,6 +41,8 @@ demo/main.stet is a longer example, which heats a cabin.
 | `add_level_gauge(name, at)`, `add_intake_gauge(name, at)` | Puts on a gauge that reads the level at a terminal, or the flow that enters this network there. |
 | `gauge_names()`, `rename_gauges(pairs)` | Lists the gauges, or renames them. |
 | `remove_gauges(names)`, `remove_all_gauges()` | Takes gauges off. |
+
+A `Part`, a `Condition`, a `Solution` and a `Table` all print, as in `anchor("a", 1, 5/2)`.
 
 A call that can't be answered fails with a `Problem`, such as `unknown_terminal` or `floating`. Numbers are fractions of any size: `Fraction(13, 100)` and `Fraction.parse("0.13")` make one, and `to_fixed(places)` and `to_float()` round one for display.
 
@@ -151,8 +153,8 @@ src/physics.stet says what each part does, src/meaning.stet defines the other te
 - Which sections `read_gauges` lists when it fails.
 - That `parts()` gives equal networks the same list, with one conductor at most between two terminals and no zero weight in a formula.
 - When `rename` and `rename_gauges` fail, which problem a bad part or a bad name gives (except in `hide`, `keep` and `join`), and the messages.
-- `table()`, printing a network, and reading, printing and rounding fractions.
+- `table()`, printing a network, a part, a condition, a solution or a table, and reading, printing and rounding fractions.
 - That calls end, and don't panic in some other way.
 - What calls cost (tests/cost.tests): that a long, thin network is reduced with little more work than it takes by halves, that a reduced network frees what was hidden, that finding no path is cheap, that a resistance doesn't visit other sections, that a gauge on every pipe adds little to reducing a chain or a plate, that a small change doesn't visit the other gauges and costs about the same at every size, that a join doesn't visit the larger network, and that reading a closed circuit takes little more work than solving it, even beside long numbers.
 
-The tests check generated networks against a plain model of their parts (tests/model.tests), against each other, and beside well-known circuits. They use names that look alike, numbers from 1e-25 to 1e20, runs of up to 24 mixed calls with and without gauges (tests/runs.tests), loops with no level (tests/loops.tests), and crowded networks of up to 20 terminals. test/large.stet reduces networks of up to 100,000 junctions and a chain of 20,000 gauges, and reads a ring of as many. test/timed.stet has large uses that each have to take under 10 seconds. test/importer.sh checks that another program can prove claims from these.
+The tests check generated networks against a plain model of their parts (tests/model.tests), against each other, and beside well-known circuits. They use names that look alike, numbers from 1e-25 to 1e20, runs of up to 24 mixed calls with and without gauges (tests/runs.tests), loops with no level (tests/loops.tests), and crowded networks of up to 20 terminals. test/large.stet reduces networks of up to 100,000 junctions and a chain of 20,000 gauges, and reads a ring of as many. test/timed.stet has large uses that each have to take under 10 seconds. test/importer.sh checks that another program can prove claims from these, and test/printing.sh that it can print each public type.

@@ -6,7 +6,7 @@
 pub module
 
 part src/flows, src/parts, src/floating, src/hiding, src/wiring, src/solving, src/resistance
-part src/gauging, src/reading, src/meaning, src/physics
+part src/gauging, src/reading, src/printing, src/meaning, src/physics
 part proofs/passive, proofs/reduction, proofs/floating, proofs/parts, proofs/gauges, proofs/reading
 
 import ./src/amounts { amounts_in }
