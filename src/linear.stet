@@ -308,15 +308,9 @@ pub fn shrink_table(edit rows: Map<Text, Linear>) {
 }
 
 fn Linear.shrink_to_fit(edit self) {
-  spec was = old self
-
-  claim @is_same_as(was)
+  claim @is_same_as(old self)
 
   @terms.shrink_to_fit()
-  proof amounts.same_total(@coefficients(), was.coefficients())
-  prove every levels: Amounts { @at(levels) == was.at(levels) } by {
-    entries_decide(self, was, levels)
-  }
 }
 
 // Counts the terms and constants in a table, but stops once there are more than `limit`.
