@@ -46,7 +46,7 @@ A `Part`, a `Condition`, a `Solution` and a `Table` all print, as in `anchor("a"
 
 A call that can't be answered fails with a `Problem`, such as `unknown_terminal` or `floating`. Numbers are fractions of any size: `Fraction(13, 100)` and `Fraction.parse("0.13")` make one, and `to_fixed(places)` and `to_float()` round one for display.
 
-Exact numbers grow with the network, and they set the cost. Reducing a ladder of 20,000 rungs takes under a second, a chain of a million equal resistors about 9, a grid of 40 by 40 junctions 5, and one of 60 by 60 about 45. Values with more digits take longer. `solve` works out a long number for every terminal, which takes 16 seconds for a cooling fin of 3,000 segments, so first `keep` the terminals that you need.
+Exact numbers grow with the network, and they set the cost. Reducing a ladder of 20,000 rungs takes under a second, a chain of a million equal resistors about 9, a grid of 40 by 40 junctions 5, and one of 60 by 60 about 45. Values with more digits take longer. `solve` works out a long number for every terminal, which takes 16 seconds for a cooling fin of 3,000 segments, so first `keep` the terminals that you need. `merge` visits each neighbor of the terminal that goes, so merge many terminals into one, and not each into the next.
 
 ## Gauges
 A gauge still reads after what it was put on is hidden, merged or held, even when no terminal is left. It changes nothing else, and its name is separate from the terminals'.
@@ -77,7 +77,7 @@ fn main() {
 | `gauged(name, part)` | The flow through that part alone, from its first terminal to its second. An anchor's reads what leaves through it, and a source's what it feeds in. |
 | `formula(name, constant, weights)` | The constant, plus each weight times the level at its terminal. |
 
-With a gauge on every pipe, a chain of 20,000 is built and reduced to its ends in under half a second, and a grid of 40 by 40 takes about as long as with none. But each gauge has an exact number for each terminal that's kept, so keeping a whole edge of that grid takes 24 seconds in place of 7. On a long fin those numbers are long too, and 2,000 segments take 25 seconds.
+With a gauge on every pipe, a chain of 20,000 is built and reduced to its ends in under half a second, and a grid of 40 by 40 takes about as long as with none. But each gauge has an exact number for each terminal that's kept, so keeping a whole edge of that grid takes 24 seconds in place of 7. On a long fin those numbers are long too, and 2,000 segments take 25 seconds. Hide a gauged chain's junctions in one call, since hiding them one by one from an end rewrites every gauge behind, and takes minutes for 20,000.
 
 ### Closed loops
 `solve` refuses a section whose level nothing fixes. `read_gauges` takes the same conditions, and returns just the readings, in order of name. So it can read a closed loop, or a run of pipes that's only given the flows in and out. A network may have any number of those, beside sections that do have a level.
