@@ -80,6 +80,13 @@ pub fn Network.rename(self, changes: [(Text, Text)]) -> Network fails Problem {
       }
   }
 
+  // An importer proves this again without the saved proofs, and needs these two steps.
+  prove every name: Text {
+    anchor_at(flows, name)
+      == if old_names.has(name) { anchor_at(@flows, old_names[name]) } else { zero() }
+  }
+
+  prove is_passive(flows)
   prove every gauge: Text {
     if @gauges.rows.get(gauge) is some(row) { row.can_be_renamed(new_names, old_names) }
   } by {
