@@ -1,27 +1,9 @@
-import networks { Condition, Fraction, Network, Part, Table }
-
-fn resistor(a: Text, b: Text, ohms: Int) -> Part { :resistor(a, b, Fraction(ohms)) }
-
-fn level(at: Text, level: Int) -> Condition { :level(at, Fraction(level)) }
-
-// Lists a solution's readings in its own order.
-fn readings(network: Network, conditions: [Condition]) -> Text {
-  network.solve(conditions).readings.map((name, reading) => "{name} {reading}").join(", ")
-}
-
-fn wall() -> Network {
-  layers = Network.of([
-    :resistor("inside", "plaster", Fraction(1, 200)),
-    :resistor("plaster", "wool", Fraction(1, 10)),
-    :resistor("wool", "outside", Fraction(1, 50)),
-  ])
-
-  layers.add_level_gauge("dew", at: "wool").keep(["inside", "outside"])
-}
+import networks { Fraction, Network, Part, Table }
+import ./shorthand { by_solving, formula, level, resistor, wall }
 
 test "a level gauge still reads after its terminal is hidden" {
   expect wall().gauge_names() == ["dew"]
-  expect readings(wall(), [level("inside", 20), level("outside", -5)]) == "dew -1"
+  expect by_solving(wall(), [level("inside", 20), level("outside", -5)]) == "dew -1"
   expect wall() != Network.of([:resistor("inside", "outside", Fraction(1, 8))])
 }
 
@@ -29,9 +11,9 @@ test "an intake gauge doesn't count what's joined or merged to its terminal late
   pipe = Network.of([resistor("a", "b", 2)]).add_intake_gauge("in", at: "a")
   joined = pipe.join(Network.of([resistor("a", "b", 1), resistor("c", "b", 1)]))
   ends = [level("a", 6), level("b", 0)]
-  expect readings(joined, ends) == "in 3"
-  expect readings(joined.merge("c", into: "a"), ends) == "in 3"
-  expect readings(joined.merge("a", into: "c"), [level("c", 6), level("b", 0)]) == "in 3"
+  expect by_solving(joined, ends) == "in 3"
+  expect by_solving(joined.merge("c", into: "a"), ends) == "in 3"
+  expect by_solving(joined.merge("a", into: "c"), [level("c", 6), level("b", 0)]) == "in 3"
 }
 
 test "gauges are listed and read in order of name, even with no terminal left" {
@@ -39,7 +21,7 @@ test "gauges are listed and read in order of name, even with no terminal left" {
   network = network.add_level_gauge("z", at: "a").add_intake_gauge("a", at: "a")
   network = network.add_level_gauge("B", at: "a").hold("a", Fraction(5))
   expect network.terminals().is_empty() and network.gauge_names() == ["B", "a", "z"]
-  expect readings(network, []) == "B 5, a 8, z 5"
+  expect by_solving(network, []) == "B 5, a 8, z 5"
 }
 
 test "renaming a terminal leaves a gauge of the same name alone" {
@@ -100,7 +82,7 @@ test "a gauge's row is just a constant once no terminal is left" {
 test "a copy can be joined once its gauge is renamed" {
   bedroom = wall().rename([("inside", "bedroom")]).rename_gauges([("dew", "bedroom dew")])
   conditions = [level("inside", 20), level("bedroom", 15), level("outside", -5)]
-  expect readings(wall().join(bedroom), conditions) == "bedroom dew -9/5, dew -1"
+  expect by_solving(wall().join(bedroom), conditions) == "bedroom dew -9/5, dew -1"
 }
 
 fn gauged_ends(first: Text, second: Text) -> Network {
@@ -132,10 +114,6 @@ test "removing a gauge leaves no trace of it" {
   expect wall().remove_gauges(["dew", "inside"]) fails :unknown_gauge("inside")
 }
 
-fn formula(gauge: Text, constant: Int, weights: [(Text, Int)]) -> Part {
-  :formula(gauge, Fraction(constant), weights.map(((name, weight)) => (name, Fraction(weight))))
-}
-
 test "a formula's names become terminals, but it's no path and fixes no level" {
   network =
     Network.of([:anchor("a", Fraction(1), Fraction(0)), formula("drop", 0, [("a", 1), ("b", -1)])])
@@ -143,7 +121,7 @@ test "a formula's names become terminals, but it's no path and fixes no level" {
   expect network.resistance("a", "b") is none
   expect network.hide(["b"]) fails :floating(sections) and sections == [["b"]]
   expect network.solve([]) fails :floating(sections) and sections == [["b"]]
-  expect readings(network, [level("b", 3)]) == "drop -3"
+  expect by_solving(network, [level("b", 3)]) == "drop -3"
 }
 
 test "the weights of a name that's given twice add, and a name with none is still a terminal" {
@@ -189,7 +167,7 @@ test "a house's gauges tell what each piece takes, once no terminal is left" {
   winter =
     house.add_intake_gauge("weather", "outside").hold("outside", Fraction(-5)).hide(["inside"])
   expect winter.terminals().is_empty()
-  expect readings(winter, []) == "dew -1, wall 200, weather -500, window 300"
+  expect by_solving(winter, []) == "dew -1, wall 200, weather -500, window 300"
 }
 
 fn supply() -> Part {
@@ -209,14 +187,14 @@ test "a bridge's gauges read the same in either order of hiding" {
   reduced = bridge.hide(["left"]).hide(["right"])
   expect reduced == bridge.hide(["right"]).hide(["left"])
   expect "{reduced}".lines().has("gauge middle = -1/7 [ground] + 1/7 [top]")
-  expect readings(each(bridge, reduced), [level("ground", 0)]) == "middle 1, supply 5"
+  expect by_solving(each(bridge, reduced), [level("ground", 0)]) == "middle 1, supply 5"
 }
 
 test "a merge bypasses a part, and an intake gauge reads what the wire carries" {
   parts = [supply(), :gauged("bypassed", resistor("top", "out", 2)), resistor("out", "ground", 3)]
   network = Network.of(parts).add_intake_gauge("wire", "out")
-  expect readings(network, [level("ground", 0)]) == "bypassed 2, supply 2, wire 0"
-  expect readings(network.merge("out", into: "top"), [level("ground", 0)])
+  expect by_solving(network, [level("ground", 0)]) == "bypassed 2, supply 2, wire 0"
+  expect by_solving(network.merge("out", into: "top"), [level("ground", 0)])
     == "bypassed 0, supply 3, wire 3"
 }
 
@@ -229,7 +207,7 @@ test "a source, a pump and an anchor each have their own direction" {
     formula("head", 1, [("a", 1), ("b", -1)]),
   ])
 
-  expect readings(network, []) == "a 5, drain 3, head 27/2, pump 2"
+  expect by_solving(network, []) == "a 5, drain 3, head 27/2, pump 2"
   expect each(network, network.remove_all_gauges()).resistance("a", "b") == Fraction(5, 4)
 }
 
@@ -240,7 +218,7 @@ test "a part whose ends meet still carries a flow" {
     :gauged("resistor", resistor("a", "a", 1)),
   ])
 
-  expect readings(network, [level("a", 9)]) == "battery 3, pump 4, resistor 0"
+  expect by_solving(network, [level("a", 9)]) == "battery 3, pump 4, resistor 0"
 }
 
 test "a part's gauge needs a valid part with a flow, and a name of its own" {

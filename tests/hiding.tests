@@ -1,8 +1,7 @@
-import networks { Fraction, Network, Part }
+import networks { Fraction, Network }
 import ./model
 import ./samples { Name, Sketch, network_of, parts_of, terminals_among }
-
-fn resistor(a: Text, b: Text, ohms: Int) -> Part { :resistor(a, b, Fraction(ohms)) }
+import ./shorthand { resistor }
 
 test "resistors in series become one" {
   chain = Network.of([resistor("a", "m", 2), resistor("m", "n", 3), resistor("n", "b", 4)])

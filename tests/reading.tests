@@ -1,19 +1,5 @@
 import networks { Condition, Fraction, Network, Part }
-
-fn resistor(a: Text, b: Text, ohms: Int) -> Part { :resistor(a, b, Fraction(ohms)) }
-
-fn level(at: Text, level: Int) -> Condition { :level(at, Fraction(level)) }
-
-fn flow(at: Text, flow: Int) -> Condition { :flow(at, Fraction(flow)) }
-
-fn formula(gauge: Text, weights: [(Text, Int)]) -> Part {
-  :formula(gauge, Fraction(0), weights.map(((name, weight)) => (name, Fraction(weight))))
-}
-
-// Lists the readings in their own order.
-fn readings(network: Network, conditions: [Condition]) -> Text {
-  network.read_gauges(conditions).map((name, reading) => "{name} {reading}").join(", ")
-}
+import ./shorthand { by_reading, flow, formula, level, resistor, wall_layers }
 
 fn torch() -> Network {
   Network.of([
@@ -28,7 +14,7 @@ fn heating() -> Network {
     resistor("supply", "tee", 1),
     :gauged("kitchen", resistor("tee", "return", 2)),
     :gauged("bedroom", resistor("tee", "return", 4)),
-    formula("head", [("supply", 1), ("return", -1)]),
+    formula("head", 0, [("supply", 1), ("return", -1)]),
   ])
 }
 
@@ -39,40 +25,31 @@ fn pipes() -> Network {
   ])
 }
 
-fn wall() -> Network {
-  layers = Network.of([
-    :resistor("inside", "wool", Fraction(21, 200)),
-    :resistor("wool", "outside", Fraction(1, 50)),
-  ])
-
-  layers.add_level_gauge("dew", at: "wool")
-}
-
 fn winter() -> List<Condition> { [level("inside", 20), level("outside", -5)] }
 
 test "a torch is read with no conditions, though it can't be solved" {
-  expect readings(torch(), []) == "cell 2, lamp 2"
+  expect by_reading(torch(), []) == "cell 2, lamp 2"
   expect torch().solve([]) fails :floating(sections) and sections == [["minus", "plus"]]
 }
 
 test "a heating circuit reads the same with a level, with none, and once it's reduced" {
   expected = "bedroom 2, head 14, kitchen 4, pump 6"
-  expect readings(heating(), []) == expected
-  expect readings(heating(), [level("return", 100)]) == expected
-  expect readings(heating().keep(["supply"]), []) == expected
+  expect by_reading(heating(), []) == expected
+  expect by_reading(heating(), [level("return", 100)]) == expected
+  expect by_reading(heating().keep(["supply"]), []) == expected
 }
 
 test "a run of pipes needs only the flows in and out" {
-  expect readings(pipes(), [flow("in", 1), flow("out", -1)]) == "narrow 2/5, wide 3/5"
+  expect by_reading(pipes(), [flow("in", 1), flow("out", -1)]) == "narrow 2/5, wide 3/5"
 }
 
 test "a wall reads what it does by solving" {
-  expect readings(wall(), winter()) == "dew -1"
-  expect wall().read_gauges(winter()) == wall().solve(winter()).readings
+  expect by_reading(wall_layers(), winter()) == "dew -1"
+  expect wall_layers().read_gauges(winter()) == wall_layers().solve(winter()).readings
 }
 
 test "several loops are read beside a section that has a level" {
-  expect readings(wall().join(torch()).join(heating()), winter())
+  expect by_reading(wall_layers().join(torch()).join(heating()), winter())
     == "bedroom 2, cell 2, dew -1, head 14, kitchen 4, lamp 2, pump 6"
 }
 
@@ -95,25 +72,25 @@ test "a gauge is never read at a made-up level" {
 
 test "a formula's weights have to cancel in each floating section by itself" {
   loops = torch().join(heating())
-  apart = loops.join(Network.of([formula("gap", [("plus", 1), ("tee", -1)])]))
+  apart = loops.join(Network.of([formula("gap", 0, [("plus", 1), ("tee", -1)])]))
   expect apart.read_gauges([]) fails :floating(sections)
     and sections == [["minus", "plus"], ["return", "supply", "tee"]]
   expect apart.read_gauges([level("tee", 0)]) fails :floating(left) and left == [["minus", "plus"]]
 
-  drops = formula("sum", [("plus", 1), ("minus", -1), ("supply", 1), ("tee", 1), ("return", -2)])
+  drops = formula("sum", 0, [("plus", 1), ("minus", -1), ("supply", 1), ("tee", 1), ("return", -2)])
   expect loops.join(Network.of([drops])).read_gauges([])["sum"] == Fraction(32)
 }
 
 test "a loop of pumps has flows, but no head" {
   network = Network.of([:gauged("out", :pump("a", "b", Fraction(3))), :pump("b", "a", Fraction(3))])
-  expect readings(network, []) == "out 3"
-  with_head = network.join(Network.of([formula("head", [("b", 1), ("a", -1)])]))
+  expect by_reading(network, []) == "out 3"
+  with_head = network.join(Network.of([formula("head", 0, [("b", 1), ("a", -1)])]))
   expect with_head.read_gauges([]) fails :floating(sections) and sections == [["a"], ["b"]]
 }
 
 test "flows that don't balance are refused, whatever the gauges are" {
   network = each(pipes(), pipes().remove_all_gauges(), pipes().add_level_gauge("depth", at: "in"))
-    .join(wall())
+    .join(wall_layers())
   expect network.read_gauges(winter() + [flow("in", 2), flow("out", -1)]) fails problem
     and problem == :unbalanced([["in", "out"]])
 }
@@ -127,6 +104,6 @@ test "each floating section has to balance by itself" {
 test "a source or a pump can balance a condition" {
   feed: Part = each(Part.source("in", Fraction(5)), Part.pump("well", "in", Fraction(5)))
   network = pipes().join(Network.of([feed, :anchor("well", Fraction(1), Fraction(0))]))
-  expect readings(network, [flow("out", -5)]) == "narrow 2, wide 3"
+  expect by_reading(network, [flow("out", -5)]) == "narrow 2, wide 3"
   expect network.read_gauges([]) fails :unbalanced(sections) and sections == [["in", "out"]]
 }

@@ -1,8 +1,7 @@
 import networks { Condition, Fraction, Network, Part }
 import ./model
 import ./samples { Name, Sketch, network_of, parts_of, terminals_among }
-
-fn resistor(a: Text, b: Text, ohms: Int) -> Part { :resistor(a, b, Fraction(ohms)) }
+import ./shorthand { resistor }
 
 test "a cube of resistors has the well-known resistances" {
   var edges = List<Part>()
