@@ -66,6 +66,14 @@ test "a number can't be made huge by accident" {
   expect Fraction.parse("1e5001", max_digits: 5001) is not none
 }
 
+test "a long number is only read back if its digits are allowed" {
+  tiny = Fraction.parse("1e-5000") else panic("it's within the limit")
+  printed = "{tiny}"
+  expect printed.size == 5003
+  expect Fraction.parse(printed) is none
+  expect Fraction.parse(printed, max_digits: 5001) == tiny
+}
+
 test "it's rounded only for display" {
   expect Fraction(2, 3).to_fixed(3) == "0.667"
   expect Fraction(-1, 8).to_fixed(2) == "-0.13"

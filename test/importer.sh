@@ -19,6 +19,12 @@ fn ends_of(rod: Network) -> Network {
   rod.keep(["left", "right"])
 }
 
+fn without(network: Network, junction: Text) -> Network {
+  claim if succeeds { result.is_without(junction, network) }
+
+  network.hide([junction])
+}
+
 fn at_rest(network: Network) -> Solution {
   claim if succeeds { network.is_solved_by(result, []) }
 
@@ -35,7 +41,12 @@ fn main() {
   halves = Network.of([:resistor("left", "middle", Fraction(1)), :resistor("middle", "right", Fraction(2))])
   rod = ends_of(halves.add_level_gauge("core", at: "middle")).hold("left", Fraction(7))
   Console.print("{at_rest(rod).levels["right"]} {at_rest(rod).readings["core"]} {readings_of(rod)["core"]}")
+  Console.print("{without(halves, "middle") == ends_of(halves)}")
 }
 END
 stet prove
-test "$(stet run src/main.stet)" = "7 7 7"
+stet run src/main.stet > printed
+diff - printed <<'END'
+7 7 7
+true
+END

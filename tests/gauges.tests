@@ -7,6 +7,14 @@ test "a level gauge still reads after its terminal is hidden" {
   expect wall() != Network.of([:resistor("inside", "outside", Fraction(1, 8))])
 }
 
+test "a hidden name can be used again, and a gauge stays with the junction that had it" {
+  rod = Network.of([resistor("a", "m", 1), resistor("m", "b", 2)]).add_level_gauge("old", at: "m")
+  longer = rod.hide(["m"]).join(Network.of([resistor("b", "m", 3)]))
+  solution = longer.solve([level("a", 6), level("m", 0)])
+  expect solution.levels["b"] == Fraction(3) and solution.flows["a"] == Fraction(1)
+  expect solution.readings["old"] == Fraction(5)
+}
+
 test "an intake gauge doesn't count what's joined or merged to its terminal later" {
   pipe = Network.of([resistor("a", "b", 2)]).add_intake_gauge("in", at: "a")
   joined = pipe.join(Network.of([resistor("a", "b", 1), resistor("c", "b", 1)]))

@@ -1,5 +1,5 @@
 import networks { Condition, Fraction, Network, Part }
-import ./shorthand { by_reading, flow, formula, level, resistor, wall_layers }
+import ./shorthand { by_reading, by_solving, flow, formula, level, resistor, wall_layers }
 
 fn torch() -> Network {
   Network.of([
@@ -106,4 +106,39 @@ test "a source or a pump can balance a condition" {
   network = pipes().join(Network.of([feed, :anchor("well", Fraction(1), Fraction(0))]))
   expect by_reading(network, [flow("out", -5)]) == "narrow 2, wide 3"
   expect network.read_gauges([]) fails :unbalanced(sections) and sections == [["in", "out"]]
+}
+
+test "a merge makes two loops one section" {
+  loops = torch().join(Network.of([
+    :battery("low", "high", rise: Fraction(6), resistance: Fraction(1)),
+    resistor("high", "low", 2),
+    formula("gap", 0, [("plus", 1), ("high", -1)]),
+  ]))
+
+  expect loops.read_gauges([]) fails :floating(sections)
+    and sections == [["high", "low"], ["minus", "plus"]]
+  expect by_reading(loops.merge("low", into: "minus"), []) == "cell 2, gap 6, lamp 2"
+}
+
+test "a loop can be discarded on purpose, by holding one of its terminals" {
+  gone = torch().remove_gauges(["cell"]).hold("minus", Fraction(100)).keep([])
+  expect by_reading(gone, []) == "lamp 2" and by_solving(gone, []) == "lamp 2"
+  expect "{gone}" == "gauge lamp = 2"
+}
+
+test "short differences are exact beside a long one" {
+  long = Fraction.parse("1e100") else panic("it's a number")
+  ring = Network.of([
+    resistor("a", "b", 1),
+    :resistor("b", "c", long),
+    resistor("c", "d", 2),
+    :pump("d", "a", Fraction(1)),
+    formula("first", 0, [("a", 1), ("b", -1)]),
+    formula("last", 0, [("c", 1), ("d", -1)]),
+    formula("all", 0, [("a", 1), ("d", -1)]),
+  ])
+
+  expected = "all 1{"0".repeat(99)}3, first 1, last 2"
+  expect by_reading(ring, []) == expected
+  expect by_solving(ring, [level(each("a", "b", "c", "d"), 0)]) == expected
 }

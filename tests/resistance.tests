@@ -40,6 +40,15 @@ test "a flow can go by way of the anchors" {
   expect network.resistance_to_anchors("b") == Fraction(3)
 }
 
+test "a held terminal counts as an anchor" {
+  rod = Network.of([resistor("a", "b", 2), resistor("b", "c", 3)])
+  expect rod.resistance_to_anchors("a") is none
+  held = rod.hold("c", Fraction(7))
+  expect held.resistance_to_anchors("a") == Fraction(5)
+  expect held.parts()
+    == [:conductor("a", "b", Fraction(1, 2)), :anchor("b", Fraction(1, 3), Fraction(7))]
+}
+
 test "there's no resistance where there's no path" {
   network = Network.of([
     resistor("a", "b", 2),

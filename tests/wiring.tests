@@ -1,6 +1,7 @@
 import networks { Fraction, Network }
 import ./model
 import ./samples { Amount, Name, Sketch, bare, network_of, parts_of, terminals_among }
+import ./shorthand { resistor }
 
 fn cell() -> Network {
   Network.of([:battery("a", "b", rise: Fraction(2), resistance: Fraction(1))])
@@ -21,6 +22,11 @@ test "renaming never connects terminals, or ignores a name" {
   expect cell().rename([("a", "x"), ("b", "x")]) fails :name_taken("x")
   expect cell().rename([("a", "x"), ("a", "y")]) fails :repeated("a")
   expect cell().rename([("z", "x")]) fails :unknown_terminal("z")
+}
+
+test "a renaming with several clashes reports one of them" {
+  pair = Network.of([resistor("a", "b", 1), resistor("c", "d", 1)])
+  expect pair.rename([("a", "b"), ("c", "d")]) fails :name_taken(name) and name is "b" | "d"
 }
 
 test "renaming is the same as renaming the parts" (sketches: List<Sketch>, names: List<Name>) {
