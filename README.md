@@ -155,6 +155,6 @@ src/physics.stet says what each part does, src/meaning.stet defines the other te
 - When `rename` and `rename_gauges` fail, which problem a bad part or a bad name gives (except in `hide`, `keep` and `join`), and the messages.
 - `table()`, printing a network, a part, a condition, a solution or a table, and reading, printing and rounding fractions.
 - That calls end, and don't panic in some other way.
-- What calls cost (tests/cost.tests): that a long, thin network is reduced with little more work than it takes by halves, that a reduced network frees what was hidden, that finding no path is cheap, that a resistance doesn't visit other sections, that a gauge on every pipe adds little to reducing a chain or a plate, that a small change doesn't visit the other gauges and costs about the same at every size, that a join doesn't visit the larger network, and that reading a closed circuit takes little more work than solving it, even beside long numbers.
+- What calls cost (tests/cost/): that a long, thin network is reduced with little more work than it takes by halves, that a reduced network frees what was hidden, that finding no path is cheap, that a resistance doesn't visit other sections, that a gauge on every pipe adds little to reducing a chain or a plate, that a small change doesn't visit the other gauges and costs about the same at every size, that a join doesn't visit the larger network, and that reading a closed circuit takes little more work than solving it, even beside long numbers.
 
 The tests check generated networks against a plain model of their parts (tests/model.tests), against each other, and beside well-known circuits. They use names that look alike, numbers from 1e-25 to 1e20, runs of up to 24 mixed calls with and without gauges (tests/runs.tests), loops with no level (tests/loops.tests), and crowded networks of up to 20 terminals. test/large.stet reduces networks of up to 100,000 junctions and a chain of 20,000 gauges, and reads a ring of as many. test/timed.stet has large uses that each have to take under 10 seconds. test/importer.sh checks that another program can prove claims from these, and test/printing.sh that it can print each public type.
