@@ -3,13 +3,7 @@
 # proofs that are saved here. This checks that one can.
 set -eu
 
-package=$PWD
-folder=$(mktemp -d)
-trap 'rm -rf "$folder"' EXIT
-stet new "$folder/app" tool empty
-cd "$folder/app"
-stet add "$package" scope/networks
-rm -f src/*.tests
+. test/new_importer.sh
 cat > src/main.stet <<'END'
 import scope/networks { Fraction, Network, Solution }
 

@@ -2,43 +2,35 @@
 
 import big { Integer }
 import networks { Fraction, Network, Part }
+import ./helpers { all_read_one, chain, check, plate, resistor, with_gauges }
 
-fn check(what: Str, is_right: Bool) {
-  if not is_right { panic("wrong answer: {what}") }
-  Console.print("ok: {what}")
-}
-
-fn resistor(a: Text, b: Text) -> Part { :resistor(a, b, Fraction(1)) }
-
-fn check_chain(length: Size) {
-  chain = Network.of(List.filled_by(length, i => resistor("{i}", "{i + 1}")))
-  check("a chain of {length}", chain.resistance("0", "{length}") == Fraction(length))
+fn is_chain_measured(length: Size) -> Bool {
+  Network.of(chain(length)).resistance("0", "{length}") == Fraction(length)
 }
 
 // Hiding the hub first would connect every spoke to every other.
-fn check_wheel(spokes: Size) {
+fn is_wheel_measured(spokes: Size) -> Bool {
   var parts = List<Part>()
   for i in 0..spokes {
     parts.extend([resistor("hub", "{i}"), resistor("{i}", "rim")])
   }
 
   network = Network.of(parts + [resistor("axle", "hub")])
-  check("a wheel of {spokes}", network.resistance("axle", "rim") == Fraction(spokes + 2, spokes))
+  network.resistance("axle", "rim") == Fraction(spokes + 2, spokes)
 }
 
 // Every junction is connected to every other, so each has as many neighbors as it can.
-fn check_clique(size: Size) {
+fn is_clique_reduced(size: Size) -> Bool {
   var parts = List<Part>()
   for i in 0..size {
     for j in 0..i { parts.push(resistor("{i}", "{j}")) }
   }
 
-  reduced = Network.of(parts).keep(["0", "1"])
-  check("a clique of {size}", reduced == Network.of([:resistor("0", "1", Fraction(2, size))]))
+  Network.of(parts).keep(["0", "1"]) == Network.of([:resistor("0", "1", Fraction(2, size))])
 }
 
 // A ladder's resistance is the ratio of two Fibonacci numbers.
-fn check_ladder(rungs: Size) {
+fn is_ladder_measured(rungs: Size) -> Bool {
   var parts = List<Part>(), previous = Integer.from_int(0), current = Integer.from_int(1)
   for i in 0..rungs {
     parts.extend([resistor("{i}", "{i + 1}"), resistor("{i + 1}", "ground")])
@@ -46,56 +38,37 @@ fn check_ladder(rungs: Size) {
     current = current.add(previous)
   }
 
-  resistance = Network.of(parts).resistance("0", "ground")
-  check("a ladder of {rungs}", resistance == Fraction.of(current, previous))
+  Network.of(parts).resistance("0", "ground") == Fraction.of(current, previous)
 }
 
 // Heats one corner of a square plate, and holds the opposite one at zero.
-fn check_grid(side: Size) {
-  var parts: List<Part> = [:source("0,0", Fraction(1))]
-  for i in 0..side {
-    for j in 1..side {
-      parts.extend([resistor("{i},{j - 1}", "{i},{j}"), resistor("{j - 1},{i}", "{j},{i}")])
-    }
-  }
-
+fn is_plate_solved(side: Size) -> Bool {
   corner = "{side - 1},{side - 1}"
-  solution = Network.of(parts).solve([:level(corner, Fraction(0))])
-  balances =
-    solution.flows.all((name, flow) => flow == Fraction(if name == corner { -1 } else { 0 }))
-  check("a grid of {side} by {side}", balances)
+  heated = Network.of(plate(side) + [:source("0,0", Fraction(1))])
+  solution = heated.solve([:level(corner, Fraction(0))])
+  solution.flows.all((name, flow) => flow == Fraction(if name == corner { -1 } else { 0 }))
 }
 
-fn with_gauges(parts: [Part]) -> List<Part> {
-  List.filled_by(parts.size, i => :gauged("pipe {i}", parts[i]))
+fn is_gauged_chain_solved(length: Size, keeps_ends: Bool) -> Bool {
+  var network = Network.of(with_gauges(chain(length)))
+  if keeps_ends { network = network.keep(["0", "{length}"]) }
+  solution = network.solve([:level("0", Fraction(length)), :level("{length}", Fraction(0))])
+  all_read_one(solution.readings, length)
 }
 
-fn check_gauged_chain(length: Size, keeps_ends: Bool) {
-  start = Clock.monotonic()
-  var chain = Network.of(with_gauges(List.filled_by(length, i => resistor("{i}", "{i + 1}"))))
-  if keeps_ends { chain = chain.keep(["0", "{length}"]) }
-  readings = chain.solve([:level("0", Fraction(length)), :level("{length}", Fraction(0))]).readings
-  what = "a {if keeps_ends { "reduced" } else { "whole" }} chain of {length} gauges"
-  check(what, readings.size == length and readings.all((_, reading) => reading == Fraction(1)))
-  check("{what}, in under 10 seconds", Clock.monotonic() - start < 10s)
-}
-
-fn check_ring(length: Size) {
-  start = Clock.monotonic()
-  chain = with_gauges(List.filled_by(length, i => resistor("{i}", "{i + 1}")))
+fn is_ring_read(length: Size) -> Bool {
   battery = Part.battery("{length}", "0", rise: Fraction(length + 1), resistance: Fraction(1))
-  readings = Network.of(chain + [battery]).read_gauges([])
-  what = "a ring of {length} gauges"
-  check(what, readings.size == length and readings.all((_, reading) => reading == Fraction(1)))
-  check("{what}, in under 10 seconds", Clock.monotonic() - start < 10s)
+  all_read_one(Network.of(with_gauges(chain(length)) + [battery]).read_gauges([]), length)
 }
 
 fn main() {
-  check_chain(100_000)
-  check_wheel(20_000)
-  for size in [30, 60, 120] { check_clique(size) }
-  check_ladder(20_000)
-  check_grid(20)
-  for keeps_ends in [false, true] { check_gauged_chain(20_000, keeps_ends) }
-  check_ring(20_000)
+  check("a chain of 100,000", () => is_chain_measured(100_000))
+  check("a wheel of 20,000", () => is_wheel_measured(20_000))
+  for size in [30, 60, 120] { check("a clique of {size}", () => is_clique_reduced(size)) }
+
+  check("a ladder of 20,000", () => is_ladder_measured(20_000))
+  check("a plate of 20 by 20", () => is_plate_solved(20))
+  check("a whole chain of 20,000 gauges", () => is_gauged_chain_solved(20_000, keeps_ends: false))
+  check("a reduced chain of 20,000 gauges", () => is_gauged_chain_solved(20_000, keeps_ends: true))
+  check("a ring of 20,000 gauges", () => is_ring_read(20_000))
 }

@@ -3,13 +3,7 @@
 # printing from one.
 set -eu
 
-package=$PWD
-folder=$(mktemp -d)
-trap 'rm -rf "$folder"' EXIT
-stet new "$folder/app" tool empty
-cd "$folder/app"
-stet add "$package" scope/networks
-rm -f src/*.tests
+. test/new_importer.sh
 
 # Every public type prints, including any that's added later. Those left out are only for claims.
 cat > src/main.stet <<'END'

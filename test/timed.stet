@@ -1,24 +1,7 @@
-// Large uses that each have to take well under 10 seconds, building included.
+// Large uses that once took minutes, and each have to take well under 10 seconds.
 
-import networks { Fraction, Network, Part, Problem }
-
-fn check(what: Str, is_right: fn() -> Bool fails Problem) {
-  start = Clock.monotonic()
-  if not is_right() { panic("wrong answer: {what}") }
-  taken = Clock.monotonic() - start
-  if taken >= 10s { panic("took {taken}: {what}") }
-  Console.print("ok in {taken.ms()} ms: {what}")
-}
-
-fn resistor(a: Text, b: Text) -> Part { :resistor(a, b, Fraction(1)) }
-
-fn chain(length: Size, prefix: Str = "") -> List<Part> {
-  List.filled_by(length, i => resistor("{prefix}{i}", "{prefix}{i + 1}"))
-}
-
-fn with_gauges(parts: [Part], prefix: Str = "pipe") -> List<Part> {
-  List.filled_by(parts.size, i => :gauged("{prefix} {i}", parts[i]))
-}
+import networks { Fraction, Network, Part }
+import ./helpers { all_read_one, chain, check, plate, resistor, with_gauges }
 
 fn is_built_with_each_piece_first(parts: [Part]) -> Bool {
   var total = Network.empty()
@@ -46,8 +29,7 @@ fn is_pumped_ring_read(inlet: Text, drain: Text) -> Bool {
     :pump("sump", "p0", Fraction(1)),
   ])
 
-  readings = load.join(pipes).join(fittings).read_gauges([])
-  readings.size == 20_000 and readings.all((_, reading) => reading == Fraction(1))
+  all_read_one(load.join(pipes).join(fittings).read_gauges([]), 20_000)
 }
 
 fn are_torches_measured(count: Size) -> Bool {
@@ -67,21 +49,15 @@ fn are_torches_measured(count: Size) -> Bool {
 }
 
 fn is_plate_filmed(side: Size) -> Bool {
-  var parts = List<Part>()
-  for i in 0..side {
-    for j in 1..side {
-      parts.extend([resistor("{i},{j - 1}", "{i},{j}"), resistor("{j - 1},{i}", "{j},{i}")])
-    }
-  }
-
-  var plate = Network.of(parts)
-  for at in plate.terminals() {
+  var parts = plate(side)
+  var filmed = Network.of(parts)
+  for at in filmed.terminals() {
     film = Network.of([resistor(at, "film"), :anchor("film", Fraction(1), Fraction(20))])
-    plate = plate.join(film).hide(["film"])
+    filmed = filmed.join(film).hide(["film"])
     parts.push(:anchor(at, Fraction(1, 2), Fraction(20)))
   }
 
-  plate == Network.of(parts)
+  filmed == Network.of(parts)
 }
 
 fn are_gauges_renamed_in_turn(count: Size) -> Bool {
