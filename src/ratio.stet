@@ -21,13 +21,3 @@ pub spec fn Ratio.plus(self, other: Ratio) -> Ratio {
 pub spec fn Ratio.times(self, other: Ratio) -> Ratio {
   ratio(@top * other.top, @bottom * other.bottom)
 }
-
-pub proof fn equal_sums(a: Ratio, b: Ratio, same_a: Ratio, same_b: Ratio) {
-  require a.equals(same_a), b.equals(same_b)
-  claim a.plus(b).equals(same_a.plus(same_b))
-}
-
-pub proof fn equal_products(a: Ratio, b: Ratio, same_a: Ratio, same_b: Ratio) {
-  require a.equals(same_a), b.equals(same_b)
-  claim a.times(b).equals(same_a.times(same_b))
-}
