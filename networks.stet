@@ -8,6 +8,7 @@ pub module
 part src/flows, src/parts, src/floating, src/hiding, src/wiring, src/solving, src/resistance
 part src/gauging, src/reading, src/printing, src/meaning, src/physics
 part proofs/passive, proofs/reduction, proofs/floating, proofs/parts, proofs/gauges, proofs/reading
+part proofs/wiring
 
 import ./src/amounts { amounts_in }
 import ./src/fraction
@@ -118,90 +119,6 @@ fn Network.check_distinct_terminals(self, names: [Text]) fails Problem {
     if seen.has(name) { fail :repeated(name) }
     seen.add(name)
   }
-}
-
-// Connects two networks at the terminals whose names they share. Those remain terminals. It fails
-// with `gauge_name_taken` if both have a gauge of the same name.
-pub fn Network.join(take self, take other: Network) -> Network fails Problem {
-  spec was = old self
-
-  claim succeeds == every gauge: Text { not (was.has_gauge(gauge) and other.has_gauge(gauge)) }
-  claim if fails problem {
-    problem is :gauge_name_taken(first)
-      and was.has_gauge(first)
-      and other.has_gauge(first)
-      and every gauge: Text {
-        if was.has_gauge(gauge) and other.has_gauge(gauge) { first <= gauge }
-      }
-  }
-
-  claim if succeeds {
-    every gauge: Text {
-      result.has_gauge(gauge) == (was.has_gauge(gauge) or other.has_gauge(gauge))
-    }
-  }
-
-  claim if succeeds {
-    every gauge: Text, levels: Amounts {
-      owner = if was.has_gauge(gauge) { was } else { other }
-      result.reading(gauge, levels) == owner.reading(gauge, levels)
-    }
-  }
-
-  claim if succeeds {
-    every name: Text { result.has(name) == (was.has(name) or other.has(name)) }
-  }
-
-  claim if succeeds {
-    every row: Text, column: Text? {
-      result.entry(row, column) == was.entry(row, column).plus(other.entry(row, column))
-    }
-  }
-
-  claim if succeeds {
-    every name: Text, levels: Amounts {
-      result.flow_at(name, levels) == was.flow_at(name, levels).plus(other.flow_at(name, levels))
-    }
-  }
-
-  // The work is in proportion to the network that's added, so that has to be the smaller one.
-  if other.is_larger_than(self) { other.plus(self) } else { @plus(other) }
-}
-
-fn Network.plus(take self, other: Network) -> Network fails Problem {
-  spec was = old self
-
-  for name, flow in other.flows {
-    invariant identical(@gauges, was.gauges)
-    invariant every row: Text {
-      if _rest.has(row) or not other.has(row) {
-        identical(@flows.get(row), was.flows.get(row))
-      } else {
-        @flows.has(row) and is_added(@flows, was.flows, row, other.flows[row])
-      }
-    }
-
-    add_flow(edit @flows, name, flow)
-  }
-
-  add_gauges(edit @gauges, other.gauges)
-  self
-}
-
-// Compares two networks' sizes roughly, with work in proportion to the smaller. Those of up to 64
-// entries all count as the same size.
-fn Network.is_larger_than(self, other: Network) -> Bool {
-  for doublings in 6..62 {
-    limit = 1 << doublings
-    if not @has_more_entries_than(limit) { break }
-    if not other.has_more_entries_than(limit) { return true }
-  }
-
-  false
-}
-
-fn Network.has_more_entries_than(self, limit: Int) -> Bool {
-  count_entries(@flows, limit) + count_entries(@gauges.rows, limit) > limit
 }
 
 // The flow at terminal i is offsets[i], plus coefficients[i][j] times the level at each terminal j.

@@ -123,53 +123,6 @@ internal proof fn table_is_behavior(a: Network, b: Network) {
   }
 }
 
-// Whether `joined` is what `join` says that it makes of two networks.
-internal spec fn is_join(joined: Network, a: Network, b: Network) -> Bool {
-  every name: Text { joined.has(name) == (a.has(name) or b.has(name)) }
-    and every name: Text, levels: Amounts {
-      joined.flow_at(name, levels) == a.flow_at(name, levels).plus(b.flow_at(name, levels))
-    }
-    and every gauge: Text {
-      joined.has_gauge(gauge) == (a.has_gauge(gauge) or b.has_gauge(gauge))
-    }
-    and every gauge: Text, levels: Amounts {
-      joined.reading(gauge, levels)
-        == if a.has_gauge(gauge) { a.reading(gauge, levels) } else { b.reading(gauge, levels) }
-    }
-}
-
-internal proof fn joining_keeps_reduction(
-  reduced: Network,
-  whole: Network,
-  other: Network,
-  now: Network,
-  was: Network,
-) {
-  require reduced.is_reduction_of(whole), is_join(now, reduced, other), is_join(was, whole, other)
-  require every name: Text {
-    if other.has(name) and whole.has(name) { reduced.has(name) }
-  }
-
-  claim now.is_reduction_of(was)
-
-  prove every levels: Amounts {
-    any inner: Amounts { now.settles(was, levels, inner) }
-  } by {
-    prove every inner: Amounts {
-      if reduced.settles(whole, levels, inner) { now.settles(was, levels, inner) }
-    }
-  }
-
-  prove every inner: Amounts {
-    if now.is_at_rest(was, inner) {
-      every name: Text { now.flow_at(name, inner) == was.flow_at(name, inner) }
-        and now.reads_like(was, inner)
-    }
-  } by {
-    if now.is_at_rest(was, inner) { prove reduced.is_at_rest(whole, inner) }
-  }
-}
-
 // A reduced network's flows at some levels are the whole one's, once its junctions have settled.
 internal proof fn flows_are_the_whole_ones(
   reduced: Network,

@@ -1,6 +1,96 @@
-// Renaming terminals, and wiring them to each other or to a fixed level.
+// Joining networks, renaming terminals, and wiring terminals to each other or to a fixed level.
 
 part of networks
+
+// Connects two networks at the terminals whose names they share. Those remain terminals. It fails
+// with `gauge_name_taken` if both have a gauge of the same name.
+pub fn Network.join(take self, take other: Network) -> Network fails Problem {
+  spec was = old self
+
+  claim succeeds == every gauge: Text { not (was.has_gauge(gauge) and other.has_gauge(gauge)) }
+  claim if fails problem {
+    problem is :gauge_name_taken(first)
+      and was.has_gauge(first)
+      and other.has_gauge(first)
+      and every gauge: Text {
+        if was.has_gauge(gauge) and other.has_gauge(gauge) { first <= gauge }
+      }
+  }
+
+  claim if succeeds {
+    every gauge: Text {
+      result.has_gauge(gauge) == (was.has_gauge(gauge) or other.has_gauge(gauge))
+    }
+  }
+
+  claim if succeeds {
+    every gauge: Text, levels: Amounts {
+      owner = if was.has_gauge(gauge) { was } else { other }
+      result.reading(gauge, levels) == owner.reading(gauge, levels)
+    }
+  }
+
+  claim if succeeds {
+    every name: Text { result.has(name) == (was.has(name) or other.has(name)) }
+  }
+
+  claim if succeeds {
+    every row: Text, column: Text? {
+      result.entry(row, column) == was.entry(row, column).plus(other.entry(row, column))
+    }
+  }
+
+  claim if succeeds {
+    every name: Text, levels: Amounts {
+      result.flow_at(name, levels) == was.flow_at(name, levels).plus(other.flow_at(name, levels))
+    }
+  }
+
+  // The work is in proportion to the network that's added, so that has to be the smaller one.
+  if other.is_larger_than(self) { other.absorb(self) } else { @absorb(other) }
+}
+
+// Adds another network's flows and gauges to this one's.
+fn Network.absorb(take self, other: Network) -> Network fails Problem {
+  spec was = old self
+
+  for name, flow in other.flows {
+    invariant identical(@gauges, was.gauges)
+    invariant every row: Text {
+      if _rest.has(row) or not other.has(row) {
+        identical(@flows.get(row), was.flows.get(row))
+      } else {
+        @flows.has(row) and is_added(@flows, was.flows, row, other.flows[row])
+      }
+    }
+
+    add_flow(edit @flows, name, flow)
+  }
+
+  add_gauges(edit @gauges, other.gauges)
+  self
+}
+
+// Networks with up to this many entries are all quick to add, so they count as the same size.
+const small_entry_count = 64
+
+// Compares two networks' sizes roughly, with work in proportion to the smaller.
+fn Network.is_larger_than(self, other: Network) -> Bool {
+  var limit = small_entry_count
+  while limit <= Size.max_items() and @has_more_entries_than(limit) {
+    invariant limit > 0
+    decreases 2 * Size.max_items() - limit
+
+    if not other.has_more_entries_than(limit) { return true }
+    limit *= 2
+  }
+
+  false
+}
+
+fn Network.has_more_entries_than(self, limit: Int) -> Bool {
+  count_entries(@flows, limit) + count_entries(@gauges.rows, limit) > limit
+}
 
 // Renames terminals, given as (old, new). All change at once, so two can swap their names. It fails
 // with `name_taken` if two would end up with one name: to connect them, use `merge`.
