@@ -5,10 +5,10 @@
 
 pub module
 
-part src/flows, src/parts, src/floating, src/hiding, src/wiring, src/solving, src/resistance
-part src/gauging, src/reading, src/printing, src/meaning, src/physics
-part proofs/passive, proofs/reduction, proofs/floating, proofs/parts, proofs/gauges, proofs/reading
-part proofs/wiring
+part src/flows, src/parts, src/floating, src/wiring, src/hiding, src/steps, src/gauge_calls
+part src/solving, src/reading, src/resistance, src/printing, src/meaning, src/physics
+part proofs/passive, proofs/reduction, proofs/wiring, proofs/floating, proofs/parts
+part proofs/gauge_parts, proofs/reading
 
 import ./src/amounts { amounts_in }
 import ./src/fraction

@@ -289,6 +289,11 @@ internal proof fn difference_drifts(network: Network, free: [Text], a: Amounts, 
   }
 }
 
+internal proof fn same_flows_float_alike(a: Network, b: Network, free: [Text]) {
+  require a.has_flows_of(b)
+  claim every name: Text { a.floats(name, free) == b.floats(name, free) }
+}
+
 proof fn same_names_float_alike(network: Network, a: [Text], b: [Text]) {
   require every name: Text { a.has(name) == b.has(name) }
   claim every name: Text { network.floats(name, a) == network.floats(name, b) }

@@ -13,6 +13,17 @@ internal proof fn only_terminals_matter(network: Network, a: Amounts, b: Amounts
   }
 }
 
+// A reading depends only on the levels at the network's own terminals.
+internal proof fn gauges_read_only_terminals(network: Network, a: Amounts, b: Amounts) {
+  require every name: Text {
+    if network.has(name) { a.at(name) == b.at(name) }
+  }
+
+  claim every gauge: Text { network.reading(gauge, a) == network.reading(gauge, b) } by {
+    if network.gauges.rows.get(gauge) is some(row) { linear.ignores_other_levels(row, a, b) }
+  }
+}
+
 proof fn reduces_to_itself(network: Network) { claim network.is_reduction_of(network) }
 
 proof fn room_changes_no_reduction(now: Network, reduced: Network, whole: Network) {

@@ -1,4 +1,4 @@
-// The gauges of a network: for each one, how its reading depends on the levels at the terminals.
+// The table of a network's gauges: how each reading depends on the levels at the terminals.
 
 import ./amounts { Amounts, amounts_in, ones_at }
 import ./fraction { Fraction }

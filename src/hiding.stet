@@ -70,22 +70,6 @@ pub fn Network.keep(take self, names: [Text]) -> Network fails Problem {
   @hide(junctions)
 }
 
-// A junction's level, in terms of the terminals that remained when it was eliminated.
-type Step { name: Text, level: Linear }
-
-spec fn obeys(levels: Amounts, steps: [Step]) -> Bool {
-  every step in steps { step.level.at(levels) == levels.at(step.name) }
-}
-
-// Whether each step is about a new junction, and depends only on those that come after it.
-spec fn can_be_unwound(steps: [Step]) -> Bool {
-  every j in 0..steps.size {
-    every i in 0..=j {
-      steps[j].level.entry(steps[i].name) == zero() and (i == j or steps[i].name != steps[j].name)
-    }
-  }
-}
-
 // Eliminates junctions that don't float. It returns the steps if it's asked to keep them.
 //
 // The order doesn't change the result, so it's chosen to save work: see Candidate.

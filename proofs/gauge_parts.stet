@@ -1,46 +1,6 @@
-// Why a gauge reads what it would if nothing had been hidden.
+// Why a network has the gauges that its parts have, and its formulas read what its gauges do.
 
 part of networks
-
-spec fn has_step(steps: [Step], name: Text) -> Bool {
-  any step in steps { step.name == name }
-}
-
-// Whether no step depends on the level at `name`.
-spec fn all_ignore(steps: [Step], name: Text) -> Bool {
-  every step in steps { step.level.entry(name) == zero() }
-}
-
-// Whether these are the same gauges, and read the same at any levels that obey the steps.
-spec fn reads_the_same(now: Gauges, was: Gauges, steps: [Step]) -> Bool {
-  every gauge: Text { now.rows.has(gauge) == was.rows.has(gauge) }
-    and every gauge: Text, levels: Amounts {
-      if obeys(levels, steps) { now.reading(gauge, levels) == was.reading(gauge, levels) }
-    }
-}
-
-// Whether they also depend on none of the steps' junctions, and on no level that's new to both.
-spec fn is_rewritten(now: Gauges, was: Gauges, steps: [Step]) -> Bool {
-  reads_the_same(now, was, steps) and every name: Text {
-    if has_step(steps, name) or (was.ignore(name) and all_ignore(steps, name)) { now.ignore(name) }
-  }
-}
-
-// A reading depends only on the levels at the network's own terminals.
-internal proof fn gauges_read_only_terminals(network: Network, a: Amounts, b: Amounts) {
-  require every name: Text {
-    if network.has(name) { a.at(name) == b.at(name) }
-  }
-
-  claim every gauge: Text { network.reading(gauge, a) == network.reading(gauge, b) } by {
-    if network.gauges.rows.get(gauge) is some(row) { linear.ignores_other_levels(row, a, b) }
-  }
-}
-
-internal proof fn same_flows_float_alike(a: Network, b: Network, free: [Text]) {
-  require a.has_flows_of(b)
-  claim every name: Text { a.floats(name, free) == b.floats(name, free) }
-}
 
 // `now` is `was` with the last part's gauge, if it has one.
 proof fn gauge_is_built(now: Network, was: Network, parts: [Part]) {
