@@ -13,7 +13,7 @@ part proofs/gauge_parts, proofs/reading
 import ./src/amounts { amounts_in }
 import ./src/fraction
 import ./src/gauges { Gauges }
-import ./src/linear { Linear, count_entries, shrink_table }
+import ./src/linear { Linear }
 import ./src/number as numbers { one, zero }
 import ./src/ratio as ratios
 import ./src/room { Room }
@@ -29,14 +29,14 @@ pub type Number = numbers.Number
 pub type Amounts = amounts.Amounts
 pub type Label = amounts.Label
 
-// A network keeps how the flow at each terminal and the reading of each gauge depend on the levels,
-// and nothing else. So two networks are `==` exactly when they have the same terminals and gauges,
-// and those behave the same.
-pub type Network { flows: Flows, gauges: Gauges = Gauges.empty(), room: Room = Room() }
+// A network's value is how the flow at each terminal and the reading of each gauge depend on the
+// levels. Its two tables also track their spare room, which `==` ignores. So two networks are `==`
+// exactly when they have the same terminals and gauges, and those behave the same.
+pub type Network { flows: Flows, gauges: Gauges = Gauges.empty() }
   // Whatever calls made it, conductors, anchors and sources could have built it.
   claim is_passive(@flows)
   // A gauge keeps nothing of what was hidden.
-  claim every name: Text { @flows.has(name) or @gauges.ignore(name) }
+  claim every name: Text { @flows.rows.has(name) or @gauges.ignore(name) }
 
 Network is Equal
 
@@ -54,7 +54,7 @@ pub type Problem =
   | unbalanced(List<Section>)
 
 // The network with no terminals, which changes nothing that it's joined to.
-pub fn Network.empty() -> Network { Network { flows: Map() } }
+pub fn Network.empty() -> Network { Network { flows: Flows {} } }
 
 // Returns the terminals' names in order.
 pub fn Network.terminals(self) -> List<Text> {
@@ -63,11 +63,11 @@ pub fn Network.terminals(self) -> List<Text> {
     every i in 0..j { result[i] < result[j] }
   }
 
-  @flows.keys().sorted()
+  @flows.rows.keys().sorted()
 }
 
 fn Network.check_terminal(self, name: Str) fails Problem {
-  if not @flows.has(name) { fail :unknown_terminal(name) }
+  if not @flows.rows.has(name) { fail :unknown_terminal(name) }
 }
 
 fn Network.check_terminals(self, names: [Text]) fails Problem {
@@ -116,8 +116,10 @@ pub fn Network.table(self) -> Table {
   terminals = @terminals()
   names = @gauge_names()
   Table {
-    coefficients: terminals.map(row => terminals.map(column => @flows[row].coefficient(column))),
-    offsets: terminals.map(row => @flows[row].constant),
+    coefficients: terminals.map(
+      row => terminals.map(column => @flows.rows[row].coefficient(column))
+    ),
+    offsets: terminals.map(row => @flows.rows[row].constant),
     weights: names.map(row => terminals.map(column => @gauges.rows[row].coefficient(column))),
     constants: names.map(row => @gauges.rows[row].constant),
     gauges: names,

@@ -90,7 +90,7 @@ proof fn changes_combine(network: Network, name: Text, a: Amounts, factor: Numbe
   claim network.change_at(name, a.plus_multiple(factor, b))
     == network.change_at(name, a).plus(factor.times(network.change_at(name, b)))
 
-  if network.flows.get(name) is some(flow) {
+  if network.flows.rows.get(name) is some(flow) {
     amounts.weights_combine(flow.coefficients(), a, factor, b)
   }
 }
@@ -98,7 +98,7 @@ proof fn changes_combine(network: Network, name: Text, a: Amounts, factor: Numbe
 proof fn no_shift(network: Network, name: Text) {
   claim network.change_at(name, :nothing) == zero()
 
-  if network.flows.get(name) is some(flow) {
+  if network.flows.rows.get(name) is some(flow) {
     amounts.same_dot(flow.coefficients(), :nothing, :nothing, :nothing)
   }
 }
@@ -110,7 +110,7 @@ proof fn loose_can_rise(network: Network, group: [Text], free: [Text]) {
 
   rise = amounts.ones_at(group)
   prove every row: Text { network.change_at(row, rise) == zero() } by {
-    if network.flows.get(row) is some(flow) {
+    if network.flows.rows.get(row) is some(flow) {
       prove every other: Text {
         flow.entry(other) == network.entry(row, other)
           and flow.entry(other) == network.entry(other, row)
@@ -217,7 +217,7 @@ proof fn peak_is_level(network: Network, name: Text, shift: Amounts) {
     network.entry(name, other) == zero() or shift.at(other) == peak
   }
 
-  if network.flows.get(name) is some(flow) {
+  if network.flows.rows.get(name) is some(flow) {
     row = flow.coefficients()
     extra = row.weighted(shift).plus_multiple(peak.negated(), row)
     prove every other: Text {
@@ -345,7 +345,9 @@ proof fn junction_conducts(now: Network, was: Network, free: [Text], name: Text)
     own_entry_laws(now.flows, name)
     raised = Amounts.nothing.adding(name, one())
     prove every row: Text { now.flow_at(row, raised) == now.flow_at(row, :nothing) } by {
-      if now.flows.get(row) is some(flow) { linear.ignores_other_levels(flow, raised, :nothing) }
+      if now.flows.rows.get(row) is some(flow) {
+        linear.ignores_other_levels(flow, raised, :nothing)
+      }
     }
 
     prove every a: Amounts, b: Amounts {

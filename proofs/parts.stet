@@ -41,7 +41,7 @@ spec fn Network.is_listed(self, parts: [Part], owned: [Text], linked: [Text]) ->
       if is_named(parts, name) { @has(name) }
     }
     and every name in owned {
-      if @flows.get(name) is some(flow) and flow.terms.is_empty() { is_named(parts, name) }
+      if @flows.rows.get(name) is some(flow) and flow.terms.is_empty() { is_named(parts, name) }
     }
     and every name: Text {
       terms_of(parts, name).total()
@@ -72,7 +72,7 @@ proof fn own_part_is_added(network: Network, now: [Part], was: [Part], done: [Te
   spec own = if now.size > was.size { now.last() } else { none }
 
   require network.has(name), not done.has(name), network.is_listed(was, done, done)
-  require is_own_part(own, name, network.flows[name])
+  require is_own_part(own, name, network.flows.rows[name])
   require now == if own is some(part) { was + [part] } else { was }
 
   claim network.is_listed(now, done + [name], done)
@@ -257,7 +257,12 @@ proof fn row_is_listed(network: Network, parts: [Part], all: [Text], row: Text) 
   claim every name: Text { terms_of(parts, row).at(name) == network.entry(row, name) }
 
   terms = terms_of(parts, row)
-  wanted = if network.flows.get(row) is some(flow) { flow.coefficients() } else { Amounts.nothing }
+  wanted = if network.flows.rows.get(row) is some(flow) {
+    flow.coefficients()
+  } else {
+    Amounts.nothing
+  }
+
   prove every name: Text { wanted.at(name) == network.entry(row, name) }
   prove every name: Text { name == row or terms.at(name) == wanted.at(name) }
 
@@ -275,7 +280,7 @@ proof fn listed_parts_behave(network: Network, parts: [Part], all: [Text]) {
   claim every name: Text { network.has(name) == is_named(parts, name) } by {
     row_is_listed(network, parts, all, name)
     unnamed_has_no_terms(parts, name)
-    if network.flows.get(name) is some(flow) and not flow.terms.is_empty() {
+    if network.flows.rows.get(name) is some(flow) and not flow.terms.is_empty() {
       first = flow.terms.keys()[0]
       prove network.entry(name, first) != zero() and terms_of(parts, name).at(first) != zero()
     }
@@ -286,7 +291,7 @@ proof fn listed_parts_behave(network: Network, parts: [Part], all: [Text]) {
   } by {
     row_is_listed(network, parts, all, name)
     plain_parts_are_linear(parts, name, levels)
-    wanted = if network.flows.get(name) is some(flow) {
+    wanted = if network.flows.rows.get(name) is some(flow) {
       flow.coefficients()
     } else {
       Amounts.nothing

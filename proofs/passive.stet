@@ -3,7 +3,7 @@
 part of networks
 
 proof fn removal_laws(now: Flows, was: Flows, name: Text, level: Linear) {
-  require was.has(name), is_removed(now, was, name, level)
+  require was.rows.has(name), is_removed(now, was, name, level)
   claim every row: Text, column: Text? {
     rest = if column == name { zero() } else { entry(was, row, column) }
     entry(now, row, column)
@@ -18,7 +18,9 @@ proof fn removal_laws(now: Flows, was: Flows, name: Text, level: Linear) {
     lost = entry(was, row, name).times(level.slope().minus(one()))
     anchor_at(now, row) == if row == name { zero() } else { anchor_at(was, row).plus(lost) }
   } by {
-    if now.has(row) { linear.substitution_laws(now[row], was[row], name, level) }
+    if now.rows.has(row) {
+      linear.substitution_laws(now.rows[row], was.rows[row], name, level)
+    }
   }
 
   claim every row: Text, levels: Amounts {
@@ -30,35 +32,35 @@ proof fn removal_laws(now: Flows, was: Flows, name: Text, level: Linear) {
 
 // A terminal's own coefficient is the sum of its conductors and its anchor.
 proof fn own_entry_laws(flows: Flows, name: Text) {
-  require is_passive(flows), flows.has(name)
+  require is_passive(flows), flows.rows.has(name)
   claim entry(flows, name, name).sign() >= 0
   claim every other: Text {
     entry(flows, name, name) != zero() or entry(flows, name, other) == zero()
   } by {
     amounts.nothing_cancels(
-      Amounts.nothing.plus_multiple(one().negated(), flows[name].coefficients().without(name)),
+      Amounts.nothing.plus_multiple(one().negated(), flows.rows[name].coefficients().without(name)),
       other,
     )
   }
 
-  prove every other: Text { other == name or flows[name].entry(other).sign() <= 0 }
+  prove every other: Text { other == name or flows.rows[name].entry(other).sign() <= 0 }
 
   prove anchor_at(flows, name).sign() >= 0
 
-  others = flows[name].coefficients().without(name)
-  amounts.total_splits(flows[name].coefficients(), name)
+  others = flows.rows[name].coefficients().without(name)
+  amounts.total_splits(flows.rows[name].coefficients(), name)
   amounts.plus_multiple_total(:nothing, one().negated(), others)
   amounts.nothing_cancels(Amounts.nothing.plus_multiple(one().negated(), others), name)
 }
 
 proof fn eliminating_keeps_passive(now: Flows, was: Flows, name: Text, level: Linear) {
-  require is_passive(was), was.has(name), level.is_solved(was[name], name)
+  require is_passive(was), was.rows.has(name), level.is_solved(was.rows[name], name)
   require is_removed(now, was, name, level)
   claim is_passive(now)
 
   removal_laws(now, was, name, level)
   own_entry_laws(was, name)
-  linear.solution_laws(level, was[name], name)
+  linear.solution_laws(level, was.rows[name], name)
   factor = entry(was, name, name).negated().inverted()
   prove every b: Text {
     level.entry(b) == if b == name { zero() } else { factor.times(entry(was, name, b)) }
@@ -81,18 +83,21 @@ proof fn merging_laws(
   level: Linear,
   moved: Linear,
 ) {
-  require is_passive(was), was.has(name), name != into, level.slope() == one()
+  require is_passive(was), was.rows.has(name), name != into, level.slope() == one()
   require every column: Text? {
     level.entry(column) == if column == into { one() } else { zero() }
   }
 
-  require is_removed(removed, was, name, level), moved.is_substituted(was[name], name, level)
+  require is_removed(removed, was, name, level), moved.is_substituted(was.rows[name], name, level)
   require is_added(now, removed, into, moved)
-  require every row: Text { row == into or identical(now.get(row), removed.get(row)) }
+  require every row: Text {
+    row == into or identical(now.rows.get(row), removed.rows.get(row))
+  }
+
   claim is_passive(now)
 
   removal_laws(removed, was, name, level)
-  linear.substitution_laws(moved, was[name], name, level)
+  linear.substitution_laws(moved, was.rows[name], name, level)
   prove every a: Text, b: Text {
     if a != into or b != into {
       entry(now, a, b)
@@ -118,11 +123,11 @@ proof fn merging_laws(
 proof fn sections_are_passive(some_rows: Flows, whole: Flows) {
   require is_passive(whole)
   require every row: Text {
-    if some_rows.has(row) { identical(some_rows.get(row), whole.get(row)) }
+    if some_rows.rows.has(row) { identical(some_rows.rows.get(row), whole.rows.get(row)) }
   }
 
   require every a: Text, b: Text {
-    if some_rows.has(a) and entry(whole, a, b) != zero() { some_rows.has(b) }
+    if some_rows.rows.has(a) and entry(whole, a, b) != zero() { some_rows.rows.has(b) }
   }
 
   claim is_passive(some_rows)

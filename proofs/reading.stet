@@ -215,7 +215,7 @@ proof fn lowering_laws(network: Network, sections: [Section], grounds: [Text], l
       loose_can_rise(network, section, network.names())
     }
 
-    if network.flows.get(name) is some(flow) {
+    if network.flows.rows.get(name) is some(flow) {
       lowering_is_unnoticed(flow, levels, sections, grounds, sections.size)
     }
   }

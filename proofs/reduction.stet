@@ -9,7 +9,7 @@ internal proof fn only_terminals_matter(network: Network, a: Amounts, b: Amounts
   }
 
   claim every name: Text { network.flow_at(name, a) == network.flow_at(name, b) } by {
-    if network.flows.get(name) is some(flow) { linear.ignores_other_levels(flow, a, b) }
+    if network.flows.rows.get(name) is some(flow) { linear.ignores_other_levels(flow, a, b) }
   }
 }
 
@@ -36,12 +36,12 @@ proof fn room_changes_no_reduction(now: Network, reduced: Network, whole: Networ
 }
 
 proof fn eliminating_reduces(now: Network, was: Network, junction: Text, level: Linear) {
-  require was.has(junction), level.is_solved(was.flows[junction], junction)
+  require was.has(junction), level.is_solved(was.flows.rows[junction], junction)
   require is_removed(now.flows, was.flows, junction, level), identical(now.gauges, was.gauges)
   claim now.is_reduction_of(was)
 
   removal_laws(now.flows, was.flows, junction, level)
-  linear.solution_laws(level, was.flows[junction], junction)
+  linear.solution_laws(level, was.flows.rows[junction], junction)
   prove every levels: Amounts {
     any inner: Amounts { now.settles(was, levels, inner) }
   } by {
@@ -105,7 +105,9 @@ internal proof fn table_is_behavior(a: Network, b: Network) {
     prove every name: Text, levels: Amounts {
       a.flow_at(name, levels) == b.flow_at(name, levels)
     } by {
-      if a.has(name) { linear.entries_decide(a.flows[name], b.flows[name], levels) }
+      if a.has(name) {
+        linear.entries_decide(a.flows.rows[name], b.flows.rows[name], levels)
+      }
     }
 
     prove every gauge: Text, levels: Amounts {
@@ -120,7 +122,9 @@ internal proof fn table_is_behavior(a: Network, b: Network) {
 
   if a.behaves_like(b) {
     prove every row: Text, column: Text? { a.entry(row, column) == b.entry(row, column) } by {
-      if a.has(row) { linear.values_decide(a.flows[row], b.flows[row], column) }
+      if a.has(row) {
+        linear.values_decide(a.flows.rows[row], b.flows.rows[row], column)
+      }
     }
 
     prove every gauge: Text, column: Text? {

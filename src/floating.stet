@@ -11,7 +11,7 @@ pub fn Network.floating(self) -> List<Section> {
   claim @is_reported(result, @names())
   claim @is_split_into(result, @names())
 
-  terminals = Set.of(@flows.keys())
+  terminals = Set.of(@flows.rows.keys())
   sections = @floating_among(terminals)
   proof loose_is_floating(self, sections, terminals.keys(), @names())
   sections
@@ -100,7 +100,7 @@ fn Network.section_of(self, start: Str, is_free: pure fn(Text) -> Bool) -> Secti
 
     if reached.has(name) { continue }
     spec before = waiting
-    flow = @flows[name]
+    flow = @flows.rows[name]
     for neighbor, _ in flow.terms {
       invariant every b: Text {
         if before.has(b) { waiting.has(b) }
@@ -133,7 +133,7 @@ fn Network.is_tied(self, name: Str, free: Set<Text>) -> Bool {
     == (anchor_at(@flows, name) != zero()
       or any other: Text { @entry(name, other) != zero() and not free.has(other) })
 
-  flow = @flows[name]
+  flow = @flows.rows[name]
   flow.terms.any((neighbor, _) => not free.has(neighbor))
     or not flow.sum_of_coefficients().is_zero()
 }

@@ -40,7 +40,7 @@ pub fn Network.add_intake_gauge(take self, name: Str, at: Str) -> Network fails 
   }
 
   @check_terminal(at)
-  add_gauge(edit @gauges, name, @flows[at])
+  add_gauge(edit @gauges, name, @flows.rows[at])
   self
 }
 
@@ -100,7 +100,7 @@ pub fn Network.rename_gauges(take self, changes: [(Text, Text)]) -> Network fail
         or (not rest.has(gauge) and any change in changes[..at] { change.1 == gauge })
     }
 
-    invariant every terminal: Text { @flows.has(terminal) or @gauges.ignore(terminal) }
+    invariant every terminal: Text { @flows.rows.has(terminal) or @gauges.ignore(terminal) }
 
     add_gauge(edit @gauges, new_name, moved[name])
   }
@@ -150,7 +150,7 @@ pub fn Network.remove_gauges(take self, names: [Text]) -> Network fails Problem 
 pub fn Network.remove_all_gauges(take self) -> Network {
   claim result.has_flows_of(old self) and every gauge: Text { not result.has_gauge(gauge) }
 
-  Network { flows: @flows, room: @room }
+  Network { flows: @flows }
 }
 
 fn add_gauge(edit gauges: Gauges, name: Str, take row: Linear) fails Problem {

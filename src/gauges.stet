@@ -2,7 +2,7 @@
 
 import ./amounts { Amounts, amounts_in, ones_at }
 import ./fraction { Fraction }
-import ./linear { Linear, count_entries, shrink_table }
+import ./linear { Linear }
 import ./number { Number, one, zero }
 import ./room { Room }
 
@@ -151,7 +151,7 @@ pub fn Gauges.remove(edit self, name: Str) -> Linear? {
     remove_reader(edit @readers, terminal, name)
   }
 
-  @room.note_loss(row.terms.size + 1)
+  @room.note_loss(row.entry_count())
   row
 }
 
@@ -191,7 +191,8 @@ pub fn Gauges.substitute(edit self, terminal: Str, level: Linear) {
         == (@rows.get(g) is some(row) and row.terms.has(t) and not (t == terminal and _rest.has(g)))
     }
 
-    substitute_in_row(edit @rows[name], edit @readers, edit @room, name, terminal, level)
+    lost = substitute_in_row(edit @rows[name], edit @readers, name, terminal, level)
+    @room.note_loss(lost)
   }
 }
 
@@ -199,8 +200,7 @@ pub fn Gauges.substitute(edit self, terminal: Str, level: Linear) {
 pub fn Gauges.free_spare_room(edit self) {
   claim linear.are_same_rows(@rows, old @rows)
 
-  if not @room.is_worth_freeing(@rows.size) { return }
-  shrink_table(edit @rows)
+  if not @room.free_if_worthwhile(edit @rows) { return }
   @readers.shrink_to_fit()
   spec (rows, readers) = (@rows, @readers)
   for _, edit names in @readers {
@@ -209,19 +209,17 @@ pub fn Gauges.free_spare_room(edit self) {
 
     names.shrink_to_fit()
   }
-
-  @room = Room(count_entries(@rows))
 }
 
-// `readers` no longer has this gauge for that terminal.
+// `readers` no longer has this gauge for that terminal. Returns how many terms the row has lost,
+// which are that terminal's and any that cancel.
 fn substitute_in_row(
   edit row: Linear,
   edit readers: Readers,
-  edit room: Room,
   name: Str,
   terminal: Str,
   level: Linear,
-) {
+) -> Int {
   spec was = old readers
 
   proved require has_no_empty_set(readers)
@@ -235,7 +233,7 @@ fn substitute_in_row(
   }
 
   row.substitute(terminal, level)
-  room.note_loss(1)
+  var lost = 1
   prove every t: Text { row.terms.has(t) == (row.entry(t) != zero()) }
   for other, _ in level.terms {
     invariant every t: Text, g: Text {
@@ -247,9 +245,11 @@ fn substitute_in_row(
       add_reader(edit readers, other, name)
     } else {
       remove_reader(edit readers, other, name)
-      room.note_loss(1)
+      lost += 1
     }
   }
+
+  lost
 }
 
 fn add_reader(edit readers: Readers, terminal: Str, name: Str) {

@@ -65,7 +65,7 @@ pub fn Network.keep(take self, names: [Text]) -> Network fails Problem {
   claim if succeeds { result.is_reduction_of(was) }
 
   @check_terminals(names)
-  junctions = Set.of(@flows.keys()).difference(Set.of(names)).keys()
+  junctions = Set.of(@flows.rows.keys()).difference(Set.of(names)).keys()
   proof same_names_float_alike(self, junctions, others)
   @hide(junctions)
 }
@@ -149,7 +149,7 @@ fn Network.eliminate_all(edit self, names: [Text], keeps_steps: Bool) -> List<St
     }
 
     // A junction is queued again whenever its neighbors change, so this entry may be out of date.
-    if not @flows.has(next.name) or next != @candidate(next.name, depths) { continue }
+    if not @flows.rows.has(next.name) or next != @candidate(next.name, depths) { continue }
     spec before = self
     proof if are_fixed { junction_conducts(self, was, names, next.name) }
     level = @eliminate(next.name)
@@ -190,7 +190,7 @@ fn Network.eliminate_all(edit self, names: [Text], keeps_steps: Bool) -> List<St
 
 // Whether a junction that's still there has an entry in the queue that's up to date.
 spec fn Network.is_queued(self, name: Text, queue: Heap<Candidate>, depths: Depths) -> Bool {
-  flow = @flows.get(name) else return true
+  flow = @flows.rows.get(name) else return true
   any entry in queue.items() {
     entry.name == name
       and entry.term_count == flow.terms.size
@@ -208,7 +208,7 @@ type Candidate { name: Text, term_count: Size, depth: Int }
 type Depths = Map<Text, Int>
 
 fn Network.candidate(self, name: Str, depths: Depths) -> Candidate {
-  Candidate { name, term_count: @flows[name].terms.size, depth: depths.get(name) else 0 }
+  Candidate { name, term_count: @flows.rows[name].terms.size, depth: depths.get(name) else 0 }
 }
 
 // This was found by timing. It's high enough to leave a grid to be ordered by its neighbors.
@@ -243,14 +243,14 @@ fn Network.eliminate(edit self, name: Str) -> Linear {
   }
 
   claim every row: Text {
-    row == name or result.terms.has(row) or identical(@flows.get(row), was.flows.get(row))
+    row == name or result.terms.has(row) or identical(@flows.rows.get(row), was.flows.rows.get(row))
   }
 
-  level = @flows[name].solved_for(name) else panic("a junction that doesn't float conducts")
-  _ = remove_terminal(edit @flows, edit @room, name, level)
+  level = @flows.rows[name].solved_for(name) else panic("a junction that doesn't float conducts")
+  _ = @flows.remove(name, level)
   proof eliminating_keeps_passive(@flows, was.flows, name, level)
   proof removal_laws(@flows, was.flows, name, level)
-  proof linear.solution_laws(level, was.flows[name], name)
+  proof linear.solution_laws(level, was.flows.rows[name], name)
   proof eliminating_reduces(self, was, name, level)
   level
 }

@@ -295,33 +295,13 @@ pub fn Linear.with_levels(self, known: Map<Text, Linear>) -> Linear {
   written
 }
 
-// Frees the spare room in a table and in each of its rows.
-pub fn shrink_table(edit rows: Map<Text, Linear>) {
-  claim are_same_rows(rows, old rows)
+// Counts the terms and the constant.
+pub fn Linear.entry_count(self) -> Int { @terms.size + 1 }
 
-  rows.shrink_to_fit()
-  for _, edit row in rows {
-    invariant are_same_rows(rows, old rows)
-
-    row.shrink_to_fit()
-  }
-}
-
-fn Linear.shrink_to_fit(edit self) {
+pub fn Linear.shrink_to_fit(edit self) {
   claim @is_same_as(old self)
 
   @terms.shrink_to_fit()
-}
-
-// Counts the terms and constants in a table, but stops once there are more than `limit`.
-pub fn count_entries(rows: Map<Text, Linear>, limit: Int = Int.max_value()) -> Int {
-  var count = 0
-  for _, row in rows {
-    count += row.terms.size + 1
-    if count > limit { break }
-  }
-
-  count
 }
 
 // `new_names` has to have a different name for each level that the quantity depends on.

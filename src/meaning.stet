@@ -2,7 +2,7 @@
 
 part of networks
 
-pub spec fn Network.has(self, name: Text) -> Bool { @flows.has(name) }
+pub spec fn Network.has(self, name: Text) -> Bool { @flows.rows.has(name) }
 
 // What has to enter at a terminal to keep the network at these levels. It's zero for any other
 // name.
@@ -28,7 +28,9 @@ pub spec fn Network.weight(self, gauge: Text, column: Text?) -> Number {
 
 // Whether this network's terminals and flows are just as they are in another, whatever its gauges
 // are.
-pub spec fn Network.has_flows_of(self, other: Network) -> Bool { identical(@flows, other.flows) }
+pub spec fn Network.has_flows_of(self, other: Network) -> Bool {
+  identical(@flows.rows, other.flows.rows)
+}
 
 // Whether two networks have gauges of the same names.
 pub spec fn Network.has_gauges_of(self, other: Network) -> Bool {
@@ -50,17 +52,17 @@ pub spec fn Network.adds_gauge(self, name: Text, was: Network) -> Bool {
 }
 
 spec fn flow_at(flows: Flows, name: Text, levels: Amounts) -> Number {
-  if flows.get(name) is some(flow) { flow.at(levels) } else { zero() }
+  if flows.rows.get(name) is some(flow) { flow.at(levels) } else { zero() }
 }
 
 spec fn entry(flows: Flows, row: Text, column: Text?) -> Number {
-  if flows.get(row) is some(flow) { flow.entry(column) } else { zero() }
+  if flows.rows.get(row) is some(flow) { flow.entry(column) } else { zero() }
 }
 
 // The conductance from a terminal to the anchors. Raising every level together changes nothing in a
 // conductor, so it only shows that.
 spec fn anchor_at(flows: Flows, name: Text) -> Number {
-  if flows.get(name) is some(flow) { flow.slope() } else { zero() }
+  if flows.rows.get(name) is some(flow) { flow.slope() } else { zero() }
 }
 
 // Conductors work both ways: a's level does to b's flow just what b's level does to a's.
@@ -112,7 +114,7 @@ pub spec fn Network.settles(self, whole: Network, levels: Amounts, inner: Amount
 pub spec fn Network.is_without(self, junction: Text, whole: Network) -> Bool {
   whole.entry(junction, junction) != zero()
     and every name: Text {
-      @flows.has(name) == (name != junction and whole.flows.has(name))
+      @flows.rows.has(name) == (name != junction and whole.flows.rows.has(name))
     }
     and every row: Text, column: Text? {
       @entry(row, column) == whole.entry_without(junction, row, column)
@@ -129,7 +131,7 @@ spec fn Network.entry_without(self, junction: Text, row: Text, column: Text?) ->
 // Whether two networks have the same terminals and gauges, and the same number in each place of
 // their tables.
 pub spec fn Network.has_same_table(self, other: Network) -> Bool {
-  every name: Text { @flows.has(name) == other.flows.has(name) }
+  every name: Text { @flows.rows.has(name) == other.flows.rows.has(name) }
     and every row: Text, column: Text? { @entry(row, column) == other.entry(row, column) }
     and @has_gauges_of(other)
     and every gauge: Text, column: Text? { @weight(gauge, column) == other.weight(gauge, column) }
@@ -146,7 +148,7 @@ pub spec fn Network.behaves_like(self, other: Network) -> Bool {
 
 // How much a terminal's flow changes when the levels move by `shift`.
 pub spec fn Network.change_at(self, name: Text, shift: Amounts) -> Number {
-  if @flows.get(name) is some(flow) { flow.coefficients().dot(shift) } else { zero() }
+  if @flows.rows.get(name) is some(flow) { flow.coefficients().dot(shift) } else { zero() }
 }
 
 // Whether `shift` moves only the free terminals' levels, and changes none of their flows.
@@ -173,7 +175,7 @@ pub spec fn is_among(name: Text, groups: [List<Text>]) -> Bool {
 }
 
 // The terminals' names, in no particular order.
-pub spec fn Network.names(self) -> [Text] { @flows.keys() }
+pub spec fn Network.names(self) -> [Text] { @flows.rows.keys() }
 
 // Whether each condition has a terminal of its own.
 pub spec fn Network.accepts(self, conditions: [Condition]) -> Bool {
@@ -304,7 +306,7 @@ spec fn is_added(now: Flows, was: Flows, row: Text, flow: Linear) -> Bool {
 
 // Whether a terminal is gone, and `level` is written in place of its level in every other flow.
 spec fn is_removed(now: Flows, was: Flows, name: Text, level: Linear) -> Bool {
-  every row: Text { now.has(row) == (row != name and was.has(row)) } and every row: Text {
-    if now.has(row) { now[row].is_substituted(was[row], name, level) }
+  every row: Text { now.rows.has(row) == (row != name and was.rows.has(row)) } and every row: Text {
+    if now.rows.has(row) { now.rows[row].is_substituted(was.rows[row], name, level) }
   }
 }

@@ -114,7 +114,7 @@ fn add_carrier(edit flows: Flows, part: Part) fails Problem {
   claim succeeds == (part.can_be_gauged() and part.is_valid())
   claim if is_passive(was) { is_passive(flows) }
   claim every name: Text {
-    flows.has(name) == (was.has(name) or (succeeds and part.names(name)))
+    flows.rows.has(name) == (was.rows.has(name) or (succeeds and part.names(name)))
   }
 
   claim if succeeds {
@@ -187,13 +187,13 @@ fn add_own(edit flows: Flows, at: Str, flow: Linear) {
     and every name: Text { name == at or flow.entry(name) == zero() }
 
   claim if is_passive(was) and is_own { is_passive(flows) }
-  claim every name: Text { flows.has(name) == (was.has(name) or name == at) }
+  claim every name: Text { flows.rows.has(name) == (was.rows.has(name) or name == at) }
   claim every name: Text, levels: Amounts {
     flow_at(flows, name, levels)
       == flow_at(was, name, levels).plus(if name == at { flow.at(levels) } else { zero() })
   }
 
-  add_flow(edit flows, at, flow)
+  flows.add(at, flow)
   prove if is_own {
     every a: Text, b: Text { a == b or entry(flows, a, b) == entry(was, a, b) }
   }
@@ -209,7 +209,7 @@ fn add_branch(edit flows: Flows, from: Str, to: Str, flow: Linear) {
 
   claim if is_passive(was) and is_branch { is_passive(flows) }
   claim every name: Text {
-    flows.has(name) == (was.has(name) or name == from or name == to)
+    flows.rows.has(name) == (was.rows.has(name) or name == from or name == to)
   }
 
   claim every name: Text, levels: Amounts {
@@ -219,8 +219,8 @@ fn add_branch(edit flows: Flows, from: Str, to: Str, flow: Linear) {
     numbers.minus_undoes_plus(flow_at(was, name, levels), flow.at(levels))
   }
 
-  add_flow(edit flows, from, flow)
-  add_flow(edit flows, to, flow.times(Fraction(-1)))
+  flows.add(from, flow)
+  flows.add(to, flow.times(Fraction(-1)))
   prove every a: Text, b: Text {
     added = if a == from and a != to {
       flow.entry(b)
@@ -303,7 +303,7 @@ fn Network.carrying_parts(self) -> List<Part> {
     invariant @is_listed(parts, terminals[..at], terminals[..at])
 
     spec before = parts
-    flow = @flows[name]
+    flow = @flows.rows[name]
     if own_part(name, flow) is some(part) { parts.push(part) }
     proof own_part_is_added(self, parts, before, terminals[..at], name)
     spec owned = parts

@@ -6,7 +6,7 @@ part of networks
 // Then it prints one for each gauge, such as "gauge drop = 1 [a] - 1 [b]".
 pub Network is Shown {
   fn text(self) -> Text {
-    flows = @terminals().map(name => "flow at {name} = {@flows[name]}")
+    flows = @terminals().map(name => "flow at {name} = {@flows.rows[name]}")
     readings = @gauge_names().map(name => "gauge {name} = {@gauges.rows[name]}")
     (flows + readings).join("\n")
   }

@@ -121,7 +121,7 @@ fn Network.grounded_survey(self, sections: [Section], held: Map<Text, Fraction>)
       }
     }
 
-    if not surveyed.value(@flows[ground]).is_zero() { unbalanced.push(sections[at]) }
+    if not surveyed.value(@flows.rows[ground]).is_zero() { unbalanced.push(sections[at]) }
   }
 
   if not unbalanced.is_empty() { fail :unbalanced(unbalanced) }
@@ -143,7 +143,7 @@ fn Network.resting_survey(take self, take known: Map<Text, Fraction>) -> Survey 
     if was.rests_at(levels) and includes(levels, given) { result.agrees_with(levels) }
   }
 
-  steps = @eliminate_all(@flows.keys(), keeps_steps: true)
+  steps = @eliminate_all(@flows.rows.keys(), keeps_steps: true)
   prove any levels: Amounts { @settles(was, amounts_in(given), levels) }
 
   // Each level depends only on those that were eliminated after it.
@@ -165,5 +165,5 @@ fn Network.resting_survey(take self, take known: Map<Text, Fraction>) -> Survey 
 fn Network.ground_of(self, section: Section) -> Text {
   claim section.has(result)
 
-  section.max_by(name => @flows[name].terms.size) else panic("a section has a terminal")
+  section.max_by(name => @flows.rows[name].terms.size) else panic("a section has a terminal")
 }

@@ -11,8 +11,9 @@ pub fn Network.resistance(self, a: Str, b: Str) -> Fraction? fails Problem {
   if reached.floating().any(section => section.has(a) != section.has(b)) { return none }
 
   seen = reached.keep([a, b])
-  direct = seen.flows[a].coefficient(b).neg()
-  by_anchors = in_series(seen.flows[a].sum_of_coefficients(), seen.flows[b].sum_of_coefficients())
+  direct = seen.flows.rows[a].coefficient(b).neg()
+  by_anchors =
+    in_series(seen.flows.rows[a].sum_of_coefficients(), seen.flows.rows[b].sum_of_coefficients())
   direct.add(by_anchors).inverse() else panic("a path conducts")
 }
 
@@ -20,27 +21,27 @@ pub fn Network.resistance(self, a: Str, b: Str) -> Fraction? fails Problem {
 pub fn Network.resistance_to_anchors(self, name: Str) -> Fraction? fails Problem {
   reached = @reached_from([name])
   if not reached.floating().is_empty() { return none }
-  reached.keep([name]).flows[name].coefficient(name).inverse() else panic("a path conducts")
+  reached.keep([name]).flows.rows[name].coefficient(name).inverse() else panic("a path conducts")
 }
 
 // Returns just the sections that these terminals are in, so it doesn't matter whether others float.
 fn Network.reached_from(self, names: [Text]) -> Network fails Problem {
-  var reached = Flows()
+  var reached = Flows {}
   for name in names {
     invariant every a: Text, b: Text {
-      if reached.has(a) and @entry(a, b) != zero() { reached.has(b) }
+      if reached.rows.has(a) and @entry(a, b) != zero() { reached.rows.has(b) }
     }
 
     @check_terminal(name)
-    if reached.has(name) { continue }
+    if reached.rows.has(name) { continue }
     section = @section_of(name, is_free: _ => true)
     spec before = reached
     for at, member in section {
       invariant every row: Text {
-        reached.has(row) == (before.has(row) or section[..at].has(row))
+        reached.rows.has(row) == (before.rows.has(row) or section[..at].has(row))
       }
 
-      reached[member] = @flows[member]
+      reached.rows[member] = @flows.rows[member]
     }
   }
 

@@ -139,7 +139,7 @@ fn Network.solution_at(self, levels: Map<Text, Fraction>) -> Solution {
     }
 
     solution.levels[name] = levels[name]
-    solution.flows[name] = @flows[name].value(levels)
+    solution.flows[name] = @flows.rows[name].value(levels)
   }
 
   solution
@@ -197,7 +197,7 @@ fn Network.resting_levels(take self) -> Map<Text, Fraction> fails Problem {
     every name: Text { was.flow_at(name, amounts_in(result)) == zero() }
   }
 
-  terminals = @flows.keys()
+  terminals = @flows.rows.keys()
   @check_not_floating(terminals)
   steps = @eliminate_all(terminals, keeps_steps: true)
 

@@ -54,17 +54,17 @@ pub fn Network.join(take self, take other: Network) -> Network fails Problem {
 fn Network.absorb(take self, other: Network) -> Network fails Problem {
   spec was = old self
 
-  for name, flow in other.flows {
+  for name, flow in other.flows.rows {
     invariant identical(@gauges, was.gauges)
     invariant every row: Text {
       if _rest.has(row) or not other.has(row) {
-        identical(@flows.get(row), was.flows.get(row))
+        identical(@flows.rows.get(row), was.flows.rows.get(row))
       } else {
-        @flows.has(row) and is_added(@flows, was.flows, row, other.flows[row])
+        @flows.rows.has(row) and is_added(@flows, was.flows, row, other.flows.rows[row])
       }
     }
 
-    add_flow(edit @flows, name, flow)
+    @flows.add(name, flow)
   }
 
   add_gauges(edit @gauges, other.gauges)
@@ -89,7 +89,18 @@ fn Network.is_larger_than(self, other: Network) -> Bool {
 }
 
 fn Network.has_more_entries_than(self, limit: Int) -> Bool {
-  count_entries(@flows, limit) + count_entries(@gauges.rows, limit) > limit
+  count_entries(@flows.rows, limit) + count_entries(@gauges.rows, limit) > limit
+}
+
+// Counts the entries in a table, but stops once there are more than `limit`.
+fn count_entries(rows: Map<Text, Linear>, limit: Int) -> Int {
+  var count = 0
+  for _, row in rows {
+    count += row.entry_count()
+    if count > limit { break }
+  }
+
+  count
 }
 
 // Renames terminals, given as (old, new). All change at once, so two can swap their names. It fails
@@ -120,7 +131,7 @@ pub fn Network.rename(self, changes: [(Text, Text)]) -> Network fails Problem {
   }
 
   @check_distinct_terminals(changes.map(change => change.0))
-  var new_names = Map.of(@flows.keys(), name => (name, name))
+  var new_names = Map.of(@flows.rows.keys(), name => (name, name))
   for at, (name, new_name) in changes {
     invariant every a: Text {
       if new_names.has(a) { new_names[a] == name_after(changes[..at], a) }
@@ -145,20 +156,20 @@ pub fn Network.rename(self, changes: [(Text, Text)]) -> Network fails Problem {
     old_names[new_name] = name
   }
 
-  var flows = Flows()
+  var flows = Flows {}
   for new_name, name in old_names {
-    invariant every b: Text { flows.has(b) == (old_names.has(b) and not _rest.has(b)) }
+    invariant every b: Text { flows.rows.has(b) == (old_names.has(b) and not _rest.has(b)) }
     invariant every b: Text {
-      if flows.has(b) {
+      if flows.rows.has(b) {
         old_names.get(b) is some(a)
-          and @flows.get(a) is some(flow)
-          and flows[b].is_renamed(flow, old_names)
+          and @flows.rows.get(a) is some(flow)
+          and flows.rows[b].is_renamed(flow, old_names)
       }
     }
 
-    prove every a: Text { @flows[name].entry(a) == @entry(a, name) }
-    prove @flows[name].can_be_renamed(new_names, old_names)
-    flows[new_name] = @flows[name].renamed(new_names, proof_only(old_names))
+    prove every a: Text { @flows.rows[name].entry(a) == @entry(a, name) }
+    prove @flows.rows[name].can_be_renamed(new_names, old_names)
+    flows.rows[new_name] = @flows.rows[name].renamed(new_names, proof_only(old_names))
   }
 
   prove every a: Text, b: Text {
@@ -223,14 +234,14 @@ pub fn Network.merge(take self, name: Str, into: Str) -> Network fails Problem {
   if name == into { return self }
 
   level = Linear.level(into)
-  var flow = remove_terminal(edit @flows, edit @room, name, level)
+  var flow = @flows.remove(name, level)
   flow.substitute(name, level)
   spec removed = @flows
-  add_flow(edit @flows, into, flow)
+  @flows.add(into, flow)
   @gauges.substitute(name, level)
   proof merging_laws(@flows, removed, was.flows, name, into, level, flow)
   proof removal_laws(removed, was.flows, name, level)
-  proof linear.substitution_laws(flow, was.flows[name], name, level)
+  proof linear.substitution_laws(flow, was.flows.rows[name], name, level)
   @free_spare_room()
   self
 }
@@ -263,7 +274,7 @@ pub fn Network.hold(take self, name: Str, level: Fraction) -> Network fails Prob
 
   @check_terminal(name)
   fixed = Linear.fixed(level)
-  _ = remove_terminal(edit @flows, edit @room, name, fixed)
+  _ = @flows.remove(name, fixed)
   @gauges.substitute(name, fixed)
   proof removal_laws(@flows, was.flows, name, fixed)
   @free_spare_room()
