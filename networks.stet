@@ -15,6 +15,7 @@ import ./src/fraction
 import ./src/gauges { Gauges }
 import ./src/linear { Linear }
 import ./src/number as numbers { one, zero }
+import ./src/queue { Queue }
 import ./src/ratio as ratios
 import ./src/room { Room }
 import ./src/survey { Survey }

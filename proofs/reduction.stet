@@ -69,6 +69,118 @@ internal proof fn reductions_chain(now: Network, between: Network, was: Network)
   }
 }
 
+// `now` is `between` less one junction, and `steps` are `earlier` with that junction's level.
+proof fn step_is_recorded(
+  now: Network,
+  between: Network,
+  whole: Network,
+  steps: [Step],
+  earlier: [Step],
+) {
+  spec last = steps[steps.size - 1]
+
+  require steps.size > 0, identical(steps, earlier + [last])
+  require between.is_reduction_of(whole),
+    between.is_reached_by(earlier, whole),
+    between.has(last.name)
+  require every name: Text {
+    now.has(name) == (between.has(name) and name != last.name)
+      and (now.has(name) or last.level.entry(name) == zero())
+  }
+
+  require every levels: Amounts {
+    (between.flow_at(last.name, levels) == zero())
+      == (last.level.at(levels) == levels.at(last.name))
+  }
+
+  claim now.is_reached_by(steps, whole)
+
+  prove every name: Text {
+    has_step(steps, name) == (has_step(earlier, name) or name == last.name)
+  }
+
+  prove every levels: Amounts { obeys(levels, steps) == now.is_at_rest(whole, levels) } by {
+    prove obeys(levels, steps)
+      == (obeys(levels, earlier) and last.level.at(levels) == levels.at(last.name))
+    prove if between.is_at_rest(whole, levels) {
+      between.flow_at(last.name, levels) == whole.flow_at(last.name, levels)
+    }
+
+    prove now.is_at_rest(whole, levels)
+      == (between.is_at_rest(whole, levels) and whole.flow_at(last.name, levels) == zero())
+  }
+}
+
+// Any reduction that loses just one junction has the table that a step of Gaussian elimination
+// gives.
+proof fn hiding_one_is_a_gaussian_step(
+  now: Network,
+  whole: Network,
+  junction: Text,
+  names: [Text],
+) {
+  require now.is_reduction_of(whole), whole.can_hide(names), names.has(junction)
+  require every name: Text { now.has(name) == (whole.has(name) and name != junction) }
+  claim now.is_without(junction, whole)
+
+  reduces_to_itself(whole)
+  junction_conducts(whole, whole, names, junction)
+  factor = whole.entry(junction, junction).negated().inverted()
+  prove every row: Text, column: Text? {
+    now.entry(row, column) == whole.entry_without(junction, row, column)
+  } by {
+    if column == junction {
+      prove now.entry(row, junction) == now.entry(junction, row)
+    } else if now.has(row) {
+      share = whole.entry(row, junction).times(factor)
+      prove every levels: Amounts {
+        now.flow_at(row, levels)
+          == whole.flow_at(row, levels).plus(share.times(whole.flow_at(junction, levels)))
+      } by {
+        junction_shares_its_flow(now, whole, junction, row, levels)
+      }
+
+      linear.values_combine(
+        now.flows.rows[row],
+        whole.flows.rows[row],
+        share,
+        whole.flows.rows[junction],
+        column,
+      )
+      numbers.times_associates(whole.entry(row, junction), factor, whole.entry(junction, column))
+    }
+  }
+}
+
+// The junction rises until nothing enters there, so each neighbor takes a share of what did.
+proof fn junction_shares_its_flow(
+  now: Network,
+  whole: Network,
+  junction: Text,
+  row: Text,
+  levels: Amounts,
+) {
+  spec factor = whole.entry(junction, junction).negated().inverted()
+  spec flow = whole.flow_at(junction, levels)
+
+  require now.is_reduction_of(whole), now.has(row), whole.entry(junction, junction) != zero()
+  require every name: Text { now.has(name) == (whole.has(name) and name != junction) }
+
+  claim now.flow_at(row, levels)
+    == whole.flow_at(row, levels).plus(whole.entry(row, junction).times(factor).times(flow))
+
+  rise = factor.times(flow)
+  settled = levels.adding(junction, rise)
+  linear.raising_one_level(whole.flows.rows[junction], levels, junction, rise)
+  numbers.times_negated(factor, whole.entry(junction, junction).negated())
+  numbers.times_associates(whole.entry(junction, junction), factor, flow)
+  prove whole.flow_at(junction, settled) == zero()
+  prove now.settles(whole, levels, settled)
+  flows_are_the_whole_ones(now, whole, levels, settled)
+  linear.raising_one_level(whole.flows.rows[row], levels, junction, rise)
+  numbers.times_associates(whole.entry(row, junction), factor, flow)
+}
+
 // Both show what the whole network does once its junctions are at rest.
 internal proof fn reductions_agree(a: Network, b: Network, whole: Network) {
   require a.is_reduction_of(whole), b.is_reduction_of(whole)

@@ -108,6 +108,21 @@ pub proof fn shift_laws(linear: Linear, levels: Amounts, factor: Number, shift: 
   numbers.minus_undoes_plus(change, linear.at(levels))
 }
 
+pub proof fn raising_one_level(linear: Linear, levels: Amounts, name: Text, rise: Number) {
+  require name.size <= Size.max_items()
+  claim linear.at(levels.adding(name, rise))
+    == linear.at(levels).plus(rise.times(linear.entry(name)))
+
+  raised = levels.adding(name, rise)
+  amounts.same_dot(linear.coefficients(), raised, raised, linear.coefficients())
+  amounts.same_dot(linear.coefficients(), levels, levels, linear.coefficients())
+  numbers.plus_associates(
+    linear.entry(none),
+    linear.coefficients().dot(levels),
+    rise.times(linear.entry(name)),
+  )
+}
+
 // A level that has no coefficient doesn't matter.
 pub proof fn ignores_other_levels(linear: Linear, a: Amounts, b: Amounts) {
   require every name: Text { linear.entry(name) == zero() or a.at(name) == b.at(name) }
@@ -126,19 +141,47 @@ pub proof fn entries_decide(a: Linear, b: Linear, levels: Amounts) {
 }
 
 // The constant shows when every level is zero, and a coefficient when its level alone is one.
+proof fn values_show_entries(linear: Linear, name: Text) {
+  require name.size <= Size.max_items()
+  claim linear.at(:nothing) == linear.entry(none)
+  claim linear.at(Amounts.nothing.adding(name, one()))
+    == linear.entry(none).plus(linear.entry(name))
+
+  amounts.same_dot(linear.coefficients(), :nothing, :nothing, :nothing)
+  raising_one_level(linear, :nothing, name, one())
+}
+
 pub proof fn values_decide(a: Linear, b: Linear, column: Text?) {
   require every levels: Amounts { a.at(levels) == b.at(levels) }
   claim a.entry(column) == b.entry(column)
 
-  amounts.same_dot(a.coefficients(), :nothing, :nothing, :nothing)
-  amounts.same_dot(b.coefficients(), :nothing, :nothing, :nothing)
-  prove a.at(:nothing) == a.entry(none) and b.at(:nothing) == b.entry(none)
-  if column is some(name) and (a.terms.has(name) or b.terms.has(name)) {
-    alone = Amounts.nothing.adding(name, one())
-    amounts.same_dot(a.coefficients(), alone, alone, a.coefficients())
-    amounts.same_dot(b.coefficients(), alone, alone, b.coefficients())
-    prove a.at(alone) == a.entry(name).plus(a.entry(none))
-    numbers.minus_undoes_plus(a.entry(name), a.entry(none))
-    numbers.minus_undoes_plus(b.entry(name), a.entry(none))
+  values_combine(a, b, zero(), b, column)
+}
+
+// If one quantity always comes to another plus a multiple of a third, so does each of its entries.
+pub proof fn values_combine(sum: Linear, a: Linear, factor: Number, b: Linear, column: Text?) {
+  require every levels: Amounts {
+    sum.at(levels) == a.at(levels).plus(factor.times(b.at(levels)))
+  }
+
+  claim sum.entry(column) == a.entry(column).plus(factor.times(b.entry(column)))
+
+  values_show_entries(sum, "")
+  values_show_entries(a, "")
+  values_show_entries(b, "")
+  prove sum.entry(none) == a.entry(none).plus(factor.times(b.entry(none)))
+  if column is some(name) and (sum.terms.has(name) or a.terms.has(name) or b.terms.has(name)) {
+    values_show_entries(sum, name)
+    values_show_entries(a, name)
+    values_show_entries(b, name)
+    numbers.distributes(factor, b.entry(none), b.entry(name))
+    numbers.sums_regroup(
+      a.entry(none),
+      a.entry(name),
+      factor.times(b.entry(none)),
+      factor.times(b.entry(name)),
+    )
+    numbers.minus_undoes_plus(sum.entry(name), sum.entry(none))
+    numbers.minus_undoes_plus(a.entry(name).plus(factor.times(b.entry(name))), sum.entry(none))
   }
 }

@@ -143,7 +143,7 @@ fn Network.resting_survey(take self, take known: Map<Text, Fraction>) -> Survey 
     if was.rests_at(levels) and includes(levels, given) { result.agrees_with(levels) }
   }
 
-  steps = @eliminate_all(@flows.rows.keys(), keeps_steps: true)
+  steps = @eliminate_in_steps(@flows.rows.keys())
   prove any levels: Amounts { @settles(was, amounts_in(given), levels) }
 
   // Each level depends only on those that were eliminated after it.

@@ -199,7 +199,7 @@ fn Network.resting_levels(take self) -> Map<Text, Fraction> fails Problem {
 
   terminals = @flows.rows.keys()
   @check_not_floating(terminals)
-  steps = @eliminate_all(terminals, keeps_steps: true)
+  steps = @eliminate_in_steps(terminals)
 
   // Each level depends only on those that were eliminated after it.
   var levels = Map<Text, Fraction>()

@@ -28,6 +28,17 @@ spec fn all_ignore(steps: [Step], name: Text) -> Bool {
   every step in steps { step.level.entry(name) == zero() }
 }
 
+// Whether these steps lead from a whole network to this one, and hold just where the junctions that
+// it has lost are at rest.
+spec fn Network.is_reached_by(self, steps: [Step], whole: Network) -> Bool {
+  can_be_unwound(steps)
+    and every name: Text {
+      has_step(steps, name) == (whole.has(name) and not @has(name))
+    }
+    and every name: Text { whole.has(name) or all_ignore(steps, name) }
+    and every levels: Amounts { obeys(levels, steps) == @is_at_rest(whole, levels) }
+}
+
 // Whether these are the same gauges, and read the same at any levels that obey the steps.
 spec fn reads_the_same(now: Gauges, was: Gauges, steps: [Step]) -> Bool {
   every gauge: Text { now.rows.has(gauge) == was.rows.has(gauge) }
