@@ -6,7 +6,7 @@
 pub module
 
 part src/flows, src/parts, src/floating, src/wiring, src/hiding, src/steps, src/gauge_calls
-part src/solving, src/reading, src/resistance, src/printing, src/meaning, src/physics
+part src/steady, src/solving, src/reading, src/resistance, src/printing, src/meaning, src/physics
 part proofs/passive, proofs/reduction, proofs/wiring, proofs/floating, proofs/parts
 part proofs/gauge_parts, proofs/reading
 
@@ -18,7 +18,7 @@ import ./src/number as numbers { one, zero }
 import ./src/queue { Queue }
 import ./src/ratio as ratios
 import ./src/room { Room }
-import ./src/survey { Survey }
+import ./src/survey { Keeping, Survey }
 
 pub type Fraction = fraction.Fraction
 

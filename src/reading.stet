@@ -19,11 +19,15 @@ pub fn Network.read_gauges(self, conditions: [Condition]) -> Map<Text, Fraction>
   }
 
   @check_distinct_terminals(conditions.map(condition => condition.terminal()))
-  var held = Map<Text, Fraction>()
-  rest = @under(conditions, edit held)
+  (rest, held) = @under(conditions)
   proof steady_is_resting(rest, self, conditions, held)
   sections = rest.floating()
-  surveyed = rest.grounded_survey(sections, held)
+  grounds = sections.map(section => rest.ground_of(section))
+  surveyed = rest.grounded_survey(grounds, held, proof_only(sections))
+  rest.check_balance(sections, grounds, surveyed)
+  prove any levels: Amounts {
+    @is_steady(levels, conditions) and surveyed.agrees_with(levels)
+  }
 
   // The grounds were made up, so no reading may depend on one.
   needed = sections.filter(section => @gauges.notice_rise(section))
@@ -43,65 +47,74 @@ pub fn Network.read_gauges(self, conditions: [Condition]) -> Map<Text, Fraction>
   @readings_in(surveyed)
 }
 
-fn Network.readings_in(self, surveyed: Survey) -> Map<Text, Fraction> {
-  claim every gauge: Text { result.has(gauge) == @has_gauge(gauge) }
-  claim every levels: Amounts, gauge: Text {
-    if surveyed.agrees_with(levels) { amounts_in(result).at(gauge) == @reading(gauge, levels) }
-  }
+// Picks the terminal that a floating section's levels are measured from, which is its *ground*.
+//
+// Any terminal gives the same readings. But holding the one with the most neighbors, such as the
+// rail of a ladder, leaves the least to work out. It may be far from the other levels, which a
+// Survey makes up for.
+fn Network.ground_of(self, section: Section) -> Text {
+  claim section.has(result)
 
-  var readings = Map<Text, Fraction>()
-  names = @gauge_names()
-  for at, name in names {
-    invariant every gauge: Text { readings.has(gauge) == names[..at].has(gauge) }
-    invariant every levels: Amounts, gauge: Text {
-      if surveyed.agrees_with(levels) and readings.get(gauge) is some(reading) {
-        reading.number() == @reading(gauge, levels)
-      }
-    }
-
-    readings[name] = surveyed.value(@gauges.rows[name])
-  }
-
-  readings
+  section.max_by(name => @flows.rows[name].terms.size) else panic("a section has a terminal")
 }
 
-// Returns levels at which nothing enters at any terminal, with one in each floating section at
-// zero. They include those that were `held`, which are no longer terminals.
-fn Network.grounded_survey(self, sections: [Section], held: Map<Text, Fraction>) -> Survey
-    fails Problem {
-  proved require @is_split_into(sections, @names())
+// Returns the levels at which the grounds are at zero, and nothing enters at the other terminals.
+// They include those that were `held`, which are no longer terminals.
+fn Network.grounded_survey(
+  self,
+  grounds: [Text],
+  held: Map<Text, Fraction>,
+  sections: ProofOnly<List<Section>>,
+) -> Survey fails Problem {
+  proved require @is_split_into(sections, @names()) and are_grounds(grounds, sections)
   proved require every name: Text { not (held.has(name) and @has(name)) }
 
-  claim succeeds == any levels: Amounts { @rests_at(levels) }
-  claim if fails problem { problem is :unbalanced(_) }
-  claim if succeeds {
-    any levels: Amounts {
-      @rests_at(levels) and includes(levels, held) and result.agrees_with(levels)
-    }
+  claim succeeds and any found: Amounts {
+    @is_grounded(found, grounds) and includes(found, held) and result.agrees_with(found)
   }
 
-  grounds = sections.map(section => @ground_of(section))
   conditions = grounds.map(ground => Condition.level(ground, Fraction.zero()))
   proof grounds_can_be_held(self, sections, grounds, conditions)
-  var known = Map<Text, Fraction>()
-  rest = @under(conditions, edit known)
-  spec (open, zeros) = (rest, known)
-  proof conditions_float_alike(open, self, conditions, zeros)
-  proof steady_is_resting(open, self, conditions, zeros)
-  add_levels(edit known, held)
+  (rest, zeros) = @under(conditions)
+  spec (open, at_grounds) = (rest, zeros)
+  proof conditions_float_alike(open, self, conditions, at_grounds)
+  proof steady_is_resting(open, self, conditions, at_grounds)
+  known = combined(zeros, held)
   spec both = known
-  surveyed = rest.resting_survey(known)
-
   prove every found: Amounts {
     if open.rests_at(found) and includes(found, both) {
       includes(found, held) and @is_grounded(found, grounds)
     }
   } by {
-    prove if includes(found, both) { includes(found, zeros) and includes(found, held) }
+    prove if includes(found, both) { includes(found, at_grounds) and includes(found, held) }
   }
 
-  prove any found: Amounts {
-    @is_grounded(found, grounds) and includes(found, held) and surveyed.agrees_with(found)
+  rest.resting_survey(known, :with_offsets)
+}
+
+fn combined(take levels: Map<Text, Fraction>, more: Map<Text, Fraction>) -> Map<Text, Fraction> {
+  spec was = old levels
+
+  claim every name: Text {
+    identical(result.get(name), if more.has(name) { more.get(name) } else { was.get(name) })
+  }
+
+  for name, level in more { levels[name] = level }
+  levels
+}
+
+// Whatever a section has left over can only leave by its ground, so it balances if nothing does.
+fn Network.check_balance(self, sections: [Section], grounds: [Text], surveyed: Survey)
+    fails Problem {
+  proved require @is_split_into(sections, @names()) and are_grounds(grounds, sections)
+  proved require any found: Amounts { @is_grounded(found, grounds) and surveyed.agrees_with(found) }
+
+  claim succeeds == any levels: Amounts { @rests_at(levels) }
+  claim if fails problem { problem is :unbalanced(_) }
+  claim every found: Amounts {
+    if succeeds and @is_grounded(found, grounds) and surveyed.agrees_with(found) {
+      @rests_at(found)
+    }
   }
 
   prove every found: Amounts, levels: Amounts {
@@ -112,7 +125,6 @@ fn Network.grounded_survey(self, sections: [Section], held: Map<Text, Fraction>)
     }
   }
 
-  // Whatever a section has left over can only leave by its ground.
   var unbalanced = List<Section>()
   for at, ground in grounds {
     invariant every found: Amounts {
@@ -125,45 +137,4 @@ fn Network.grounded_survey(self, sections: [Section], held: Map<Text, Fraction>)
   }
 
   if not unbalanced.is_empty() { fail :unbalanced(unbalanced) }
-  surveyed
-}
-
-// Returns the levels at which nothing enters at any terminal, with others that are already known.
-fn Network.resting_survey(take self, take known: Map<Text, Fraction>) -> Survey {
-  spec was = old self
-  spec given = old known
-
-  proved require @gauges.rows.is_empty()
-  proved require every name: Text { not @floats(name, @names()) }
-  proved require every name: Text { not (known.has(name) and @has(name)) }
-
-  claim before Network.eliminate(now, name) { now.entry(name, name) != zero() }
-  claim any levels: Amounts { was.rests_at(levels) and includes(levels, given) }
-  claim every levels: Amounts {
-    if was.rests_at(levels) and includes(levels, given) { result.agrees_with(levels) }
-  }
-
-  steps = @eliminate_in_steps(@flows.rows.keys())
-  prove any levels: Amounts { @settles(was, amounts_in(given), levels) }
-
-  // Each level depends only on those that were eliminated after it.
-  var surveyed = Survey.of(known)
-  for step in reverse steps {
-    invariant every levels: Amounts {
-      if obeys(levels, steps) and includes(levels, given) { surveyed.agrees_with(levels) }
-    }
-
-    surveyed.add(step.name, step.level)
-  }
-
-  surveyed
-}
-
-// Any terminal gives the same readings. But holding the one with the most neighbors, such as the
-// rail of a ladder, leaves the least to work out. It may be far from the other levels, which a
-// Survey makes up for.
-fn Network.ground_of(self, section: Section) -> Text {
-  claim section.has(result)
-
-  section.max_by(name => @flows.rows[name].terms.size) else panic("a section has a terminal")
 }

@@ -1,13 +1,6 @@
-// Finding the levels and flows in a network.
+// Solving a network in which every level is fixed, for all of its levels, flows and readings.
 
 part of networks
-
-// What the outside does to a terminal.
-pub type Condition =
-  // Holds it at a level, and supplies whatever flow that takes.
-  | level(at: Text, level: Fraction)
-  // Feeds a flow into it. A negative one is drawn out.
-  | flow(at: Text, flow: Fraction)
 
 // The level at every terminal, the flow that enters there from outside, and every gauge's reading.
 // Each is in order of name.
@@ -28,99 +21,52 @@ pub fn Network.solve(self, conditions: [Condition]) -> Solution fails Problem {
   claim if succeeds { @is_solved_by(result, conditions) }
 
   @check_distinct_terminals(conditions.map(condition => condition.terminal()))
-  var levels = Map<Text, Fraction>()
-  rest = @under(conditions, edit levels)
-  spec (open, held) = (rest, levels)
-  proof conditions_float_alike(open, self, conditions, held)
-  resting = rest.resting_levels()
-  add_levels(edit levels, resting)
-  proof only_terminals_matter(open, amounts_in(levels), amounts_in(resting))
-  prove includes(amounts_in(levels), held)
-  @solution_at(levels)
-}
+  (rest, held) = @under(conditions)
+  spec (open, given) = (rest, held)
+  proof conditions_float_alike(open, self, conditions, given)
+  proof steady_is_resting(open, self, conditions, given)
+  sections = rest.floating()
+  prove if sections.size > 0 { is_among(sections[0][0], sections) }
+  if not sections.is_empty() { fail :floating(sections) }
 
-fn add_levels(edit levels: Map<Text, Fraction>, more: Map<Text, Fraction>) {
-  spec was = old levels
-
-  claim every name: Text {
-    identical(levels.get(name), if more.has(name) { more.get(name) } else { was.get(name) })
+  surveyed = rest.resting_survey(held, :in_full)
+  prove any levels: Amounts {
+    @is_steady(levels, conditions) and surveyed.agrees_with(levels)
   }
 
-  for name, level in more { levels[name] = level }
+  @solution_in(surveyed)
 }
 
-// Returns the network with the conditions built in and no gauges, and notes each level that's held.
-fn Network.under(self, conditions: [Condition], edit held: Map<Text, Fraction>) -> Network
-    fails Problem {
-  spec is_valid = (old held).is_empty() and @accepts(conditions)
-
-  claim if is_valid { succeeds and result.is_under(self, conditions, held) }
-  claim if succeeds { result.gauges.rows.is_empty() }
-
-  var rest = Network { flows: @flows }
-  for done, condition in conditions {
-    invariant if is_valid { rest.is_under(self, conditions[..done], held) }
-    invariant every gauge: Text { not rest.has_gauge(gauge) }
-
-    prove if is_valid { not held.has(condition.terminal()) }
-    spec (was, before) = (rest, held)
-    match condition {
-      :level(at, level) => {
-        rest = rest.hold(at, level)
-        held[at] = level
-        prove every all: Amounts {
-          if is_valid and includes(all, held) {
-            includes(all, before) and all.at(at) == level.number()
-          }
-        }
-      }
-      :flow(at, flow) => {
-        rest.add_part(:source(at, flow))
-        prove every all: Amounts {
-          rest.flow_at(at, all).plus(fed_by(conditions[..=done]).at(at))
-            == was.flow_at(at, all).plus(fed_by(conditions[..done]).at(at))
-        } by {
-          numbers.sums_regroup(
-            was.flow_at(at, all),
-            flow.number().negated(),
-            fed_by(conditions[..done]).at(at),
-            flow.number(),
-          )
-        }
-      }
-    }
-  }
-
-  rest
-}
-
-fn Network.solution_at(self, levels: Map<Text, Fraction>) -> Solution {
+fn Network.solution_in(self, surveyed: Survey) -> Solution {
   claim every name: Text {
     result.levels.has(name) == @has(name) and result.flows.has(name) == @has(name)
   }
 
   claim every name: Text {
-    if @has(name) { result.levels.get(name) == levels.get(name) }
-  }
-
-  claim every name: Text {
-    amounts_in(result.flows).at(name) == @flow_at(name, amounts_in(levels))
-  }
-
-  claim every name: Text {
-    @flow_at(name, amounts_in(result.levels)) == @flow_at(name, amounts_in(levels))
-  } by {
-    only_terminals_matter(self, amounts_in(levels), amounts_in(result.levels))
+    if @has(name) and surveyed.marks.has(name) {
+      result.levels.get(name) == surveyed.marks.get(name)
+    }
   }
 
   claim every gauge: Text { result.readings.has(gauge) == @has_gauge(gauge) }
-  claim every gauge: Text {
-    amounts_in(result.readings).at(gauge) == @reading(gauge, amounts_in(result.levels))
+  claim every levels: Amounts, name: Text {
+    if surveyed.agrees_with(levels) {
+      amounts_in(result.flows).at(name) == @flow_at(name, levels)
+        and @flow_at(name, amounts_in(result.levels)) == @flow_at(name, levels)
+    }
   } by {
-    gauges_read_only_terminals(self, amounts_in(levels), amounts_in(result.levels))
+    only_terminals_matter(self, levels, amounts_in(result.levels))
   }
 
-  var solution = Solution { levels: Map(), flows: Map(), readings: @readings_at(levels) }
+  claim every levels: Amounts, gauge: Text {
+    if surveyed.agrees_with(levels) {
+      amounts_in(result.readings).at(gauge) == @reading(gauge, amounts_in(result.levels))
+    }
+  } by {
+    gauges_read_only_terminals(self, levels, amounts_in(result.levels))
+  }
+
+  var solution = Solution { levels: Map(), flows: Map(), readings: @readings_in(surveyed) }
   terminals = @terminals()
   for at, name in terminals {
     invariant every other: Text {
@@ -129,94 +75,21 @@ fn Network.solution_at(self, levels: Map<Text, Fraction>) -> Solution {
     }
 
     invariant every other: Text {
-      if solution.levels.has(other) { identical(solution.levels.get(other), levels.get(other)) }
-    }
-
-    invariant every other: Text {
-      if solution.flows.get(other) is some(flow) {
-        flow.number() == @flow_at(other, amounts_in(levels))
+      if solution.levels.has(other) and surveyed.marks.has(other) {
+        identical(solution.levels.get(other), surveyed.marks.get(other))
       }
     }
 
-    solution.levels[name] = levels[name]
-    solution.flows[name] = @flows.rows[name].value(levels)
+    invariant every levels: Amounts, other: Text {
+      if surveyed.agrees_with(levels) and solution.levels.has(other) {
+        amounts_in(solution.levels).at(other) == levels.at(other)
+          and amounts_in(solution.flows).at(other) == @flow_at(other, levels)
+      }
+    }
+
+    solution.levels[name] = surveyed.level(name)
+    solution.flows[name] = surveyed.value(@flows.rows[name])
   }
 
   solution
-}
-
-fn Network.readings_at(self, levels: Map<Text, Fraction>) -> Map<Text, Fraction> {
-  claim every gauge: Text { result.has(gauge) == @has_gauge(gauge) }
-  claim every gauge: Text {
-    amounts_in(result).at(gauge) == @reading(gauge, amounts_in(levels))
-  }
-
-  var readings = Map<Text, Fraction>()
-  names = @gauge_names()
-  for at, name in names {
-    invariant every gauge: Text { readings.has(gauge) == names[..at].has(gauge) }
-    invariant every gauge: Text {
-      if readings.get(gauge) is some(reading) {
-        reading.number() == @reading(gauge, amounts_in(levels))
-      }
-    }
-
-    readings[name] = @gauges.rows[name].value(levels)
-  }
-
-  readings
-}
-
-fn Condition.terminal(self) -> Text {
-  claim result == @name()
-
-  match self {
-    :level(at, _) | :flow(at, _) => at
-  }
-}
-
-// Returns the levels at which nothing enters at any terminal.
-fn Network.resting_levels(take self) -> Map<Text, Fraction> fails Problem {
-  spec was = old self
-
-  proved require @gauges.rows.is_empty()
-
-  claim before Network.eliminate(now, name) { now.entry(name, name) != zero() }
-  claim succeeds == every name: Text { not was.floats(name, was.names()) }
-  claim if fails problem {
-    problem is :floating(sections) and was.is_reported(sections, was.names())
-  }
-
-  claim if succeeds {
-    every name: Text {
-      if result.has(name) { was.has(name) }
-    }
-  }
-
-  claim if succeeds {
-    every name: Text { was.flow_at(name, amounts_in(result)) == zero() }
-  }
-
-  terminals = @flows.rows.keys()
-  @check_not_floating(terminals)
-  steps = @eliminate_in_steps(terminals)
-
-  // Each level depends only on those that were eliminated after it.
-  var levels = Map<Text, Fraction>()
-  for at, step in reverse steps {
-    invariant every j in at..steps.size {
-      steps[j].level.at(amounts_in(levels)) == amounts_in(levels).at(steps[j].name)
-    }
-
-    spec before = amounts_in(levels)
-    levels[step.name] = step.level.value(levels)
-    prove every j in at..steps.size {
-      steps[j].level.at(amounts_in(levels)) == steps[j].level.at(before)
-    } by {
-      linear.ignores_other_levels(steps[j].level, amounts_in(levels), before)
-    }
-  }
-
-  prove obeys(amounts_in(levels), steps)
-  levels
 }

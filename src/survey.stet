@@ -11,7 +11,22 @@ import ./linear { Linear }
 import ./number as numbers
 
 // Each offset is the level at one mark, plus a constant.
-pub type Survey { marks: Map<Text, Fraction>, offsets: Map<Text, Linear> }
+pub type Survey {
+  pub readonly marks: Map<Text, Fraction>,
+  offsets: Map<Text, Linear>,
+  keeping: Keeping,
+}
+
+// Offsets take work to find, which is wasted if every level is wanted anyway. So a survey can keep
+// its levels in full, as marks.
+pub type Keeping = in_full | with_offsets
+
+// Whether it has these levels, just as they're written.
+pub spec fn Survey.has_marks(self, known: Map<Text, Fraction>) -> Bool {
+  every name: Text {
+    not known.has(name) or identical(@marks.get(name), known.get(name))
+  }
+}
 
 pub spec fn Survey.agrees_with(self, levels: Amounts) -> Bool {
   linear.are_right(@offsets, levels) and every name: Text {
@@ -19,14 +34,25 @@ pub spec fn Survey.agrees_with(self, levels: Amounts) -> Bool {
   }
 }
 
-pub fn Survey.of(take known: Map<Text, Fraction>) -> Survey {
+pub fn Survey.of(take known: Map<Text, Fraction>, keeping: Keeping) -> Survey {
+  claim result.has_marks(old known)
   claim every levels: Amounts {
     result.agrees_with(levels) == every name: Text {
       if (old known).get(name) is some(level) { levels.at(name) == level.number() }
     }
   }
 
-  Survey { marks: known, offsets: Map() }
+  Survey { marks: known, offsets: Map(), keeping }
+}
+
+// Returns a level that the survey has.
+pub fn Survey.level(self, name: Str) -> Fraction {
+  claim if @marks.get(name) is some(level) { identical(result, level) }
+  claim every levels: Amounts {
+    if @agrees_with(levels) { result.number() == levels.at(name) }
+  }
+
+  @marks.get(name) else @value_at_marks(@offsets[name])
 }
 
 // Works a quantity out. The survey has to have every level that it depends on.
@@ -35,6 +61,7 @@ pub fn Survey.value(self, quantity: Linear) -> Fraction {
     if @agrees_with(levels) { result.number() == quantity.at(levels) }
   }
 
+  if @offsets.is_empty() { return @value_at_marks(quantity) }
   @value_at_marks(quantity.with_levels(@offsets))
 }
 
@@ -50,10 +77,19 @@ fn Survey.value_at_marks(self, quantity: Linear) -> Fraction {
 
 // Adds a terminal whose level is given in terms of its neighbors, which the survey already has.
 pub fn Survey.add(edit self, name: Str, level: Linear) {
+  claim every other: Text {
+    other == name or identical(@marks.get(other), (old self).marks.get(other))
+  }
+
   claim every levels: Amounts {
     if (old self).agrees_with(levels) and level.at(levels) == levels.at(name) {
       @agrees_with(levels)
     }
+  }
+
+  if @keeping == :in_full {
+    @marks[name] = @value(level)
+    return
   }
 
   relative = level.with_levels(@offsets)
