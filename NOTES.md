@@ -33,6 +33,5 @@
 - `resistance` needs no fixed level. All anchors lead to one outside, so the resistance between two anchored terminals includes the way round through it. Sources don't affect a resistance, and a terminal's resistance to itself is zero.
 
 ### Numbers and printing
-- `Fraction.parse` returns none for a number of more than 5,000 digits, unless it's given a larger `max_digits`.
 - `Fraction(n, 0)` panics, while `Fraction.of`, `parse` and `div` return none for a zero divisor.
 - A printed network and a message show names as they are, without quotes, so they're for people to read. `table()` and a `Problem` have the exact names. A part, a condition, a solution and a table print with their names quoted and escaped, even in a message.
