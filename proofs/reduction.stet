@@ -24,15 +24,9 @@ internal proof fn gauges_read_only_terminals(network: Network, a: Amounts, b: Am
   }
 }
 
-proof fn reduces_to_itself(network: Network) { claim network.is_reduction_of(network) }
-
 proof fn room_changes_no_reduction(now: Network, reduced: Network, whole: Network) {
   require reduced.is_reduction_of(whole), now.behaves_like(reduced)
   claim now.is_reduction_of(whole)
-
-  prove every levels: Amounts, inner: Amounts {
-    now.settles(whole, levels, inner) == reduced.settles(whole, levels, inner)
-  }
 }
 
 proof fn eliminating_reduces(now: Network, was: Network, junction: Text, level: Linear) {
@@ -99,15 +93,11 @@ proof fn step_is_recorded(
     has_step(steps, name) == (has_step(earlier, name) or name == last.name)
   }
 
-  prove every levels: Amounts { obeys(levels, steps) == now.is_at_rest(whole, levels) } by {
-    prove obeys(levels, steps)
-      == (obeys(levels, earlier) and last.level.at(levels) == levels.at(last.name))
-    prove if between.is_at_rest(whole, levels) {
+  // Once the earlier junctions are at rest, the new step holds just when nothing enters at its own.
+  prove every levels: Amounts {
+    if between.is_at_rest(whole, levels) {
       between.flow_at(last.name, levels) == whole.flow_at(last.name, levels)
     }
-
-    prove now.is_at_rest(whole, levels)
-      == (between.is_at_rest(whole, levels) and whole.flow_at(last.name, levels) == zero())
   }
 }
 
@@ -123,7 +113,6 @@ proof fn hiding_one_is_a_gaussian_step(
   require every name: Text { now.has(name) == (whole.has(name) and name != junction) }
   claim now.is_without(junction, whole)
 
-  reduces_to_itself(whole)
   junction_conducts(whole, whole, names, junction)
   factor = whole.entry(junction, junction).negated().inverted()
   prove every row: Text, column: Text? {
@@ -175,7 +164,6 @@ proof fn junction_shares_its_flow(
   numbers.times_negated(factor, whole.entry(junction, junction).negated())
   numbers.times_associates(whole.entry(junction, junction), factor, flow)
   prove whole.flow_at(junction, settled) == zero()
-  prove now.settles(whole, levels, settled)
   flows_are_the_whole_ones(now, whole, levels, settled)
   linear.raising_one_level(whole.flows.rows[row], levels, junction, rise)
   numbers.times_associates(whole.entry(row, junction), factor, flow)

@@ -39,7 +39,6 @@ pub fn Network.hide(take self, names: [Text]) -> Network fails Problem {
     hide_from_gauges(edit gauges, @eliminate_in_steps(names))
   }
 
-  prove every name: Text { @has(name) or gauges.ignore(name) }
   @gauges = gauges
   spec reduced = self
   @free_spare_room()
@@ -102,7 +101,6 @@ fn Network.eliminate_all(edit self, names: [Text]) {
   claim every name: Text { @has(name) == (was.has(name) and not names.has(name)) }
 
   var queue = Queue.of(names, @flows.rows)
-  proof reduces_to_itself(self)
   while queue.pop() is some(next) {
     invariant @is_partway(was, names, queue)
 
@@ -127,7 +125,6 @@ fn Network.eliminate_in_steps(edit self, names: [Text]) -> List<Step> {
   claim @is_reached_by(result, was)
 
   var queue = Queue.of(names, @flows.rows), steps = List<Step>()
-  proof reduces_to_itself(self)
   while queue.pop() is some(next) {
     invariant @is_partway(was, names, queue) and @is_reached_by(steps, was)
 

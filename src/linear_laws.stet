@@ -169,7 +169,6 @@ pub proof fn values_combine(sum: Linear, a: Linear, factor: Number, b: Linear, c
   values_show_entries(sum, "")
   values_show_entries(a, "")
   values_show_entries(b, "")
-  prove sum.entry(none) == a.entry(none).plus(factor.times(b.entry(none)))
   if column is some(name) and (sum.terms.has(name) or a.terms.has(name) or b.terms.has(name)) {
     values_show_entries(sum, name)
     values_show_entries(a, name)

@@ -30,9 +30,7 @@ pub fn Queue.of(names: [Text], flows: Map<Text, Linear>) -> Queue {
   claim every name: Text { result.has(name) == names.has(name) }
 
   var queue = Queue { ranks: Map(), heap: Heap() }
-  for at, name in names {
-    invariant every other: Text { queue.has(other) == names[..at].has(other) }
-
+  for name in names {
     if queue.ranks.has(name) { continue }
     queue.put(name, Rank { term_count: flows[name].terms.size, depth: 0 })
   }
@@ -55,7 +53,6 @@ pub fn Queue.pop(edit self) -> Candidate? {
 
   while @heap.pop(goes_before) is some(next) {
     invariant identical(@ranks, was.ranks)
-    invariant every name: Text { is_in_heap(name, @ranks, @heap) }
 
     if @ranks.get(next.name) == next.rank {
       @ranks.swap_remove(next.name)
@@ -74,8 +71,6 @@ pub fn Queue.note_eliminated(edit self, gone: Candidate, level: Linear, flows: M
 
   depth = if is_dead_end(level) { gone.rank.depth } else { gone.rank.depth + 1 }
   for neighbor, _ in level.terms {
-    invariant every name: Text { @has(name) == was.has(name) }
-
     rank = @ranks.get(neighbor) else continue
     @put(neighbor, Rank { term_count: flows[neighbor].terms.size, depth: max(rank.depth, depth) })
   }

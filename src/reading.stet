@@ -25,9 +25,6 @@ pub fn Network.read_gauges(self, conditions: [Condition]) -> Map<Text, Fraction>
   grounds = sections.map(section => rest.ground_of(section))
   surveyed = rest.grounded_survey(grounds, held, proof_only(sections))
   rest.check_balance(sections, grounds, surveyed)
-  prove any levels: Amounts {
-    @is_steady(levels, conditions) and surveyed.agrees_with(levels)
-  }
 
   // The grounds were made up, so no reading may depend on one.
   needed = sections.filter(section => @gauges.notice_rise(section))

@@ -24,7 +24,6 @@ pub fn Network.solve(self, conditions: [Condition]) -> Solution fails Problem {
   (rest, held) = @under(conditions)
   spec (open, given) = (rest, held)
   proof conditions_float_alike(open, self, conditions, given)
-  proof steady_is_resting(open, self, conditions, given)
   sections = rest.floating()
   prove if sections.size > 0 { is_among(sections[0][0], sections) }
   if not sections.is_empty() { fail :floating(sections) }

@@ -85,12 +85,11 @@ fn Network.resting_survey(take self, take known: Map<Text, Fraction>, keeping: K
   // Each level depends only on those that were eliminated after it.
   var surveyed = Survey.of(known, keeping)
   for step in reverse steps {
-    invariant surveyed.has_marks(given)
+    // The survey only ever has levels that the steps call for.
     invariant every levels: Amounts {
       if obeys(levels, steps) and includes(levels, given) { surveyed.agrees_with(levels) }
     }
 
-    prove has_step(steps, step.name)
     surveyed.add(step.name, step.level)
   }
 

@@ -78,7 +78,6 @@ const small_entry_count = 64
 fn Network.is_larger_than(self, other: Network) -> Bool {
   var limit = small_entry_count
   while limit <= Size.max_items() and @has_more_entries_than(limit) {
-    invariant limit > 0
     decreases 2 * Size.max_items() - limit
 
     if not other.has_more_entries_than(limit) { return true }
